@@ -1,0 +1,34 @@
+# Notes
+
+## Open questions
+- **May the coordinator take someone off a shift?** The brief only says that volunteers change their own places. People ring in sick, so the coordinator may take anyone off, but can't sign anyone up or move them.
+- **Does a waiting trainee get the next mentor automatically?** No, since one volunteer's sign-up would then change another's place. The trainee is shown who is free and chooses, so being on the list gives no priority.
+- **May the lead also keep a lock?** No. The lead walks the flight, so a covered shift takes at least six people.
+- **What happens to someone's places when they lose a qualification or leave?** They lose the coming places that depended on it, so that no shift reads as covered on their account.
+
+## Rules that always hold
+Who may see and do what:
+- A visitor sees only the sign-in form. Nobody joins without the coordinator's invitation.
+- Every volunteer sees every shift, with the names of the people on it.
+- A keeper may claim locks, a lead may take charge of a shift, and a mentor may be joined by a trainee. Mentors and leads are keepers too. Anyone who isn't a keeper is a trainee.
+- Only the coordinator grants or removes a qualification, invites people, closes accounts and sees email addresses.
+- A phone number is seen only by its owner, by the coordinator, and between the lead and the crew of a shift that hasn't ended.
+- Only a shift's lead or the coordinator writes its notice.
+
+The roster:
+- A shift reads as covered exactly when it has a lead and every lock has a qualified keeper.
+- Nobody has two places on one shift.
+- A shift has at most one lead, a lock at most two keepers, and a mentor at most one trainee. Two people claiming the last place can't both get it.
+- A keeper's run is at most three neighbouring locks, and at most six minutes' walk from end to end.
+- A trainee is always with a qualified mentor who is keeping locks on that shift, or else on its waiting list.
+- If a mentor withdraws, their trainee moves to the waiting list and everyone else stays put.
+- Apart from that, volunteers change only their own places.
+- Nobody holds a place on a coming shift that they aren't qualified for.
+- A shift that has ended never changes.
+
+## Other rules
+- There's one shift a day, from 9 am to 5 pm British time. Places can change until it ends, since people arrive late and go home early.
+- The fortnight is the next 14 shifts that haven't ended, and only those take sign-ups.
+- Taking a second place on a shift gives up the first. If the second is refused, the first is kept.
+- A trainee goes along when their mentor moves to other locks, and goes to the waiting list if the mentor takes the lead.
+- A trainee who qualifies keeps the training places that they had, but can't take new ones.
