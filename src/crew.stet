@@ -1,0 +1,124 @@
+// The people on one shift, and how they take and give up places.
+import ../share/flight { lock_count, locks, max_keepers_per_lock, Lock, Run }
+
+pub type Place = lead | keeper(run: Run) | trainee(mentor_id: Text) | waiting
+
+pub fn Place.keeps(self, lock: Int) -> Bool { self is :keeper(run) and run.has(lock) }
+
+pub fn Place.trains_with(self, id: Str) -> Bool { self is :trainee(mentor_id) and mentor_id == id }
+
+// The places are by volunteer id, so nobody can have two, and are in the order of signing up.
+pub data Crew { places: Map<Text, Place> = Map() }
+
+pub fn Crew.keeper_count(self, lock: Int) -> Int { @places.count((_, place) => place.keeps(lock)) }
+
+pub fn Crew.is_keeping(self, id: Str) -> Bool { @places.get(id) is some(:keeper(_)) }
+
+pub fn Crew.is_led_by(self, id: Str) -> Bool { @places.get(id) is some(:lead) }
+
+pub fn Crew.trainee_of(self, mentor_id: Str) -> Text? {
+  for id, place in @places {
+    if place.trains_with(mentor_id) { return id }
+  }
+
+  none
+}
+
+// ## What's true of every crew
+
+pub fn Crew.is_sound(self) -> Bool {
+  @has_no_crowded_lock() and @has_no_shared_place() and @has_no_lone_trainee()
+}
+
+fn Crew.has_no_crowded_lock(self) -> Bool {
+  locks.all(lock => @keeper_count(lock) <= max_keepers_per_lock)
+}
+
+// There's room for one lead, and for one trainee with each mentor.
+fn Crew.has_no_shared_place(self) -> Bool {
+  @places.all((id, place) => place is :keeper(_) | :waiting or not @is_held_by_another(id, place))
+}
+
+fn Crew.has_no_lone_trainee(self) -> Bool {
+  @places.all((_, place) => if place is :trainee(mentor_id) {
+    @is_keeping(mentor_id)
+  } else {
+    true
+  })
+}
+
+fn Crew.is_held_by_another(self, id: Str, place: Place) -> Bool {
+  @places.any((other_id, held) => other_id != id and held == place)
+}
+
+// ## Taking and giving up places
+
+pub type Obstacle = lead_taken | lock_full(Lock) | mentor_absent | mentor_busy
+
+// Says what keeps this volunteer from a place. The place that they'd be leaving never does.
+pub fn Crew.obstacle(self, id: Str, place: Place) -> Obstacle? {
+  match place {
+    :lead if @is_held_by_another(id, place) => :lead_taken
+    :keeper(run) => :lock_full(try locks.first_where(it => run.has(it) and @is_full_for(id, it)))
+    :trainee(mentor_id) if mentor_id == id or not @is_keeping(mentor_id) => :mentor_absent
+    :trainee(_) if @is_held_by_another(id, place) => :mentor_busy
+    else => none
+  }
+}
+
+fn Crew.is_full_for(self, id: Str, lock: Int) -> Bool {
+  is_there_already = @places.get(id) is some(held) and held.keeps(lock)
+  not is_there_already and @keeper_count(lock) >= max_keepers_per_lock
+}
+
+pub fn Crew.take_place(edit self, id: Str, place: Place) {
+  claim succeeds == (old @obstacle(id, place) is none)
+  claim if fails { identical(self, old self) } else { @places.get(id) == place }
+  claim if old @has_no_crowded_lock() { @has_no_crowded_lock() }
+  claim if old @has_no_shared_place() { @has_no_shared_place() }
+  claim if old @has_no_lone_trainee() { @has_no_lone_trainee() }
+  claim if succeeds {
+    every other: Text {
+      if other != id {
+        spec held = (old @places).get(other)
+        @places.get(other) == if place is :keeper(_) { held } else { once_gone(id, held) }
+      }
+    }
+  }
+
+  if @obstacle(id, place) is some(obstacle) { fail obstacle }
+  if place is not :keeper(_) { @release_trainee(id) }
+  @places[id] = place
+}
+
+pub fn Crew.withdraw(edit self, id: Str) {
+  claim not @places.has(id)
+  claim if old @has_no_crowded_lock() { @has_no_crowded_lock() }
+  claim if old @has_no_shared_place() { @has_no_shared_place() }
+  claim if old @has_no_lone_trainee() { @has_no_lone_trainee() }
+  claim every other: Text {
+    if other != id {
+      @places.get(other) == once_gone(id, (old @places).get(other))
+    }
+  }
+
+  @release_trainee(id)
+  @places.retain((other_id, _) => other_id != id)
+}
+
+// When a mentor goes, their trainee moves to the waiting list and everyone else stays put.
+spec fn once_gone(mentor_id: Str, held: Place?) -> Place? {
+  if held is some(:trainee(id)) and id == mentor_id { some(:waiting) } else { held }
+}
+
+fn Crew.release_trainee(edit self, mentor_id: Str) {
+  claim every id: Text {
+    @places.get(id) == once_gone(mentor_id, (old @places).get(id))
+  }
+
+  claim every lock in 1..=lock_count { @keeper_count(lock) == (old self).keeper_count(lock) }
+
+  for _, edit place in @places {
+    if place.trains_with(mentor_id) { place = :waiting }
+  }
+}
