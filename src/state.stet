@@ -1,18 +1,25 @@
 // What the server saves, and the rules that it follows. Rows are held in memory, and each change is
 // synced to a log on disk before the reply is sent.
+import time { Date }
 import server/members
 import server/saved_state
 import server/store
+import ../share/qualifications { Qualifications }
+import ./calendar
+import ./crew { Crew }
 import ./roles { Role }
 
 // A form shows the message that follows each `where`.
 pub type UserName = Text
   where not it.is_blank() and it.char_count() <= 100, "Enter a name of up to 100 characters."
 
-pub data Volunteer { name: UserName }
+pub data Volunteer { name: UserName, qualifications: Qualifications = Qualifications {} }
+
+pub data Shift { crew: Crew = Crew {} } where crew.is_sound()
 
 pub type State {
   pub volunteers: store.Table<Text, Volunteer> = store.Table(),  // by account id
+  pub shifts: store.Table<Date, Shift> = store.Table(),
 }
 
 pub State is store.Tables
@@ -37,7 +44,7 @@ pub State is saved_state.Stored {
   // This runs after every change, whichever mutation, job or sign-up made it. If a rule is broken,
   // nothing is saved.
   fn rules(before: State, after: State, edit tx: saved_state.Tx) {
-    State { volunteers } = after
+    State { volunteers, shifts } = after
     is_coordinator = tx.role >= Role.coordinator.rank()
 
     only_own_record = volunteers.all_changes(before.volunteers, (id, _, _) => id == tx.user_id)
@@ -45,5 +52,74 @@ pub State is saved_state.Stored {
       "only the coordinator changes someone else's record",
       is_coordinator or only_own_record,
     )
+
+    same_qualifications = volunteers.all_changes(before.volunteers, (id, _, _) => {
+      before.qualifications_of(id) == after.qualifications_of(id)
+    })
+
+    kept_qualifications = tx.keeps_rule(
+      "only the coordinator grants qualifications",
+      is_coordinator or same_qualifications,
+    )
+    proved require kept_qualifications
+
+    only_coming_shifts =
+      shifts.all_changes(before.shifts, (day, _, _) => day >= calendar.next_shift(tx.now))
+    kept_history = tx.keeps_rule("a shift that has ended never changes", only_coming_shifts)
+    proved require kept_history
+
+    only_own_places = shifts.all_changes(before.shifts, (day, _, _) => {
+      may_rearrange(tx.user_id, is_coordinator, before.shift(day).crew, after.shift(day).crew)
+    })
+
+    kept_places = tx.keeps_rule("volunteers change only their own places", only_own_places)
+    proved require kept_places
+
+    // This can be broken from either side: by a new place, or by a lost qualification.
+    all_qualified = shifts.all_changes(before.shifts, (day, _, _) => after.is_crew_qualified(day))
+      and volunteers.all_changes(before.volunteers, (_, _, _) => {
+        after.coming_days(tx.now).all(day => after.is_crew_qualified(day))
+      })
+
+    tx.guard_rule("nobody holds a coming place that they aren't qualified for", all_qualified)
   }
+}
+
+// Someone else's place can only change if they're a trainee whose mentor has gone, or if the
+// coordinator takes them off.
+fn may_rearrange(user_id: Str, is_coordinator: Bool, before: Crew, after: Crew) -> Bool {
+  adds_nobody_else = after.places.all((id, _) => id == user_id or before.places.has(id))
+  adds_nobody_else and before.places.all((id, old_place) => {
+    if id == user_id { return true }
+    new_place = after.places.get(id) else return is_coordinator
+    has_lost_mentor = old_place is :trainee(mentor_id) and not after.is_keeping(mentor_id)
+    new_place == old_place or (has_lost_mentor and new_place is :waiting)
+  })
+}
+
+fn State.is_crew_qualified(self, day: Date) -> Bool {
+  @shift(day).crew.places.all((id, place) => match place {
+    :lead => @qualifications_of(id).is_lead
+    :keeper(_) => @qualifications_of(id).is_keeper
+    :trainee(mentor_id) => @qualifications_of(mentor_id).is_mentor
+    :waiting => true
+  })
+}
+
+pub fn State.qualifications_of(self, id: Str) -> Qualifications {
+  claim if @volunteers.get(id) is some(saved) {
+    result == saved.qualifications
+  } else {
+    not result.is_keeper
+  }
+
+  @volunteers.get(id)?.qualifications else Qualifications {}
+}
+
+// A shift has no row until someone signs up for it.
+pub fn State.shift(self, day: Date) -> Shift { @shifts.get(day) else Shift {} }
+
+// The days of the saved shifts that haven't ended.
+pub fn State.coming_days(self, now: Moment) -> List<Date> {
+  @shifts.all().from(calendar.next_shift(now)).keys()
 }

@@ -1,18 +1,88 @@
 // These tests break each rule in `State.rules` on purpose. The mutations never do, so nothing else
 // would notice if a rule were weakened or removed.
+import ./calendar { march }
+import ./crew { crew_of, keeping, Place }
 
-// Returns whether the rules let `user_id` make this edit. Cora is the coordinator.
+fn qualify(edit db: State, id: Str, qualifications: Qualifications) {
+  db.volunteers.put(id, Volunteer { name: "Someone", qualifications })
+}
+
+// Mo is mentoring Tia on the 1st, which has ended, and on the 6th. Ann is a keeper.
+fn sample_state() -> State {
+  var db = State {}
+  qualify(edit db, "ann", Qualifications { is_keeper: true })
+  qualify(edit db, "mo", Qualifications { is_keeper: true, is_mentor: true })
+  qualify(edit db, "tia", Qualifications {})
+  for day in [1, 6] {
+    db.shifts.put(march(day), Shift {
+      crew: crew_of([("mo", keeping(3, 5)), ("tia", :trainee("mo"))]),
+    })
+  }
+
+  db
+}
+
+// Sets a place or removes it, with no thought for who is asking.
+fn force(edit db: State, id: Str, place: Place?, day: Int = 6) {
+  var crew = db.shift(march(day)).crew
+  if place is some(wanted) {
+    crew.take_place(id, wanted) catch _ { panic("it's taken") }
+  } else {
+    crew.withdraw(id)
+  }
+
+  db.shifts.put(march(day), Shift { crew })
+}
+
+// Returns whether the rules let `user_id` make this edit on 2 March. Cora is the coordinator.
 fn is_allowed(user_id: Str, make_edit: fn(edit State)) -> Bool {
-  before = State {}
+  before = sample_state()
   role: Role = if user_id == "cora" { :coordinator } else { :volunteer }
-  var after = copy before, tx = saved_state.fake_tx(user_id, Moment.epoch(), role.rank())
+  var after = copy before, tx = saved_state.fake_tx(user_id, march(2).start_of_day(), role.rank())
   make_edit(edit after)
   saved_state.run_rules(before, after, edit tx)
   tx.broken_rule is none
 }
 
 test "only the coordinator changes someone else's record" {
-  renamed = Volunteer { name: "Annie" }
+  renamed = Volunteer { name: "Annie", qualifications: Qualifications { is_keeper: true } }
   expect is_allowed(each("ann", "cora"), db => db.volunteers.put("ann", renamed))
   expect not is_allowed("bo", db => db.volunteers.put("ann", renamed))
+}
+
+test "only the coordinator grants qualifications" {
+  keeper = Qualifications { is_keeper: true }
+  expect is_allowed("cora", db => qualify(edit db, "tia", keeper))
+  id = each("tia", "newcomer")
+  expect not is_allowed(id, db => qualify(edit db, id, keeper))
+}
+
+test "a shift that has ended never changes" {
+  expect not is_allowed(each("tia", "cora"), db => force(edit db, "tia", none, day: 1))
+  expect not is_allowed("cora", db => db.shifts.remove(march(1)))
+}
+
+test "volunteers change only their own places" {
+  expect is_allowed("ann", db => force(edit db, "ann", keeping(1, 2)))
+  other = each("tia", "cora")
+  expect not is_allowed(other, db => force(edit db, "ann", keeping(1, 2)))
+  expect not is_allowed(other, db => force(edit db, "mo", keeping(1, 2)))
+}
+
+test "a trainee is only moved by their mentor's going" {
+  expect is_allowed(each("mo", "cora"), db => force(edit db, "mo", none))
+  expect not is_allowed("ann", db => force(edit db, "mo", none))
+  expect not is_allowed("mo", db => force(edit db, "tia", none))
+  expect not is_allowed("mo", db => force(edit db, "tia", Place.waiting))
+}
+
+test "nobody holds a coming place that they aren't qualified for" {
+  expect not is_allowed("tia", db => force(edit db, "tia", keeping(1, 1)))
+  expect not is_allowed("ann", db => force(edit db, "ann", Place.lead))
+  expect not is_allowed("cora", db => qualify(edit db, "mo", Qualifications { is_keeper: true }))
+  expect not is_allowed("cora", db => db.volunteers.remove("mo"))
+  expect is_allowed("cora", db => {
+    qualify(edit db, "mo", Qualifications {})
+    force(edit db, "mo", none)
+  })
 }
