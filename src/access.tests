@@ -4,6 +4,7 @@ import server/two_worlds
 import ./account { joined, signed_in }
 import ./main { play }
 import ./people { invited }
+import ./team { first_sign_up }
 
 // This fails if a volunteer can see or change what's another's, or use what's only for the
 // coordinator. It finds each export by itself, so whatever is meant to be shared is listed here.
@@ -12,6 +13,7 @@ test "each route keeps users apart" with scenarios {
   access_test.run(play, set_up_users, [
     :shared("/_calls/account/join"),
     :shared("/_calls/reset/*"),
+    :shared("/_calls/roster/*"),
   ])
 }
 
@@ -27,6 +29,7 @@ test "only the coordinator can tell what a volunteer's email address is" with sc
       () => admin.post_call(Server.people.invite("Ann", "ann@example.com", :volunteer)),
       () => admin.post_call(Server.people.invite("Ann", "amy@example.com", :volunteer)),
     )
+    bo.send(first_sign_up(:waiting))
   })
 }
 
@@ -36,10 +39,12 @@ fn set_up_users(name: Str) -> Customer {
   (user, signed_out, admin) = (joined(name), joined("old-{name}"), signed_in("admin"))
   expect signed_out.post("/_calls/sign_out", "").status() == 204
   (leaver, leaver_id) = invited("left-{name}", :coordinator)
+  user.send(first_sign_up(:waiting))
+  leaver.send(first_sign_up(:waiting))
   Customer {
     people: [user],
     staff: [copy admin],  // They may see every user's data.
-    staff_only: ["/_calls/people/*"],
+    staff_only: ["/_calls/people/*", "/_calls/qualifying/*"],
     refused: [(signed_out, "/_calls/account/me")],
     leavers: [(leaver, admin.new_call(Server.people.set_disabled(leaver_id, true)))],
   }

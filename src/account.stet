@@ -11,7 +11,11 @@ pub type UserName = state.UserName
 pub data Me { id: Text, name: Text, is_coordinator: Bool }
 
 export query me(user: User, db: State) -> Me {
-  Me { id: user.id, name: access.name_of(db, user.id), is_coordinator: access.is_coordinator(user) }
+  Me {
+    id: user.id,
+    name: access.name_of(db, user.id),
+    is_coordinator: access.is_coordinator(user.role),
+  }
 }
 
 // The page calls this twice: the first call mails a code, and the second brings it. Without that, a

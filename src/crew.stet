@@ -111,7 +111,7 @@ spec fn once_gone(mentor_id: Str, held: Place?) -> Place? {
   if held is some(:trainee(id)) and id == mentor_id { some(:waiting) } else { held }
 }
 
-fn Crew.release_trainee(edit self, mentor_id: Str) {
+pub fn Crew.release_trainee(edit self, mentor_id: Str) {
   claim every id: Text {
     @places.get(id) == once_gone(mentor_id, (old @places).get(id))
   }

@@ -4,7 +4,10 @@ import server/http
 import ./account
 import ./account_mail
 import ./people
+import ./places
+import ./qualifying
 import ./reset
+import ./roster
 import ./state { database }
 
 // To keep one user from filling the server, add `calls_per_tenant` (`stet doc OVERLOAD`).
@@ -18,7 +21,10 @@ pub fn config() -> http.Config {
 pub fn add(edit router: backend.Router) {
   account.add_routes(edit router)
   people.add_routes(edit router)
+  places.add_routes(edit router)
+  qualifying.add_routes(edit router)
   reset.add_routes(edit router)
+  roster.add_routes(edit router)
   backend.add_sign_out(edit router, database)
   router.background(() => account_mail.send_codes(database))
   router.background(() => account_mail.send_links(database))

@@ -69,7 +69,7 @@ pub State is saved_state.Stored {
     proved require kept_history
 
     only_own_places = shifts.all_changes(before.shifts, (day, _, _) => {
-      may_rearrange(tx.user_id, is_coordinator, before.shift(day).crew, after.shift(day).crew)
+      after.leaves_others_alone(before.shift(day).crew, day, tx.user_id, is_coordinator)
     })
 
     kept_places = tx.keeps_rule("volunteers change only their own places", only_own_places)
@@ -85,14 +85,22 @@ pub State is saved_state.Stored {
   }
 }
 
-// Someone else's place can only change if they're a trainee whose mentor has gone, or if the
+// Someone else's place can only change if they're a trainee who has lost their mentor, or if the
 // coordinator takes them off.
-fn may_rearrange(user_id: Str, is_coordinator: Bool, before: Crew, after: Crew) -> Bool {
+fn State.leaves_others_alone(
+  self,
+  before: Crew,
+  day: Date,
+  user_id: Str,
+  is_coordinator: Bool,
+) -> Bool {
+  after = @shift(day).crew
   adds_nobody_else = after.places.all((id, _) => id == user_id or before.places.has(id))
   adds_nobody_else and before.places.all((id, old_place) => {
     if id == user_id { return true }
     new_place = after.places.get(id) else return is_coordinator
-    has_lost_mentor = old_place is :trainee(mentor_id) and not after.is_keeping(mentor_id)
+    has_lost_mentor = old_place is :trainee(mentor_id)
+      and not (after.is_keeping(mentor_id) and @qualifications_of(mentor_id).is_mentor)
     new_place == old_place or (has_lost_mentor and new_place is :waiting)
   })
 }

@@ -1,0 +1,41 @@
+// Taking a place on a shift, and giving it up.
+import calls { Seen }
+import time { Date }
+import server/backend { Tx }
+import ./access
+import ./crew { Obstacle, Place }
+import ./roster { Member }
+import ./state { Shift, State }
+
+// This gives up any other place that the user has that day, so `seen` is the one that they were
+// shown. Mutations run one at a time, so the second of two claims finds the place taken.
+export mutation sign_up(edit db: State, edit tx: Tx, day: Date, place: Place, seen: Seen<Member?>) {
+  shift = access.open_shift(db, day, tx.now)
+  if access.place_refusal(db, tx.user_id, place) is some(reason) { fail calls.forbidden(reason) }
+  seen.check_unchanged(roster.member(db, shift.crew, tx.user_id))
+
+  var crew = shift.crew
+  crew.take_place(tx.user_id, place) catch obstacle { fail calls.invalid(explain(obstacle)) }
+  db.shifts.put(day, Shift { ..shift, crew })
+}
+
+export mutation withdraw(edit db: State, edit tx: Tx, day: Date, seen: Seen<Member>) {
+  id = seen.value.id
+  access.check_may_withdraw(tx, id)
+  shift = access.open_shift(db, day, tx.now)
+  member = roster.member(db, shift.crew, id) else return
+  seen.check_unchanged(member)
+
+  var crew = shift.crew
+  crew.withdraw(id)
+  db.shifts.put(day, Shift { ..shift, crew })
+}
+
+fn explain(obstacle: Obstacle) -> Text {
+  match obstacle {
+    :lead_taken => "Someone else has already taken the lead."
+    :lock_full(lock) => "The last place at lock {lock} has been taken."
+    :mentor_absent => "That mentor isn't keeping any locks on this shift."
+    :mentor_busy => "That mentor already has a trainee on this shift."
+  }
+}

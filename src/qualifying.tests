@@ -1,0 +1,35 @@
+import server/scenarios { wait }
+import ./account { signed_in }
+import ./crew { keeping }
+import ./main { play }
+import ./team { volunteer }
+
+with scenarios
+
+test "not even a lead can grant a qualification" {
+  play(() => {
+    (lee, tia) = (volunteer("lee", [:lead]), volunteer("tia", []))
+    expect lee.client.send(Server.qualifying.set(tia.id, :keeper, true)) fails e
+      and e.kind is :forbidden
+    expect lee.client.send(Server.qualifying.set(lee.id, :mentor, true)) fails e
+      and e.kind is :forbidden
+  })
+}
+
+test "losing a qualification frees just the coming places that needed it" {
+  play(() => {
+    (mo, tia) = (volunteer("mo", [:mentor, :lead]), volunteer("tia", []))
+    for day in [1, 6] { mo.sign_up(keeping(3, 5), day) }
+    mo.sign_up(:lead, day: 7)
+    tia.sign_up(:trainee(mo.id))
+    wait(8h)
+    coordinator = signed_in("admin")
+
+    coordinator.send(Server.qualifying.set(mo.id, :mentor, false))
+    expect tia.place() is some(:waiting) and mo.place(day: 7) is some(:lead)
+    coordinator.send(Server.qualifying.set(mo.id, :lead, false))
+    expect mo.place(day: 7) is none and mo.place() == keeping(3, 5)
+    coordinator.send(Server.qualifying.set(mo.id, :keeper, false))
+    expect mo.place() is none and mo.place(day: 1) == keeping(3, 5)
+  })
+}

@@ -1,0 +1,61 @@
+// What every volunteer can read of the roster.
+import time { Date }
+import server/backend { Now, User }
+import ../share/flight { runs }
+import ./access
+import ./calendar { Timing }
+import ./cover { Cover }
+import ./crew { Crew, Place }
+import ./state { State }
+
+// Someone on a shift. `partner` is the name of a trainee's mentor, or of a mentor's trainee.
+pub data Member { key id: Text, name: Text, place: Place, partner: Text?, is_mentor: Bool }
+
+pub data Roster {
+  day: Date,
+  timing: Timing,
+  members: List<Member>,
+  cover: Cover,
+  mine: Member?,
+  offers: List<Place>,  // the other places that this user could take now
+  is_keeper: Bool,
+  is_coordinator: Bool,
+}
+
+export query shift(user: User, db: State, now: Now, day: Date?) -> Roster {
+  shown_day = day else calendar.next_shift(now)
+  crew = db.shift(shown_day).crew
+  Roster {
+    day: shown_day,
+    timing: calendar.timing(shown_day, now),
+    members: crew.places.keys().filter_map(id => member(db, crew, id)),
+    cover: Cover(crew),
+    mine: member(db, crew, user.id),
+    offers: if calendar.timing(shown_day, now) is :open { offers(db, crew, user.id) } else { [] },
+    is_keeper: db.qualifications_of(user.id).is_keeper,
+    is_coordinator: access.is_coordinator(user.role),
+  }
+}
+
+pub fn member(db: State, crew: Crew, id: Str) -> Member? {
+  place = try crew.places.get(id)
+  partner_id = if place is :trainee(mentor_id) { some(copy mentor_id) } else { crew.trainee_of(id) }
+  Member {
+    id,
+    name: access.name_of(db, id),
+    place,
+    partner: partner_id.map(it => access.name_of(db, it)),
+    is_mentor: db.qualifications_of(id).is_mentor,
+  }
+}
+
+fn offers(db: State, crew: Crew, id: Str) -> List<Place> {
+  var places: List<Place> = [:lead, :waiting]
+  places += runs.map(run => Place.keeper(run))
+  places += crew.places.keys().map(mentor_id => Place.trainee(mentor_id))
+  places.filter(place => {
+    crew.places.get(id) != place
+      and access.place_refusal(db, id, place) is none
+      and crew.obstacle(id, place) is none
+  })
+}
