@@ -9,7 +9,7 @@ import server/password_reset
 import ./access
 import ./account { UserName }
 import ./account_mail
-import ./roles
+import ./places
 import ./roles { Role }
 import ./state { database, State, Volunteer }
 
@@ -77,16 +77,18 @@ export mutation set_role(staff: Staff, edit _db: State, edit tx: Tx, id: Text, r
   members.set_role(edit tx, id, role.rank(), members.as_staff(staff), database)
 }
 
-// For someone who has left. They're signed out and can't sign in, and their rows stay.
+// For someone who has left. They're signed out and can't sign in, and their coming places are
+// freed.
 export mutation set_disabled(
   staff: Staff,
-  edit _db: State,
+  edit db: State,
   edit tx: Tx,
   id: Text,
   is_disabled: Bool,
 ) {
   if is_disabled {
     members.disable(edit tx, id, members.as_staff(staff), database)
+    places.withdraw_from_coming_shifts(edit db, id, tx.now)
   } else {
     members.enable(edit tx, id, members.as_staff(staff), database)
   }

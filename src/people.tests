@@ -1,10 +1,12 @@
 import test_tabs { open_tab }
 import server/scenarios { TestClient, anonymous, checkpoint }
 import ./account { mailed_code, signed_in }
+import ./crew { keeping }
 import ./main { play }
 import ./people
 import ./reset
 import ./roles { Role }
+import ./team { volunteer }
 
 // Returns someone whom the coordinator has invited, and their account's id.
 pub fn invited(name: Str, role: Role = :volunteer) -> (TestClient, Text) {
@@ -54,5 +56,15 @@ test "a coordinator can disable another, even the first, but not themselves" wit
     ann.send(Server.people.set_disabled(id_of(ann, "admin"), true))
     expect first.send(Server.people.list()) fails e and e.kind is :signed_out
     expect ann.send(Server.people.set_disabled(ann_id, true)) fails e and e.kind is :forbidden
+  })
+}
+
+test "closing a mentor's account frees their locks, and their trainee waits" with scenarios {
+  play(() => {
+    (mo, tia) = (volunteer("mo", [:mentor]), volunteer("tia", []))
+    mo.sign_up(keeping(1, 2))
+    tia.sign_up(:trainee(mo.id))
+    signed_in("admin").send(Server.people.set_disabled(mo.id, true))
+    expect tia.place() is some(:waiting) and tia.roster().cover.bare_locks.size == 9
   })
 }

@@ -39,3 +39,13 @@ fn explain(obstacle: Obstacle) -> Text {
     :mentor_busy => "That mentor already has a trainee on this shift."
   }
 }
+
+// For someone who is leaving the flight. The shifts that they've worked keep their name.
+pub fn withdraw_from_coming_shifts(edit db: State, id: Str, now: Moment) {
+  for day in db.coming_days(now) {
+    shift = db.shift(day)
+    var crew = shift.crew
+    crew.withdraw(id)
+    if shift.crew.places.has(id) { db.shifts.put(day, Shift { ..shift, crew }) }
+  }
+}
