@@ -1,7 +1,7 @@
 # Notes
 
 ## Open questions
-- **May the coordinator take someone off a shift?** The brief only says that volunteers change their own places. People ring in sick, so the coordinator may take anyone off, but can't sign anyone up or move them.
+- **May the coordinator take someone off a shift?** The brief only says that volunteers change their own places. People ring in sick, so the coordinator may take anyone off, but can't sign a real person up or move them.
 - **Does a waiting trainee get the next mentor automatically?** No, since one volunteer's sign-up would then change another's place. The trainee is shown who is free and chooses, so being on the list gives no priority.
 - **May the lead also keep a lock?** No. The lead walks the flight, so a covered shift takes at least six people.
 - **What happens to someone's places when they lose a qualification or leave?** They lose the coming places that depended on it, so that no shift reads as covered on their account.
@@ -32,3 +32,4 @@ The roster:
 - Taking a second place on a shift gives up the first. If the second is refused, the first is kept.
 - A trainee goes along when their mentor moves to other locks, and goes to the waiting list if the mentor takes the lead.
 - A trainee who qualifies keeps the training places that they had, but can't take new ones.
+- The sample fills only the shifts that nobody has signed up for. Once it's removed, shifts that have ended show its people as “Sample volunteer”.

@@ -10,8 +10,8 @@ import ./state { Shift, State }
 
 pub fn is_coordinator(rank: Int) -> Bool { roles.with_rank(rank) is :coordinator }
 
-// Every volunteer may know every other's name.
-pub fn name_of(db: State, id: Str) -> Text { db.volunteers.get(id)?.name else "" }
+// Every volunteer may know every other's name. Only the sample's are ever removed after a shift.
+pub fn name_of(db: State, id: Str) -> Text { db.volunteers.get(id)?.name else "Sample volunteer" }
 
 // Returns a shift that may still be changed.
 pub fn open_shift(db: State, day: Date, now: Moment) -> Shift {

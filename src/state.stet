@@ -15,6 +15,11 @@ pub type UserName = Text
 
 pub data Volunteer { name: UserName, qualifications: Qualifications = Qualifications {} }
 
+// No account's id begins with this.
+pub const sample_prefix = "sample-"
+
+pub fn is_sample(id: Str) -> Bool { id.starts_with(sample_prefix) }
+
 pub data Shift { crew: Crew = Crew {} } where crew.is_sound()
 
 pub type State {
@@ -86,7 +91,7 @@ pub State is saved_state.Stored {
 }
 
 // Someone else's place can only change if they're a trainee who has lost their mentor, or if the
-// coordinator takes them off.
+// coordinator takes them off. The coordinator can sign up nobody else but a sample volunteer.
 fn State.leaves_others_alone(
   self,
   before: Crew,
@@ -95,7 +100,10 @@ fn State.leaves_others_alone(
   is_coordinator: Bool,
 ) -> Bool {
   after = @shift(day).crew
-  adds_nobody_else = after.places.all((id, _) => id == user_id or before.places.has(id))
+  adds_nobody_else = after.places.all((id, _) => {
+    id == user_id or before.places.has(id) or (is_coordinator and is_sample(id))
+  })
+
   adds_nobody_else and before.places.all((id, old_place) => {
     if id == user_id { return true }
     new_place = after.places.get(id) else return is_coordinator

@@ -1,0 +1,112 @@
+// Invented volunteers and a fortnight of their shifts, for the coordinator to try the roster with.
+// They have no accounts, so nobody can sign in as one of them.
+import calls
+import server/backend { Staff, Tx }
+import ../share/flight { Lock, Run }
+import ../share/qualifications { Qualification, Qualifications }
+import ./calendar
+import ./crew { Crew, Place }
+import ./places
+import ./state { is_sample, sample_prefix, Shift, State, Volunteer }
+
+table Sample | full_name: Str   | is_keeper: Bool | is_mentor: Bool | is_lead: Bool {
+  marjorie   | "Marjorie Oakes" | true            | true            | true
+  dev        | "Dev Patel"      | true            | false           | true
+  hilary     | "Hilary Stroud"  | true            | false           | true
+  alun       | "Alun Pryce"     | true            | true            | false
+  bea        | "Bea Okafor"     | true            | true            | false
+  colin      | "Colin Tranter"  | true            | false           | false
+  edie       | "Edie Marsh"     | true            | false           | false
+  farid      | "Farid Haddad"   | true            | false           | false
+  gwen       | "Gwen Lister"    | true            | false           | false
+  ivor       | "Ivor Bell"      | true            | false           | false
+  jun        | "Jun Takeda"     | false           | false           | false
+  kit        | "Kit Sorrell"    | false           | false           | false
+  nia        | "Nia Campbell"   | false           | false           | false
+}
+
+fn Sample.id(self) -> Text { "{sample_prefix}{@name}" }
+
+fn Sample.volunteer(self) -> Volunteer {
+  Volunteer {
+    name: @full_name,
+    qualifications: Qualifications {
+      is_keeper: @is_keeper,
+      is_mentor: @is_mentor,
+      is_lead: @is_lead,
+    },
+  }
+}
+
+data SignUp { who: Sample, place: Place }
+
+fn leads(who: Sample) -> SignUp { SignUp { who, place: :lead } }
+fn waits(who: Sample) -> SignUp { SignUp { who, place: :waiting } }
+fn joins(who: Sample, mentor: Sample) -> SignUp { SignUp { who, place: :trainee(mentor.id()) } }
+
+fn keeps(who: Sample, first: Lock, last: Lock) -> SignUp {
+  SignUp { who, place: :keeper(Run { first, last }) }
+}
+
+// The sample's week. On Saturday, everyone has chosen the locks by the café.
+fn sign_ups(weekday: Int) -> List<SignUp> {
+  match weekday {
+    1 => [
+      leads(:marjorie), keeps(:colin, 1, 2), keeps(:alun, 3, 5), keeps(:edie, 5, 6),
+      keeps(:ivor, 9, 9), joins(:jun, :alun), waits(:kit),
+    ]
+    2 => [
+      leads(:dev), keeps(:gwen, 1, 2), keeps(:farid, 3, 4), keeps(:bea, 5, 6),
+      keeps(:hilary, 7, 8), keeps(:ivor, 9, 9), joins(:nia, :bea),
+    ]
+    3 => [keeps(:alun, 1, 2), keeps(:edie, 4, 6)]
+    4 => [
+      keeps(:colin, 1, 2), keeps(:bea, 3, 5), keeps(:gwen, 6, 6), keeps(:farid, 7, 7),
+      keeps(:ivor, 8, 9),
+    ]
+    5 => [
+      leads(:hilary), keeps(:marjorie, 3, 4), keeps(:edie, 5, 6), keeps(:dev, 7, 8),
+      keeps(:alun, 9, 9), joins(:kit, :marjorie),
+    ]
+    6 => [
+      leads(:dev), keeps(:bea, 3, 4), keeps(:colin, 4, 4), keeps(:edie, 5, 5),
+      keeps(:farid, 5, 6), keeps(:gwen, 6, 6),
+    ]
+    else => [
+      leads(:marjorie), keeps(:alun, 1, 2), keeps(:gwen, 3, 5), keeps(:colin, 4, 6),
+      keeps(:bea, 7, 8), keeps(:hilary, 8, 9), joins(:jun, :alun), joins(:nia, :bea),
+    ]
+  }
+}
+
+export query is_loaded(_: Staff, db: State) -> Bool { has_sample(db) }
+
+fn has_sample(db: State) -> Bool { db.volunteers.all().keys().any(id => is_sample(id)) }
+
+// A shift that a real volunteer has signed up for is left as it is.
+export mutation load(_: Staff, edit db: State, edit tx: Tx) {
+  if has_sample(db) {
+    fail calls.invalid("The sample volunteers are already here.")
+  }
+
+  for who in Sample.all { db.volunteers.put(who.id(), who.volunteer()) }
+  for day in calendar.fortnight(tx.now) {
+    shift = db.shift(day)
+    if shift.crew.places.is_empty() {
+      db.shifts.put(day, Shift { ..shift, crew: sample_crew(day.weekday()) })
+    }
+  }
+}
+
+fn sample_crew(weekday: Int) -> Crew {
+  claim every id, _ in result.places { is_sample(id) }
+
+  Crew { places: Map.of(sign_ups(weekday), it => (it.who.id(), it.place)) }
+}
+
+export mutation remove(_: Staff, edit db: State, edit tx: Tx) {
+  for who in Sample.all {
+    places.withdraw_from_coming_shifts(edit db, who.id(), tx.now)
+    db.volunteers.remove(who.id())
+  }
+}
