@@ -1,4 +1,7 @@
 // What the screens share.
+import icons { Icon }
+import router
+import ../../src/account
 import ./sign_in { SignInAgain }
 
 // Goes around every screen.
@@ -6,13 +9,54 @@ pub view Layout(children: view()) {
   <title>"The Tansy Hill Flight"</title>
   if Server.session_ended { <SignInAgain/> }
 
-  // Put any header in here too. An invisible screen keeps its typing and its scroll position.
-  <div class.signed-out={Server.session_ended}>
-    <main class="flow narrow">children()</main>
-  </div>
+  // An invisible screen keeps its typing and its scroll position.
+  <div class.signed-out={Server.session_ended}>children()</div>
 
   // The last title wins, and the screen's may be private.
   if Server.session_ended { <title>"Sign in again"</title> }
+}
+
+// Goes around the screens that a visitor can reach.
+pub view Porch(children: view()) in Layout {
+  <main class="flow narrow">
+    <div class="masthead">
+      <p class="nameplate">"The Tansy Hill Flight"</p>
+      <p>"The volunteer lock keepers' roster"</p>
+    </div>
+    children()
+  </main>
+}
+
+// Goes around the screens that need an account.
+pub view Shell(children: view()) in Layout {
+  live me = await Server.account.me()
+  live section = router.segments().first() else ""
+
+  task live { await Server.follow_changes() }
+
+  <div class="shell">
+    <header>
+      <a class="brand nameplate" href="/">"The Tansy Hill Flight"</a>
+      <nav>
+        <a href="/" aria-current={if @section == "" { "page" }}>
+          <Icon name={icons.newspaper}/>"Roster"
+        </a>
+        if @me.is_coordinator {
+          <a href="/people" aria-current={if @section == "people" { "page" }}>
+            <Icon name={icons.users}/>"People"
+          </a>
+        }
+        <a href="/account" aria-current={if @section == "account" { "page" }}>
+          <Icon name={icons.circle_user}/>"Account"
+        </a>
+      </nav>
+      <div class="row">
+        <span class="muted wide-only">{@me.name}</span>
+        <button class="ghost small" on.click={Server.sign_out("/")}>"Sign out"</button>
+      </div>
+    </header>
+    <main class="flow">children()</main>
+  </div>
 }
 
 // An input and its label. If what's typed is refused, Stet puts the reason after the label, inside

@@ -1,12 +1,34 @@
-// The front page.
-import ../../src/account
-import ./layout { Layout }
+// The front page, which is about one shift: the next, unless the address names a day.
+import icons { Icon }
+import time { Date }
+import ../../share/days { long_day }
+import ../../src/roster
+import ./headline { Headline }
+import ./layout { Shell }
 
-view FrontPage() at "/" in Layout {
-  live me = await Server.account.me()
+view FrontPage(day: Date? = none) at "/" in Shell {
+  live shift = await Server.roster.shift(day)
 
-  <header>
-    <h1><a href="/account">{@me.name}</a></h1>
-    <button on.click={Server.sign_out("/")}>"Sign out"</button>
-  </header>
+  <title>"{long_day(@shift.day)} · The Tansy Hill Flight"</title>
+  <article class="story" key={@shift.day}>
+    <header>
+      <Headline shift={@shift}/>
+      <DayLinks day={@shift.day}/>
+    </header>
+  </article>
+}
+
+view DayLinks(day: Date) {
+  <nav class="day-links" aria-label="Other days">
+    if day.plus_days(-1) is some(before) {
+      <a class="button ghost icon" href="/?day={before}" aria-label="The day before">
+        <Icon name={icons.chevron_left}/>
+      </a>
+    }
+    if day.plus_days(1) is some(after) {
+      <a class="button ghost icon" href="/?day={after}" aria-label="The day after">
+        <Icon name={icons.chevron_right}/>
+      </a>
+    }
+  </nav>
 }

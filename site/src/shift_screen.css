@@ -1,0 +1,3 @@
+.story { display: grid; grid-template-columns: minmax(0, 1fr); gap: 1rem }
+.story > header { display: flex; align-items: start; justify-content: space-between; gap: .5rem }
+.day-links { display: flex }
