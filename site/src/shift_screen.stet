@@ -4,6 +4,7 @@ import time { Date }
 import ../../share/days { long_day }
 import ../../src/roster
 import ./headline { Headline }
+import ./hill { Hill }
 import ./layout { Shell }
 
 view FrontPage(day: Date? = none) at "/" in Shell {
@@ -15,6 +16,7 @@ view FrontPage(day: Date? = none) at "/" in Shell {
       <Headline shift={@shift}/>
       <DayLinks day={@shift.day}/>
     </header>
+    <Hill shift={@shift}/>
   </article>
 }
 

@@ -1,0 +1,135 @@
+// The cross-section of one shift, with names above the chambers and walking times between them.
+import icons { Icon }
+import ../../share/flight { lock_name, locks, walk_minutes, Lock, Run }
+import ../../src/roster { Member, Roster }
+import ./hill_shape {
+  across, down, height, lock_x, place_tags, pound_middle, tag_height, water_y, width, Tag,
+}
+import ./scenery { Scenery }
+
+// A run, and its keeper unless one is wanted.
+data Post { run: Run, keeper: Member? }
+
+fn posts_of(shift: Roster) -> List<Post> {
+  var posts = shift.cover.wanted_runs.map(run => Post { run, keeper: none })
+  for member in shift.members {
+    if member.place is :keeper(run) { posts.push(Post { run, keeper: member }) }
+  }
+
+  posts.sorted_by(post => (post.run.first, post.run.last))
+}
+
+pub fn keepers_at(shift: Roster, lock: Lock) -> Text {
+  keepers = shift.members.filter(member => member.place is :keeper(run) and run.has(lock))
+  names = keepers.map(it => if it.partner is some(trainee) {
+    "{it.name} (with {trainee})"
+  } else {
+    copy it.name
+  })
+
+  if names.is_empty() { "No keeper" } else { names.join(" and ") }
+}
+
+pub view Hill(shift: Roster) {
+  live posts = posts_of(shift)
+  live tags = place_tags(@posts.map(post => post.run))
+
+  <figure>
+    <div class="hill">
+      <LeadTag shift={shift}/>
+      <div class="drawing">
+        <svg viewBox="0 0 {width} {height}" aria-hidden="true">
+          <Scenery bare_locks={shift.cover.bare_locks}/>
+          for i, tag in @tags key i { <Pointers tag={tag}/> }
+        </svg>
+        for i, tag in @tags key i {
+          <NameTag shift={shift} tag={tag} keeper={@posts[i].keeper}/>
+        }
+      </div>
+      <ol aria-label="The locks, from the bottom of the hill">
+        for lock in locks { <LockLabel shift={shift} lock={lock}/> }
+      </ol>
+    </div>
+    <figcaption>
+      "Times are walks along the towpath. The boat stops below the first lock with no keeper."
+    </figcaption>
+  </figure>
+}
+
+// The lines from a name down to each of its chambers.
+view Pointers(tag: Tag) {
+  for lock in tag.run.locks() {
+    x = lock_x(lock) + (if tag.is_raised { -10 } else { 0 })
+    <path class="pointer" d="M{x} {tag.top + tag_height} V{water_y(lock) - 18} m-3 -4 l3 4 l3 -4"/>
+  }
+}
+
+view NameTag(shift: Roster, tag: Tag, keeper: Member?) {
+  <div
+    class="slot"
+    data-run={tag.run.label()}
+    style.left="{across(tag.left())}%"
+    style.top="{down(tag.top)}%"
+    style.width="{across(tag.right() - tag.left())}%"
+    style.height="{down(tag_height)}%"
+  >
+    if keeper is some(member) {
+      <p class="tag" class.mine={member.id == shift.mine?.id} title={member.name}>
+        <strong class="wide">{member.name}</strong>
+        <strong class="compact">{initials(member.name)}</strong>
+        if member.partner is some(trainee) { <small class="wide">"with {trainee}"</small> }
+      </p>
+    } else {
+      <p class="tag wanted">
+        <strong class="wide">"Keeper wanted"</strong><strong class="compact">"?"</strong>
+      </p>
+    }
+  </div>
+}
+
+view LeadTag(shift: Roster) {
+  <div class="lead">
+    <Icon name={icons.flag}/>
+    if shift.members.first_where(member => member.place is :lead) is some(lead) {
+      <p class="tag" class.mine={lead.id == shift.mine?.id}>
+        <strong>{lead.name}</strong><small>"leads the shift"</small>
+      </p>
+    } else {
+      <p class="tag wanted"><strong>"Lead wanted"</strong></p>
+    }
+  </div>
+}
+
+view LockLabel(shift: Roster, lock: Lock) {
+  <li class.bare={shift.cover.bare_locks.has(lock)}>
+    <span class="lock" style.left="{across(lock_x(lock))}%" style.top="{down(water_y(lock) + 44)}%">
+      <b>"{lock}"</b>
+      {lock_name(lock)}
+    </span>
+    <span class="keepers compact">{keepers_at(shift, lock)}</span>
+    if Lock.of(lock + 1) is some(next) {
+      <span
+        class="walk"
+        style.left="{across(pound_middle(lock) - 7)}%"
+        style.top="{down(water_y(lock) - 35)}%"
+      >
+        "{walk_minutes(lock, next)} min"
+      </span>
+    }
+  </li>
+}
+
+fn initials(name: Str) -> Text {
+  var letters = "", is_word_start = true
+  for letter in name.chars {
+    if is_word_start and not letter.is_space() and letters.char_count() < 2 {
+      letters.push_char(letter)
+    }
+
+    is_word_start = letter.is_space()
+  }
+
+  letters
+}
+
+expect initials(" Éva  Bell Jones") == "ÉB"

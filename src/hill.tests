@@ -1,0 +1,47 @@
+import test_tabs { css, BrowserTab }
+import server/scenarios
+import ../share/flight { locks }
+import ./account { signed_in }
+import ./main { play }
+import ./sample { load_sample }
+
+with scenarios
+
+fn written_over(tab: BrowserTab, run: Str) -> List<Text> {
+  tab.texts(css("[data-run='{run}'] .wide"))
+}
+
+fn drained_chambers(tab: BrowserTab) -> List<Int> {
+  locks.filter(lock => tab.count(css(".chamber.bare[data-lock='{lock}']")) == 1).map(it => Int(it))
+}
+
+test "the hill has each name over its locks, the walks, and a boat below the gap" with test_tabs {
+  play(() => {
+    load_sample()
+    tab = signed_in("admin").open_tab("/")
+    expect tab.texts(css(".lead strong")) == ["Marjorie Oakes"] and tab.count(css(".slot")) == 5
+    expect written_over(tab, "Locks 1–2") == ["Colin Tranter"]
+    expect written_over(tab, "Locks 3–5") == ["Alun Pryce", "with Jun Takeda"]
+    expect written_over(tab, "Locks 5–6") == ["Edie Marsh"]
+    expect written_over(tab, "Locks 7–8") == ["Keeper wanted"]
+    expect written_over(tab, "Lock 9") == ["Ivor Bell"]
+    expect tab.texts(css(".walk")) == [6, 8, 2, 1, 2, 9, 4, 3].map(it => "{it} min")
+    expect drained_chambers(tab) == [7, 8] and tab.attribute(css(".boat"), "data-pound") == "6"
+
+    tab.click("The day after")
+    expect drained_chambers(tab).is_empty() and tab.attribute(css(".boat"), "data-pound") == "9"
+    tab.click("The day after")
+    expect tab.texts(css(".lead strong")) == ["Lead wanted"]
+  })
+}
+
+test "on a phone, the hill has initials, and the names are listed under it" with test_tabs {
+  play(() => {
+    load_sample()
+    tab = signed_in("admin").open_tab("/")
+    tab.resize(390, 800)
+    expect tab.texts(css(".slot .compact")) == ["CT", "AP", "EM", "?", "IB"]
+    expect tab.texts(css(".keepers"))[4..7]
+      == ["Alun Pryce (with Jun Takeda) and Edie Marsh", "Edie Marsh", "No keeper"]
+  })
+}
