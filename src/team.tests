@@ -1,5 +1,6 @@
 // Volunteers for the scenes, and what they most often do.
 import calls { ExportCall, Seen }
+import test_tabs { BrowserTab }
 import server/scenarios { TestClient }
 import ../share/qualifications { Qualification }
 import ./account { signed_in }
@@ -39,3 +40,5 @@ pub fn first_sign_up(place: Place) -> ExportCall<()> {
 }
 
 pub fn Actor.place(self, day: Int = 6) -> Place? { @roster(day).mine?.place }
+
+pub fn Actor.open(self, day: Int = 6) -> BrowserTab { @client.open_tab("/?day={march(day)}") }

@@ -16,10 +16,13 @@ ol { margin: 0; padding: 0; list-style: none }
 .tag small { overflow: hidden; color: inherit; font-size: .88em; text-overflow: ellipsis; white-space: nowrap }
 .tag.mine { background: var(--highlight) }
 .tag.wanted { border: 1.5px dashed; background: var(--gap-tint); color: var(--gap-color) }
+button.wanted small { text-decoration: underline }
+button.wanted:hover { background: var(--gap-color); color: var(--background) }
 .lead { display: flex; align-items: center; gap: .6em }
 .lead .tag { width: auto; min-width: 10em; max-width: 16em; padding-inline: 1em }
 .lock { font-family: var(--font-heading) }
 .lock b { font-family: var(--font-sans); font-size: 1.15em }
+.lock u { text-decoration: underline dotted; text-underline-offset: .2em }
 .bare .lock, .bare .keepers { color: var(--gap-color) }
 .walk { font-family: var(--font-heading); font-style: italic; white-space: nowrap }
 

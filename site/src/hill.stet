@@ -5,6 +5,8 @@ import ../../src/roster { Member, Roster }
 import ./hill_shape {
   across, down, height, lock_x, place_tags, pound_middle, tag_height, water_y, width, Tag,
 }
+import ./lock_dialog { LockDialog }
+import ./place_buttons { claim_label, PlaceButton }
 import ./scenery { Scenery }
 
 // A run, and its keeper unless one is wanted.
@@ -33,6 +35,7 @@ pub fn keepers_at(shift: Roster, lock: Lock) -> Text {
 pub view Hill(shift: Roster) {
   live posts = posts_of(shift)
   live tags = place_tags(@posts.map(post => post.run))
+  var chosen: Lock? = none
 
   <figure>
     <div class="hill">
@@ -42,18 +45,23 @@ pub view Hill(shift: Roster) {
           <Scenery bare_locks={shift.cover.bare_locks}/>
           for i, tag in @tags key i { <Pointers tag={tag}/> }
         </svg>
-        for i, tag in @tags key i {
+        for i, tag in @tags key @posts[i].keeper?.id else tag.run.label() {
           <NameTag shift={shift} tag={tag} keeper={@posts[i].keeper}/>
         }
       </div>
       <ol aria-label="The locks, from the bottom of the hill">
-        for lock in locks { <LockLabel shift={shift} lock={lock}/> }
+        for lock in locks {
+          <LockLabel shift={shift} lock={lock} on.choose={@chosen = lock}/>
+        }
       </ol>
     </div>
     <figcaption>
       "Times are walks along the towpath. The boat stops below the first lock with no keeper."
     </figcaption>
   </figure>
+  if @chosen is some(chosen) {
+    <LockDialog shift={shift} lock={chosen} on.close={@chosen = none}/>
+  }
 }
 
 // The lines from a name down to each of its chambers.
@@ -79,9 +87,23 @@ view NameTag(shift: Roster, tag: Tag, keeper: Member?) {
         <strong class="compact">{initials(member.name)}</strong>
         if member.partner is some(trainee) { <small class="wide">"with {trainee}"</small> }
       </p>
+    } else if shift.offers.has(:keeper(tag.run)) {
+      <PlaceButton
+        shift={shift}
+        place={:keeper(tag.run)}
+        class="tag wanted"
+        aria-label="Keeper wanted: {claim_label(shift, tag.run)}"
+      >
+        <strong class="wide">"Keeper wanted"</strong>
+        <small class="wide">{claim_label(shift, tag.run)}</small>
+        <strong class="compact">"+"</strong>
+      </PlaceButton>
     } else {
       <p class="tag wanted">
-        <strong class="wide">"Keeper wanted"</strong><strong class="compact">"?"</strong>
+        <strong class="wide">
+          if shift.timing is :open { "Keeper wanted" } else { "No keeper" }
+        </strong>
+        <strong class="compact">"?"</strong>
       </p>
     }
   </div>
@@ -94,18 +116,37 @@ view LeadTag(shift: Roster) {
       <p class="tag" class.mine={lead.id == shift.mine?.id}>
         <strong>{lead.name}</strong><small>"leads the shift"</small>
       </p>
+    } else if shift.offers.has(:lead) {
+      <PlaceButton
+        shift={shift}
+        place={:lead}
+        class="tag wanted"
+        aria-label="Lead wanted: Take the lead"
+      >
+        <strong>"Lead wanted"</strong><small>"Take the lead"</small>
+      </PlaceButton>
     } else {
-      <p class="tag wanted"><strong>"Lead wanted"</strong></p>
+      <p class="tag wanted">
+        <strong>
+          if shift.timing is :open { "Lead wanted" } else { "No lead" }
+        </strong>
+      </p>
     }
   </div>
 }
 
-view LockLabel(shift: Roster, lock: Lock) {
+view LockLabel(shift: Roster, lock: Lock, on.choose) {
   <li class.bare={shift.cover.bare_locks.has(lock)}>
-    <span class="lock" style.left="{across(lock_x(lock))}%" style.top="{down(water_y(lock) + 44)}%">
+    <button
+      class="lock ghost"
+      aria-label="Lock {lock}, {lock_name(lock)}"
+      style.left="{across(lock_x(lock))}%"
+      style.top="{down(water_y(lock) + 44)}%"
+      on.click={on.choose()}
+    >
       <b>"{lock}"</b>
-      {lock_name(lock)}
-    </span>
+      <u>{lock_name(lock)}</u>
+    </button>
     <span class="keepers compact">{keepers_at(shift, lock)}</span>
     if Lock.of(lock + 1) is some(next) {
       <span

@@ -3,9 +3,11 @@ import icons { Icon }
 import time { Date }
 import ../../share/days { long_day }
 import ../../src/roster
+import ./crew_lists { CrewList, Trainees }
 import ./headline { Headline }
 import ./hill { Hill }
 import ./layout { Shell }
+import ./your_place { YourPlace }
 
 view FrontPage(day: Date? = none) at "/" in Shell {
   live shift = await Server.roster.shift(day)
@@ -17,6 +19,11 @@ view FrontPage(day: Date? = none) at "/" in Shell {
       <DayLinks day={@shift.day}/>
     </header>
     <Hill shift={@shift}/>
+    <div class="columns">
+      <YourPlace shift={@shift}/>
+      <CrewList shift={@shift}/>
+      <Trainees shift={@shift}/>
+    </div>
   </article>
 }
 

@@ -1,0 +1,73 @@
+// The buttons that take and give up places. Each passes on what the person was looking at, so a
+// screen that's out of date can't cost anyone a place unawares.
+import calls
+import widgets/dialog
+import widgets/toasts
+import ../../share/days { long_day }
+import ../../share/flight { Run }
+import ../../src/crew { Place }
+import ../../src/places
+import ../../src/roster { Member, Roster }
+
+// Gives "Claim locks 7–8", or "Move to locks 7–8" for someone who already has a place.
+pub fn claim_label(shift: Roster, run: Run) -> Text {
+  verb = if shift.mine is none { "Claim" } else { "Move to" }
+  "{verb} {run.label().lower_ascii()}"
+}
+
+fn trainee_warning(member: Member) -> Text {
+  if member.place is :keeper(_) and member.partner is some(trainee) {
+    return "{trainee} will move to the waiting list."
+  }
+
+  ""
+}
+
+pub view PlaceButton(shift: Roster, place: Place, children: view(), ...button) {
+  live decision = calls.deciding_on(shift.mine)
+
+  <button
+    on.click={
+      (day, wanted, seen) = (shift.day, copy place, @decision.seen)
+      warning = shift.mine.map(mine => trainee_warning(mine)) else ""
+      if wanted is :lead and not warning.is_empty() {
+        if not await dialog.confirm("Leave your locks to lead?", detail: warning, accept: "Lead") {
+          return
+        }
+      }
+
+      await Server.places.sign_up(day, wanted, seen)
+      toasts.show("Your place on {long_day(day)} is saved.", kind: :success)
+    }
+    ...
+  >
+    children()
+  </button>
+}
+
+// For a volunteer's own place, or for the coordinator to take someone else off.
+pub view WithdrawButton(shift: Roster, member: Member, children: view(), ...button) {
+  live decision = calls.deciding_on(member)
+  live question = if member.id == shift.mine?.id {
+    "Withdraw from {long_day(shift.day)}?"
+  } else {
+    "Take {member.name} off {long_day(shift.day)}?"
+  }
+
+  <button
+    on.click={
+      seen = @decision.seen
+      if await dialog.confirm(
+        @question,
+        detail: trainee_warning(member),
+        accept: "Free the place",
+        is_destructive: true,
+      ) {
+        await Server.places.withdraw(shift.day, seen)
+      }
+    }
+    ...
+  >
+    children()
+  </button>
+}

@@ -1,0 +1,104 @@
+// Taking and giving up places, through the page.
+import test_tabs { css }
+import server/scenarios { becomes_true, wait }
+import ./account { signed_in }
+import ./calendar { march }
+import ./main { play }
+import ./sample { load_sample }
+import ./team { volunteer }
+
+with scenarios
+
+test "a keeper fills the gap from the hill, moves to the café, and withdraws" with test_tabs {
+  play(() => {
+    load_sample()
+    tab = volunteer("ann", [:keeper]).open(day: 1)
+    tab.click("Keeper wanted: Claim locks 7–8")
+    expect tab.is_visible("Covered") and tab.texts(css(".duty")) == ["Keeping locks 7–8"]
+    expect tab.texts(css(".crew .name"))
+      == ["Marjorie Oakes", "Colin Tranter", "Alun Pryce", "Edie Marsh", "ann", "Ivor Bell"]
+
+    tab.click("Lock 5, Teapot")
+    expect tab.is_visible("This lock is full. It has room for 2 keepers.")
+    tab.click("Close")
+    tab.click("Lock 4, Kettle")
+    expect tab.texts(css("dialog li button")) == ["Move to locks 3–4", "Move to lock 4"]
+    tab.click("Move to lock 4")
+    expect tab.is_visible("No keeper at locks 7–8") and not tab.is_visible("Close")
+    expect tab.has_text(css(".your-place"), "you could move to a gap")
+
+    tab.click("Withdraw")
+    tab.click("Free the place")
+    expect tab.is_visible("You aren't on this shift.")
+    expect not tab.is_visible("Take off Ivor Bell")
+  })
+}
+
+test "a trainee waits, joins a mentor, and waits again when the mentor goes to lead"
+    with test_tabs {
+  play(() => {
+    (mo, tia) = (volunteer("mo", [:mentor, :lead]).open(), volunteer("tia", []).open())
+    expect not tia.is_visible("Claim locks 1–2") and not tia.is_visible("Take the lead")
+    tia.click("Join the waiting list")
+    mo.click("Claim locks 1–2")
+    expect becomes_true(15s, () => tia.is_visible("Join mo"))
+    tia.click("Join mo")
+    expect tia.texts(css(".duty")) == ["Training with mo"] and not tia.is_visible("Waiting list")
+
+    mo.reload()
+    mo.click("Take the lead")
+    expect mo.is_visible("tia will move to the waiting list.")
+    mo.click("Lead")
+    expect becomes_true(15s, () => tia.texts(css(".waiting .name")) == ["tia"])
+    expect tia.is_visible("No mentor is keeping locks on this shift.")
+  })
+}
+
+test "of two people who both see the lead as free, the second is told that it's gone"
+    with test_tabs {
+  play(() => {
+    (lee, lou) = (volunteer("lee", [:lead]).open(), volunteer("lou", [:lead]).open())
+    lou.set_network(:late_request(2s))
+    lou.click("Take the lead")
+    lee.click("Take the lead")
+    expect becomes_true(10s, () => lou.is_visible("Someone else has already taken the lead."))
+    expect becomes_true(10s, () => lou.texts(css(".lead strong")) == ["lee"])
+  })
+}
+
+test "a claim is saved with no complaint, whatever the network does" with test_tabs {
+  play(() => {
+    tab = volunteer("ann", [:keeper]).open()
+    tab.set_network(each(:lost_request(1), :lost_reply(1), :repeat(5s)))
+    tab.click("Claim lock 9")
+    wait(45s)
+    expect tab.texts(css(".duty")) == ["Keeping lock 9"]
+    expect not tab.has_text(css("body"), "changed")
+  })
+}
+
+test "a claim that arrives just after the shift has ended is refused" with test_tabs {
+  play(() => {
+    ann = volunteer("ann", [:keeper])
+    wait(march(1).start_of_day() + 17h - 3s - Clock.now())
+    tab = ann.open(day: 1)
+    tab.set_network(:offline)
+    tab.click("Claim lock 9")
+    wait(4s)
+    tab.set_network(:ok)
+    expect becomes_true(15s, () => tab.is_visible("That shift has ended, so it can't be changed."))
+    expect becomes_true(1m, () => not tab.is_visible("Keeper wanted"))
+  })
+}
+
+test "the coordinator takes off a mentor who has rung in sick" with test_tabs {
+  play(() => {
+    load_sample()
+    tab = signed_in("admin").open_tab("/")
+    tab.click("Take off Alun Pryce")
+    expect tab.is_visible("Jun Takeda will move to the waiting list.")
+    tab.click("Free the place")
+    expect tab.is_visible("No keeper at locks 3–4 and 7–8")
+    expect tab.texts(css(".waiting .name")) == ["Jun Takeda", "Kit Sorrell"]
+  })
+}
