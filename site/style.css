@@ -16,9 +16,11 @@
   --leaves: light-dark(#c3d0a5, #3b4a32);
 }
 
-h1, h2 { font-weight: 700 }
+h1, h2, h3 { font-family: var(--font-heading); font-weight: 700 }
 h1 { font-size: 2rem }
-h2 { font-size: 1.35rem }
+h2 { font-size: 1.4rem }
+h3 { font-size: 1.1rem }
+.shell > main { padding-top: 1.1rem }
 .shell > header { border-bottom: 3px double var(--foreground) }
 .nameplate { font: 700 1.35rem/1.1 var(--font-heading) }
 .masthead { padding-block: 2rem 1rem; border-bottom: 3px double; font: italic 1.15rem/1.6 var(--font-heading); text-align: center }

@@ -3,7 +3,7 @@ import server/scenarios { anonymous }
 import server/two_worlds
 import ./account { joined, signed_in }
 import ./main { play }
-import ./people { invited }
+import ./people { id_of, invited }
 import ./team { first_sign_up }
 
 // This fails if a volunteer can see or change what's another's, or use what's only for the
@@ -14,6 +14,7 @@ test "each route keeps users apart" with scenarios {
     :shared("/_calls/account/join"),
     :shared("/_calls/reset/*"),
     :shared("/_calls/roster/*"),
+    :shared("/_calls/fortnight/*"),
   ])
 }
 
@@ -39,6 +40,8 @@ fn set_up_users(name: Str) -> Customer {
   (user, signed_out, admin) = (joined(name), joined("old-{name}"), signed_in("admin"))
   expect signed_out.post("/_calls/sign_out", "").status() == 204
   (leaver, leaver_id) = invited("left-{name}", :coordinator)
+  admin.send(Server.people.invite("Mistake", "mistake-{name}@example.com", :volunteer))
+  admin.send(Server.people.withdraw(id_of(admin, "mistake-{name}")))
   user.send(first_sign_up(:waiting))
   leaver.send(first_sign_up(:waiting))
   Customer {

@@ -4,9 +4,10 @@ import calls { CallError }
 import site
 import ./layout { Porch }
 import ./account_screen
-import ./shift_screen
+import ./my_shifts_screen
 import ./people_screen
 import ./reset_screens
+import ./shift_screen
 import ./sign_in { SignInForm }
 
 // The page's settings, which an ordinary app leaves as they are.

@@ -38,6 +38,7 @@ button.wanted:hover { background: var(--gap-color); color: var(--background) }
 /* Without it, the drawing keeps the initials, and the locks are listed under it. */
 @media (width < 56rem) {
   .wide { display: none }
+  .lead { margin-top: 1rem }
   .slot .tag { height: 100%; padding: 0; border-width: 1px; font-size: 2.8cqw }
   ol { padding-block: .75rem }
   li { display: grid; grid-template-columns: 7rem 1fr; align-items: center; column-gap: .75rem }

@@ -43,6 +43,9 @@ pub view Shell(children: view()) in Layout {
         <a href="/" aria-current={if @section == "" { "page" }}>
           <Icon name={icons.newspaper}/>"Roster"
         </a>
+        <a href="/mine" aria-current={if @section == "mine" { "page" }}>
+          <Icon name={icons.calendar_check}/>"My shifts"
+        </a>
         if @me.is_coordinator {
           <a href="/people" aria-current={if @section == "people" { "page" }}>
             <Icon name={icons.users}/>"People"

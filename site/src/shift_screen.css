@@ -1,4 +1,5 @@
-.story { display: grid; grid-template-columns: minmax(0, 1fr); gap: 1rem }
-.story > header { display: flex; align-items: start; justify-content: space-between; gap: .5rem }
-.day-links { display: flex }
-.columns { --column-width: 17rem; align-items: start; overflow-wrap: anywhere }
+.story { display: grid; grid-template-columns: minmax(0, 1fr) }
+.story > header { position: relative; margin: 0 }
+.day-links { position: absolute; top: -.3rem; right: 0; display: flex }
+.columns { --column-width: 17rem; gap: 2rem; align-items: start; margin-top: 1.5rem; overflow-wrap: anywhere }
+.columns :global(section) { gap: .6rem; padding-top: .5rem; border-top: 3px solid var(--foreground) }

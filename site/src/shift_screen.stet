@@ -2,17 +2,21 @@
 import icons { Icon }
 import time { Date }
 import ../../share/days { long_day }
+import ../../src/fortnight
 import ../../src/roster
 import ./crew_lists { CrewList, Trainees }
 import ./headline { Headline }
 import ./hill { Hill }
 import ./layout { Shell }
+import ./strip { Strip }
 import ./your_place { YourPlace }
 
 view FrontPage(day: Date? = none) at "/" in Shell {
   live shift = await Server.roster.shift(day)
+  live outlooks = await Server.fortnight.outlooks()
 
   <title>"{long_day(@shift.day)} · The Tansy Hill Flight"</title>
+  <Strip outlooks={@outlooks} shown_day={@shift.day}/>
   <article class="story" key={@shift.day}>
     <header>
       <Headline shift={@shift}/>

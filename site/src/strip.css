@@ -1,0 +1,24 @@
+.fortnight { display: grid; grid-template-columns: minmax(0, 1fr); gap: .4rem }
+.fortnight > .row { align-items: baseline; row-gap: 0 }
+h2 { font-size: 1.1rem }
+nav { display: grid; grid-auto-flow: column; grid-auto-columns: minmax(4.9rem, 1fr); gap: 0; overflow-x: auto; border-block: 1px solid var(--foreground) }
+
+.miniature { position: relative; display: grid; align-content: start; gap: .2rem; padding: .4rem .4rem .5rem; color: var(--foreground); font-size: .75rem; line-height: 1.2; text-decoration: none; outline-offset: -2px }
+.miniature + .miniature { border-left: 1px solid var(--border) }
+.miniature:hover, .miniature[aria-current] { background: var(--card) }
+.miniature[aria-current] { box-shadow: inset 0 0 0 2px var(--foreground) }
+.day { font-size: .8rem }
+.you { position: absolute; top: 3.6rem; right: .3rem; padding: 0 .25rem; border: 1px solid; background: var(--highlight); font-size: .7rem; font-weight: 700 }
+.need { color: var(--muted-foreground) }
+.need b { white-space: nowrap }
+.covered .need { color: var(--covered-color); font-weight: 700 }
+.nearly .need { color: var(--gap-color) }
+
+.small-hill { flex: none; width: 4.1rem; height: 2.9rem }
+.earth { fill: var(--earth) }
+.covered .earth { fill: var(--leaves) }
+rect { fill: var(--water) }
+circle { fill: var(--foreground) }
+.flag { fill: var(--foreground); stroke: var(--foreground); stroke-linejoin: round }
+.missing { fill: var(--gap-tint); stroke: var(--gap-color); stroke-width: .8 }
+.nearly .missing { fill: var(--gap-color) }

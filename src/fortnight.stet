@@ -1,0 +1,30 @@
+// The coming fortnight, at a glance.
+import time { Date }
+import server/backend { Now, User }
+import ../share/flight { locks }
+import ./calendar
+import ./cover { Cover }
+import ./roster { Member }
+import ./state { State }
+
+pub data Outlook {
+  key day: Date,
+  is_today: Bool,
+  cover: Cover,
+  keeper_counts: List<Int>,  // for each lock, from the bottom up
+  mine: Member?,
+}
+
+export query outlooks(user: User, db: State, now: Now) -> List<Outlook> {
+  today = calendar.today(now)
+  calendar.fortnight(now).map(day => {
+    crew = db.shift(day).crew
+    Outlook {
+      day,
+      is_today: day == today,
+      cover: Cover(crew),
+      keeper_counts: locks.map(lock => crew.keeper_count(lock)),
+      mine: roster.member(db, crew, user.id),
+    }
+  })
+}
