@@ -3,9 +3,10 @@
 //
 // Nothing here sets a password or an address, since whoever can do that can sign in as anyone, and
 // read what's private to them. People choose their own passwords, by a link that's mailed to them.
-import server/backend { After, Staff, Tx }
+import server/backend { After, Now, Staff, Tx }
 import server/members
 import server/password_reset
+import ../share/qualifications { Qualifications }
 import ./access
 import ./account { UserName }
 import ./account_mail
@@ -27,26 +28,40 @@ pub fn add_first_coordinator() {
   )
 }
 
+pub type Status = active | invited | closed | sample
+
 pub data Person {
   key id: Text,
   name: Text,
   email: Text,
   role: Role,
-  is_invited: Bool,
-  is_disabled: Bool,
-  may_change: Bool,
+  status: Status,
+  qualifications: Qualifications,
+  coming_shifts: Int,
+  may_change: Bool,  // whether they have an account that this coordinator may change
 }
 
-export query list(staff: Staff) -> List<Person> {
-  database.members().list().items.map(member => Person {
-    id: member.id,
-    name: access.name_of(database.state(), member.id),
-    email: member.name,
-    role: roles.with_rank(member.role),
-    is_invited: member.invited,
-    is_disabled: member.disabled,
-    may_change: member.id != staff.id,
+export query list(staff: Staff, now: Now) -> List<Person> {
+  db = database.state()
+  crews = db.coming_days(now).map(day => db.shift(day).crew)
+  db.volunteers.all().keys().map(id => {
+    account = database.members().get(id)
+    Person {
+      id,
+      name: access.name_of(db, id),
+      email: account?.name else "",
+      role: roles.with_rank(account?.role else 0),
+      status: status_of(account),
+      qualifications: db.qualifications_of(id),
+      coming_shifts: crews.count(crew => crew.places.has(id)),
+      may_change: account is not none and id != staff.id,
+    }
   })
+}
+
+fn status_of(account: members.Member?) -> Status {
+  member = account else return :sample
+  if member.disabled { :closed } else if member.invited { :invited } else { :active }
 }
 
 // Adds a member, and mails them a link. Until they've used it, inviting them again sends a new one.
@@ -63,7 +78,10 @@ Invitation is backend.Change {
   fn save(self, staff: Staff, edit db: State, edit tx: Tx) {
     member = password_reset.invite(edit tx, @email, members.as_staff(staff), database)
     members.set_role(edit tx, member.id, @role.rank(), members.as_staff(staff), database)
-    db.volunteers.put(member.id, Volunteer { name: @name })
+    db.volunteers.put(member.id, Volunteer {
+      name: @name,
+      qualifications: db.qualifications_of(member.id),
+    })
   }
 }
 

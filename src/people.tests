@@ -1,5 +1,5 @@
 import test_tabs { open_tab }
-import server/scenarios { TestClient, anonymous, checkpoint }
+import server/scenarios { TestClient, anonymous, checkpoint, wait }
 import ./account { mailed_code, signed_in }
 import ./crew { keeping }
 import ./main { play }
@@ -7,6 +7,7 @@ import ./people
 import ./reset
 import ./roles { Role }
 import ./team { volunteer }
+import ./qualifying
 
 // Returns someone whom the coordinator has invited, and their account's id.
 pub fn invited(name: Str, role: Role = :volunteer) -> (TestClient, Text) {
@@ -33,10 +34,29 @@ test "a coordinator invites another, demotes them, and disables them" with scena
 
     ann = signed_in("ann")
     expect ann.send(Server.people.list()).size == 2
-    office.click("Make ann@example.com volunteer")
+    office.click("Account of ann")
+    office.click("Make a volunteer")
     expect ann.send(Server.people.list()) fails e and e.kind is :forbidden
-    office.click("Disable ann@example.com")
+    office.click("Account of ann")
+    office.click("Close account")
+    office.click("Close it")
     expect ann.send(Server.people.list()) fails e and e.kind is :signed_out
+    office.click("Account of ann")
+    office.click("Reopen account")
+    expect signed_in("ann").send(Server.account.me()).name == "ann"
+  })
+}
+
+test "inviting someone again keeps their qualifications" with scenarios {
+  play(() => {
+    (coordinator, inviting) =
+      (signed_in("admin"), Server.people.invite("ann", "ann@example.com", :volunteer))
+    coordinator.send(inviting)
+    coordinator.send(Server.qualifying.set(id_of(coordinator, "ann"), :keeper, true))
+    wait(1h)
+    coordinator.send(inviting)
+    expect coordinator.send(Server.people.list())
+      .any(it => it.status is :invited and it.qualifications.is_keeper)
   })
 }
 

@@ -1,3 +1,4 @@
+import test_tabs { css }
 import server/scenarios { wait }
 import ./account { signed_in }
 import ./crew { keeping }
@@ -31,5 +32,23 @@ test "losing a qualification frees just the coming places that needed it" {
     expect mo.place(day: 7) is none and mo.place() == keeping(3, 5)
     coordinator.send(Server.qualifying.set(mo.id, :keeper, false))
     expect mo.place() is none and mo.place(day: 1) == keeping(3, 5)
+  })
+}
+
+test "the coordinator qualifies a trainee, and is asked before undoing that" with test_tabs {
+  play(() => {
+    (tia, office) = (volunteer("tia", []), signed_in("admin").open_tab("/people"))
+    office.click("Lead: tia")
+    expect office.texts(css(".toggle[aria-pressed=true]")) == ["Keeper", "Lead"]
+    for day in [1, 2, 3] { tia.sign_up(:lead, day) }
+    office.close()
+    wait(8h)
+
+    evening = signed_in("admin").open_tab("/people")
+    expect evening.texts(css("tbody tr"))[1] == "tia tia@example.com Volunteer Keeper Mentor Lead 2"
+    evening.click("Keeper: tia")
+    expect tia.place(day: 2) is some(:lead)
+    evening.click("Remove it")
+    expect tia.place(day: 2) is none and evening.count(css(".toggle[aria-pressed=true]")) == 0
   })
 }

@@ -79,8 +79,6 @@ fn sign_ups(weekday: Int) -> List<SignUp> {
   }
 }
 
-export query is_loaded(_: Staff, db: State) -> Bool { has_sample(db) }
-
 fn has_sample(db: State) -> Bool { db.volunteers.all().keys().any(id => is_sample(id)) }
 
 // A shift that a real volunteer has signed up for is left as it is.

@@ -1,3 +1,4 @@
+import test_tabs { css }
 import server/scenarios
 import ./account { signed_in }
 import ./crew { keeping }
@@ -20,5 +21,15 @@ test "the sample comes and goes without costing a real volunteer their place" {
     tia.sign_up(:trainee("sample-bea"))
     signed_in("admin").send(Server.sample.remove())
     expect ann.roster().members.map(it => copy it.place) == [keeping(1, 2), Place.waiting]
+  })
+}
+
+test "the coordinator loads and removes the sample from the list of people" with test_tabs {
+  play(() => {
+    office = signed_in("admin").open_tab("/people")
+    office.click("Load the sample")
+    expect office.count(css("tbody tr")) == 14
+    office.click("Remove the sample")
+    expect office.texts(css("tbody strong")) == ["Coordinator"]
   })
 }
