@@ -2,11 +2,12 @@
 // test the user themselves.
 import calls
 import time { Date }
-import server/backend { Tx }
+import server/backend { Tx, User }
+import server/private_rows { Private }
 import ./calendar
-import ./crew { Place }
+import ./crew { Crew, Place }
 import ./roles
-import ./state { Shift, State }
+import ./state { Phone, Shift, State }
 
 pub fn is_coordinator(rank: Int) -> Bool { roles.with_rank(rank) is :coordinator }
 
@@ -41,4 +42,38 @@ pub fn check_may_withdraw(tx: Tx, id: Str) {
   if id != tx.user_id and not is_coordinator(tx.role) {
     fail calls.forbidden("You can only change your own place.")
   }
+}
+
+// ## Phone numbers
+
+pub fn own_phone(db: State, user: User) -> Phone {
+  stored = db.phones.get(user.id) else return ""
+  read_phone(user, stored, Crew {}) else ""
+}
+
+// The numbers that this user may see of a shift's people, by volunteer id.
+pub fn phones_on(db: State, user: User, day: Date, now: Moment) -> Map<Text, Text> {
+  crew = db.shift(day).crew
+  coming_crew = if calendar.timing(day, now) is :ended { Crew {} } else { copy crew }
+  var phones = Map<Text, Text>()
+  for id, _ in crew.places {
+    stored = db.phones.get(id) else continue
+    if read_phone(user, stored, coming_crew) is some(phone) { phones[id] = phone }
+  }
+
+  phones
+}
+
+fn read_phone(user: User, stored: Private<Phone>, crew: Crew) -> Phone? {
+  claim if result is not none and stored.owner != user.id and not is_coordinator(user.role) {
+    crew.places.get(user.id) is some(mine)
+      and crew.places.get(stored.owner) is some(theirs)
+      and (mine is :lead or theirs is :lead)
+  }
+
+  may_see = stored.owner == user.id
+    or is_coordinator(user.role)
+    or (crew.is_led_by(user.id) and crew.places.has(stored.owner))
+    or (crew.is_led_by(stored.owner) and crew.places.has(user.id))
+  if may_see { copy try stored.read(private_rows.read_as(stored.owner)) } else { none }
 }

@@ -2,19 +2,21 @@
 import calls
 import server/backend { Password, Session, User }
 import ../share/joining { anyone_may_join }
+import ../share/qualifications { Qualifications }
 import ./access
 import ./account_mail
 import ./state { database, State, Volunteer }
 
 pub type UserName = state.UserName
 
-pub data Me { id: Text, name: Text, is_coordinator: Bool }
+pub data Me { id: Text, name: Text, is_coordinator: Bool, qualifications: Qualifications }
 
 export query me(user: User, db: State) -> Me {
   Me {
     id: user.id,
     name: access.name_of(db, user.id),
     is_coordinator: access.is_coordinator(user.role),
+    qualifications: db.qualifications_of(user.id),
   }
 }
 

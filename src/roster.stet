@@ -15,6 +15,7 @@ pub data Roster {
   day: Date,
   timing: Timing,
   members: List<Member>,
+  phones: Map<Text, Text>,  // those that this user may see, by volunteer id
   cover: Cover,
   mine: Member?,
   offers: List<Place>,  // the other places that this user could take now
@@ -29,6 +30,7 @@ export query shift(user: User, db: State, now: Now, day: Date?) -> Roster {
     day: shown_day,
     timing: calendar.timing(shown_day, now),
     members: crew.places.keys().filter_map(id => member(db, crew, id)),
+    phones: access.phones_on(db, user, shown_day, now),
     cover: Cover(crew),
     mine: member(db, crew, user.id),
     offers: if calendar.timing(shown_day, now) is :open { offers(db, crew, user.id) } else { [] },

@@ -5,6 +5,7 @@ import ./account
 import ./account_mail
 import ./fortnight
 import ./people
+import ./phones
 import ./places
 import ./qualifying
 import ./reset
@@ -24,6 +25,7 @@ pub fn add(edit router: backend.Router) {
   account.add_routes(edit router)
   fortnight.add_routes(edit router)
   people.add_routes(edit router)
+  phones.add_routes(edit router)
   places.add_routes(edit router)
   qualifying.add_routes(edit router)
   reset.add_routes(edit router)

@@ -2,6 +2,7 @@
 // synced to a log on disk before the reply is sent.
 import time { Date }
 import server/members
+import server/private_rows { Private }
 import server/saved_state
 import server/store
 import ../share/qualifications { Qualifications }
@@ -12,6 +13,10 @@ import ./roles { Role }
 // A form shows the message that follows each `where`.
 pub type UserName = Text
   where not it.is_blank() and it.char_count() <= 100, "Enter a name of up to 100 characters."
+
+pub type Phone = Text
+  where it.size <= 24 and it.bytes.all(byte => byte is '0'..='9' | ' ' | '+' | '-' | '(' | ')'),
+    "Enter a phone number, such as 07700 900123."
 
 pub data Volunteer { name: UserName, qualifications: Qualifications = Qualifications {} }
 
@@ -25,6 +30,7 @@ pub data Shift { crew: Crew = Crew {} } where crew.is_sound()
 pub type State {
   pub volunteers: store.Table<Text, Volunteer> = store.Table(),  // by account id
   pub shifts: store.Table<Date, Shift> = store.Table(),
+  pub phones: store.Table<Text, Private<Phone>> = store.Table(),  // by account id
 }
 
 pub State is store.Tables
@@ -49,7 +55,7 @@ pub State is saved_state.Stored {
   // This runs after every change, whichever mutation, job or sign-up made it. If a rule is broken,
   // nothing is saved.
   fn rules(before: State, after: State, edit tx: saved_state.Tx) {
-    State { volunteers, shifts } = after
+    State { volunteers, shifts, phones } = after
     is_coordinator = tx.role >= Role.coordinator.rank()
 
     only_own_record = volunteers.all_changes(before.volunteers, (id, _, _) => id == tx.user_id)
@@ -57,6 +63,9 @@ pub State is saved_state.Stored {
       "only the coordinator changes someone else's record",
       is_coordinator or only_own_record,
     )
+
+    only_own_phone = phones.all_changes(before.phones, (id, _, _) => id == tx.user_id)
+    tx.guard_rule("only its owner changes a phone number", only_own_phone)
 
     same_qualifications = volunteers.all_changes(before.volunteers, (id, _, _) => {
       before.qualifications_of(id) == after.qualifications_of(id)

@@ -86,3 +86,9 @@ test "nobody holds a coming place that they aren't qualified for" {
     force(edit db, "mo", none)
   })
 }
+
+test "only its owner changes a phone number" {
+  phone: Phone = "111"
+  expect is_allowed("ann", db => db.phones.put("ann", Private("ann", phone)))
+  expect not is_allowed(each("mo", "cora"), db => db.phones.put("ann", Private("ann", phone)))
+}

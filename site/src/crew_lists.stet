@@ -66,6 +66,9 @@ view FreeMentorRow(shift: Roster, mentor: Member) {
 view MemberRow(shift: Roster, member: Member) {
   <li>
     <div><span class="name">{member.name}</span> <small>{duty(member)}</small></div>
+    if shift.phones.get(member.id) is some(phone) {
+      <a href="tel:{phone.replace(" ", "")}">{phone}</a>
+    }
     if shift.is_coordinator and shift.timing is :open and member.id != shift.mine?.id {
       <WithdrawButton
         shift={shift}

@@ -1,0 +1,22 @@
+// A volunteer's own phone number. access.stet says who else may see it.
+import calls { Edit }
+import server/backend { Tx, User }
+import server/private_rows { Private }
+import ./access
+import ./state { State }
+
+pub type Phone = state.Phone
+
+export query mine(user: User, db: State) -> Phone { access.own_phone(db, user) }
+
+// A blank number removes it.
+export mutation change(user: User, edit db: State, phone: Edit<Phone>) -> Phone {
+  number = phone.over(access.own_phone(db, user))
+  if number.is_blank() {
+    db.phones.remove(user.id)
+    return ""
+  }
+
+  db.phones.put(user.id, Private(user.id, number))
+  number
+}

@@ -1,0 +1,61 @@
+import test_tabs { css }
+import server/scenarios { wait }
+import server/two_worlds
+import ./account { signed_in }
+import ./crew { keeping }
+import ./main { play }
+import ./team { volunteer, Actor }
+import ./roster
+
+with scenarios
+
+fn numbers_seen_by(actor: Actor) -> List<Text> { actor.roster(day: 1).phones.values() }
+
+test "numbers pass only between the lead and the crew, until the shift ends" {
+  play(() => {
+    (lee, ann, bo) =
+      (volunteer("lee", [:lead]), volunteer("ann", [:keeper]), volunteer("bo", [:keeper]))
+    _ = lee.client.send(Server.phones.change(Edit.of("", "111")))
+    _ = ann.client.send(Server.phones.change(Edit.of("", "222")))
+    lee.sign_up(:lead, day: 1)
+    ann.sign_up(keeping(1, 2), day: 1)
+    expect numbers_seen_by(bo).is_empty()
+    bo.sign_up(keeping(3, 5), day: 1)
+    expect numbers_seen_by(bo) == ["111"] and numbers_seen_by(lee) == ["111", "222"]
+    expect signed_in("admin").send(Server.roster.shift(none)).phones.size == 2
+    wait(8h)
+    expect numbers_seen_by(bo).is_empty() and numbers_seen_by(lee) == ["111"]
+  })
+}
+
+test "nothing tells a keeper another keeper's number" {
+  set_time_limit(5m)
+  two_worlds.run(play, worlds => {
+    (ann, bo) = (volunteer("ann", [:keeper]), volunteer("bo", [:keeper]))
+    _ = worlds.secretly(
+      owner: ann.client,
+      outsiders: [copy bo.client],
+      () => ann.client.post_call(Server.phones.change(Edit.of("", "07700 900123"))),
+    )
+    ann.sign_up(keeping(1, 2))
+    bo.sign_up(keeping(1, 2))
+    _ = bo.roster()
+  })
+}
+
+test "a keeper gives their number, and the lead sees it beside their name" with test_tabs {
+  play(() => {
+    (lee, ann) = (volunteer("lee", [:lead]), volunteer("ann", [:keeper]))
+    lee.sign_up(:lead)
+    ann.sign_up(keeping(1, 2))
+    tab = ann.client.open_tab("/account")
+    expect tab.is_visible("Qualified as: keeper.")
+    tab.type("Phone number", "ask at the café")
+    tab.click("Save number")
+    expect tab.is_visible("Enter a phone number, such as 07700 900123.")
+    tab.type("Phone number", "07700 900456")
+    tab.click("Save number")
+    expect lee.open().texts(css(".crew li"))
+      == ["lee Leading the shift", "ann Keeping locks 1–2 07700 900456"]
+  })
+}
