@@ -44,6 +44,10 @@ pub fn check_may_withdraw(tx: Tx, id: Str) {
   }
 }
 
+pub fn may_write_notice(shift: Shift, id: Str, rank: Int) -> Bool {
+  shift.crew.is_led_by(id) or is_coordinator(rank)
+}
+
 // ## Phone numbers
 
 pub fn own_phone(db: State, user: User) -> Phone {

@@ -1,3 +1,4 @@
+import calls { Edit }
 import server/access_test { Customer }
 import server/scenarios { anonymous }
 import server/two_worlds
@@ -5,6 +6,7 @@ import ./account { joined, signed_in }
 import ./main { play }
 import ./people { id_of, invited }
 import ./team { first_sign_up }
+import ./phones
 
 // This fails if a volunteer can see or change what's another's, or use what's only for the
 // coordinator. It finds each export by itself, so whatever is meant to be shared is listed here.
@@ -30,6 +32,7 @@ test "only the coordinator can tell what a volunteer's email address is" with sc
       () => admin.post_call(Server.people.invite("Ann", "ann@example.com", :volunteer)),
       () => admin.post_call(Server.people.invite("Ann", "amy@example.com", :volunteer)),
     )
+    _ = bo.send(Server.phones.change(Edit.of("", "111")))
     bo.send(first_sign_up(:waiting))
   })
 }
@@ -42,6 +45,7 @@ fn set_up_users(name: Str) -> Customer {
   (leaver, leaver_id) = invited("left-{name}", :coordinator)
   admin.send(Server.people.invite("Mistake", "mistake-{name}@example.com", :volunteer))
   admin.send(Server.people.withdraw(id_of(admin, "mistake-{name}")))
+  _ = user.send(Server.phones.change(Edit.of("", "07700 90000{name.size}")))
   user.send(first_sign_up(:waiting))
   leaver.send(first_sign_up(:waiting))
   Customer {

@@ -6,7 +6,7 @@ import ./access
 import ./calendar { Timing }
 import ./cover { Cover }
 import ./crew { Crew, Place }
-import ./state { State }
+import ./state { Notice, State }
 
 // Someone on a shift. `partner` is the name of a trainee's mentor, or of a mentor's trainee.
 pub data Member { key id: Text, name: Text, place: Place, partner: Text?, is_mentor: Bool }
@@ -19,21 +19,26 @@ pub data Roster {
   cover: Cover,
   mine: Member?,
   offers: List<Place>,  // the other places that this user could take now
+  notice: Notice,
+  may_write_notice: Bool,
   is_keeper: Bool,
   is_coordinator: Bool,
 }
 
 export query shift(user: User, db: State, now: Now, day: Date?) -> Roster {
   shown_day = day else calendar.next_shift(now)
-  crew = db.shift(shown_day).crew
+  (saved, timing) = (db.shift(shown_day), calendar.timing(shown_day, now))
+  crew = saved.crew
   Roster {
     day: shown_day,
-    timing: calendar.timing(shown_day, now),
+    timing,
     members: crew.places.keys().filter_map(id => member(db, crew, id)),
     phones: access.phones_on(db, user, shown_day, now),
     cover: Cover(crew),
     mine: member(db, crew, user.id),
-    offers: if calendar.timing(shown_day, now) is :open { offers(db, crew, user.id) } else { [] },
+    offers: if timing is :open { offers(db, crew, user.id) } else { [] },
+    notice: saved.notice,
+    may_write_notice: timing is :open and access.may_write_notice(saved, user.id, user.role),
     is_keeper: db.qualifications_of(user.id).is_keeper,
     is_coordinator: access.is_coordinator(user.role),
   }

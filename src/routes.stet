@@ -4,6 +4,7 @@ import server/http
 import ./account
 import ./account_mail
 import ./fortnight
+import ./notice
 import ./people
 import ./phones
 import ./places
@@ -24,6 +25,7 @@ pub fn config() -> http.Config {
 pub fn add(edit router: backend.Router) {
   account.add_routes(edit router)
   fortnight.add_routes(edit router)
+  notice.add_routes(edit router)
   people.add_routes(edit router)
   phones.add_routes(edit router)
   places.add_routes(edit router)

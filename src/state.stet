@@ -18,6 +18,8 @@ pub type Phone = Text
   where it.size <= 24 and it.bytes.all(byte => byte is '0'..='9' | ' ' | '+' | '-' | '(' | ')'),
     "Enter a phone number, such as 07700 900123."
 
+pub type Notice = Text where it.char_count() <= 400, "Keep the notice to 400 characters."
+
 pub data Volunteer { name: UserName, qualifications: Qualifications = Qualifications {} }
 
 // No account's id begins with this.
@@ -25,7 +27,7 @@ pub const sample_prefix = "sample-"
 
 pub fn is_sample(id: Str) -> Bool { id.starts_with(sample_prefix) }
 
-pub data Shift { crew: Crew = Crew {} } where crew.is_sound()
+pub data Shift { crew: Crew = Crew {}, notice: Notice = "" } where crew.is_sound()
 
 pub type State {
   pub volunteers: store.Table<Text, Volunteer> = store.Table(),  // by account id
@@ -88,6 +90,16 @@ pub State is saved_state.Stored {
 
     kept_places = tx.keeps_rule("volunteers change only their own places", only_own_places)
     proved require kept_places
+
+    only_leads_notice = shifts.all_changes(before.shifts, (day, _, _) => {
+      before.shift(day).notice == after.shift(day).notice
+        or before.shift(day).crew.is_led_by(tx.user_id)
+    })
+
+    tx.guard_rule(
+      "only the lead or the coordinator writes a notice",
+      is_coordinator or only_leads_notice,
+    )
 
     // This can be broken from either side: by a new place, or by a lost qualification.
     all_qualified = shifts.all_changes(before.shifts, (day, _, _) => after.is_crew_qualified(day))

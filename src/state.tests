@@ -92,3 +92,9 @@ test "only its owner changes a phone number" {
   expect is_allowed("ann", db => db.phones.put("ann", Private("ann", phone)))
   expect not is_allowed(each("mo", "cora"), db => db.phones.put("ann", Private("ann", phone)))
 }
+
+test "only the lead or the coordinator writes a notice" {
+  with_notice = Shift { ..sample_state().shift(march(6)), notice: "Bring a windlass." }
+  expect is_allowed("cora", db => db.shifts.put(march(6), with_notice))
+  expect not is_allowed("mo", db => db.shifts.put(march(6), with_notice))
+}

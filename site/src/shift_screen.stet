@@ -8,6 +8,7 @@ import ./crew_lists { CrewList, Trainees }
 import ./headline { Headline }
 import ./hill { Hill }
 import ./layout { Shell }
+import ./notice_board { NoticeBoard }
 import ./strip { Strip }
 import ./your_place { YourPlace }
 
@@ -23,6 +24,7 @@ view FrontPage(day: Date? = none) at "/" in Shell {
       <DayLinks day={@shift.day}/>
     </header>
     <Hill shift={@shift}/>
+    <NoticeBoard shift={@shift}/>
     <div class="columns">
       <YourPlace shift={@shift}/>
       <CrewList shift={@shift}/>

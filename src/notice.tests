@@ -1,0 +1,36 @@
+import test_tabs
+import server/scenarios { wait }
+import ./account { signed_in }
+import ./calendar { march }
+import ./crew { keeping }
+import ./main { play }
+import ./team { saturday, volunteer }
+
+with scenarios
+
+test "the lead writes a notice, which the crew can read but not change" with test_tabs {
+  play(() => {
+    (lee, lou) = (volunteer("lee", [:lead]), volunteer("lou", [:lead]))
+    lee.sign_up(:lead)
+    lou.sign_up(keeping(1, 2))
+    tab = lee.open()
+    tab.click("Edit notice")
+    tab.type("Notice", "The top paddle at Curlew is stiff.")
+    tab.click("Save notice")
+
+    reader = lou.open()
+    expect reader.is_visible("The top paddle at Curlew is stiff.")
+      and not reader.is_visible("Edit notice")
+    erasing = Server.notice.write(saturday, Edit.of(lou.roster().notice, ""))
+    expect lou.client.send(erasing) fails e and e.kind is :forbidden
+    expect signed_in("admin").send(erasing) == ""
+  })
+}
+
+test "an ended shift's notice can't be changed" {
+  play(() => {
+    wait(8h)
+    writing = Server.notice.write(march(1), Edit.of("", "Too late"))
+    expect signed_in("admin").send(writing) fails e and e.message.contains("has ended")
+  })
+}
