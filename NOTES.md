@@ -33,3 +33,5 @@ The roster:
 - A trainee goes along when their mentor moves to other locks, and goes to the waiting list if the mentor takes the lead.
 - A trainee who qualifies keeps the training places that they had, but can't take new ones.
 - The sample fills only the shifts that nobody has signed up for. Once it's removed, shifts that have ended show its people as “Sample volunteer”.
+- A volunteer is emailed when someone else takes them off a shift or leaves them waiting, unless their account is closed. Nobody is emailed when a mentor comes free.
+- A shift's notice stays when its lead withdraws.

@@ -1,12 +1,16 @@
 import calls { Edit }
 import server/access_test { Customer }
-import server/scenarios { anonymous }
+import server/scenarios { anonymous, TestClient }
 import server/two_worlds
 import ./account { joined, signed_in }
+import ./calendar { march }
+import ./crew { keeping }
 import ./main { play }
 import ./people { id_of, invited }
-import ./team { first_sign_up }
+import ./team { first_sign_up, Actor }
 import ./phones
+import ./qualifying
+import ./notice
 
 // This fails if a volunteer can see or change what's another's, or use what's only for the
 // coordinator. It finds each export by itself, so whatever is meant to be shared is listed here.
@@ -47,6 +51,7 @@ fn set_up_users(name: Str) -> Customer {
   admin.send(Server.people.withdraw(id_of(admin, "mistake-{name}")))
   _ = user.send(Server.phones.change(Edit.of("", "07700 90000{name.size}")))
   user.send(first_sign_up(:waiting))
+  work_a_day(admin, user, name)
   leaver.send(first_sign_up(:waiting))
   Customer {
     people: [user],
@@ -55,4 +60,14 @@ fn set_up_users(name: Str) -> Customer {
     refused: [(signed_out, "/_calls/account/me")],
     leavers: [(leaver, admin.new_call(Server.people.set_disabled(leaver_id, true)))],
   }
+}
+
+// These calls need qualifications, so the test can't find them by itself. The two users' names
+// differ in length, which gives each a day of their own.
+fn work_a_day(coordinator: TestClient, client: TestClient, name: Str) {
+  (user, day) = (Actor { id: id_of(coordinator, name), client }, name.size + 2)
+  coordinator.send(Server.qualifying.set(user.id, :lead, true))
+  user.sign_up(keeping(1, 2), day)
+  user.sign_up(:lead, day)
+  _ = client.send(Server.notice.write(march(day), Edit.of("", "Meet at the café.")))
 }

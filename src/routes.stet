@@ -7,6 +7,7 @@ import ./fortnight
 import ./notice
 import ./people
 import ./phones
+import ./place_mail
 import ./places
 import ./qualifying
 import ./reset
@@ -36,6 +37,7 @@ pub fn add(edit router: backend.Router) {
   backend.add_sign_out(edit router, database)
   router.background(() => account_mail.send_codes(database))
   router.background(() => account_mail.send_links(database))
+  router.background(() => place_mail.send_queued())
 }
 
 // Says who sent each request.

@@ -1,0 +1,64 @@
+// Tells a volunteer when someone else has changed their place, so that they don't come to the
+// flight for nothing.
+import error
+import json { Json }
+import smtp
+import time { Date }
+import server/jobs
+import server/mail
+import server/saved_state { Tx }
+import ../share/days { long_day }
+import ./mail_settings { Mailer }
+import ./state { database, is_sample, State }
+
+data Moved { volunteer_id: Text, day: Date }
+
+Moved is Json { is_saved = true }
+
+data PlaceMails {}
+
+PlaceMails is jobs.Queue {
+  name = "place_mails"
+  Value = Moved
+}
+
+// This is part of every change, so no mutation can forget it.
+pub fn queue(before: State, after: State, edit tx: Tx) {
+  for day in before.coming_days(tx.now) {
+    (old_crew, new_crew) = (before.shift(day).crew, after.shift(day).crew)
+    for id, place in old_crew.places {
+      if new_crew.places.get(id) != place and id != tx.user_id and not is_sample(id) {
+        PlaceMails {}.add(edit tx, id, Moved { volunteer_id: id, day })
+      }
+    }
+  }
+}
+
+// Sends until the server stops. account_mail logs what's wrong with the settings.
+pub fn send_queued() {
+  (mailer, site_url) = (mail_settings.mailer(), mail_settings.site_url()) catch _ { return }
+  PlaceMails {}.run_calls(database, :one_peer, job => send(mailer, site_url, job.value))
+}
+
+// The place is looked up at each try, since they may have found another by then.
+fn send(mailer: Mailer, site_url: Href, moved: Moved) {
+  account = database.members().get(moved.volunteer_id) else return
+  if account.disabled { return }
+  news = match database.state().shift(moved.day).crew.places.get(moved.volunteer_id) {
+    none => "The coordinator has taken you off this shift."
+    some(:waiting) => "Your mentor can no longer take you, so you're on the waiting list."
+    some(_) => return
+  }
+
+  address = smtp.Address.parse_international(account.name)
+    else fail jobs.give_up(error.other("bad address"))
+  link: Href = "{site_url}/?day={moved.day}"
+  message = smtp.Mail {
+    sender: smtp.Mailbox { name: "", address: mailer.sender },
+    to: [smtp.Mailbox { name: "", address }],
+    subject: "Your place on {long_day(moved.day)}",
+    text: "{news}\n\nSee the shift at {link}\n",
+  }
+
+  with mail.Transport = mailer.relay { jobs.require_sent(mail.try_send("", message)) }
+}
