@@ -47,12 +47,12 @@ fn set_up_users(name: Str) -> Customer {
   (user, signed_out, admin) = (joined(name), joined("old-{name}"), signed_in("admin"))
   expect signed_out.post("/_calls/sign_out", "").status() == 204
   (leaver, leaver_id) = invited("left-{name}", :coordinator)
-  admin.send(Server.people.invite("Mistake", "mistake-{name}@example.com", :volunteer))
-  admin.send(Server.people.withdraw(id_of(admin, "mistake-{name}")))
   _ = user.send(Server.phones.change(Edit.of("", "07700 90000{name.size}")))
   user.send(first_sign_up(:waiting))
   work_a_day(admin, user, name)
   leaver.send(first_sign_up(:waiting))
+  admin.send(Server.people.invite("Mistake", "mistake-{name}@example.com", :volunteer))
+  admin.send(Server.people.withdraw(id_of(admin, "mistake-{name}")))
   Customer {
     people: [user],
     staff: [copy admin],  // They may see every user's data.

@@ -43,7 +43,9 @@ fn explain(obstacle: Obstacle) -> Text {
 // For someone who is leaving the flight. The shifts that they've worked keep their name.
 pub fn withdraw_from_coming_shifts(edit db: State, id: Str, now: Moment) {
   for day in db.coming_days(now) {
-    shift = db.shift(day)
+    invariant db.has_same_history(old db, now)
+
+    shift = access.open_shift(db, day, now)
     var crew = shift.crew
     crew.withdraw(id)
     if shift.crew.places.has(id) { db.shifts.put(day, Shift { ..shift, crew }) }

@@ -2,6 +2,7 @@
 import calls
 import server/backend { Staff, Tx }
 import ../share/qualifications { Qualification, Qualifications }
+import ./access
 import ./state { Shift, State, Volunteer }
 
 export mutation set(
@@ -21,7 +22,9 @@ export mutation set(
 // Frees the coming places that depended on a qualification which this volunteer no longer has.
 fn release_unqualified(edit db: State, id: Str, held: Qualifications, now: Moment) {
   for day in db.coming_days(now) {
-    shift = db.shift(day)
+    invariant db.has_same_history(old db, now)
+
+    shift = access.open_shift(db, day, now)
     var crew = shift.crew
     if (crew.is_keeping(id) and not held.is_keeper) or (crew.is_led_by(id) and not held.is_lead) {
       crew.withdraw(id)

@@ -4,6 +4,7 @@ import calls
 import server/backend { Staff, Tx }
 import ../share/flight { Lock, Run }
 import ../share/qualifications { Qualification, Qualifications }
+import ./access
 import ./calendar
 import ./crew { Crew, Place }
 import ./places
@@ -89,7 +90,9 @@ export mutation load(_: Staff, edit db: State, edit tx: Tx) {
 
   for who in Sample.all { db.volunteers.put(who.id(), who.volunteer()) }
   for day in calendar.fortnight(tx.now) {
-    shift = db.shift(day)
+    invariant db.has_same_history(old db, tx.now)
+
+    shift = access.open_shift(db, day, tx.now)
     if shift.crew.places.is_empty() {
       db.shifts.put(day, Shift { ..shift, crew: sample_crew(day.weekday()) })
     }
@@ -104,6 +107,8 @@ fn sample_crew(weekday: Int) -> Crew {
 
 export mutation remove(_: Staff, edit db: State, edit tx: Tx) {
   for who in Sample.all {
+    invariant db.has_same_history(old db, tx.now)
+
     places.withdraw_from_coming_shifts(edit db, who.id(), tx.now)
     db.volunteers.remove(who.id())
   }

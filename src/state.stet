@@ -89,12 +89,14 @@ pub State is saved_state.Stored {
     kept_history = tx.keeps_rule("a shift that has ended never changes", only_coming_shifts)
     proved require kept_history
 
-    only_own_places = shifts.all_changes(before.shifts, (day, _, _) => {
+    others_stay_put = shifts.all_changes(before.shifts, (day, _, _) => {
       after.leaves_others_alone(before.shift(day).crew, day, tx.user_id, is_coordinator)
     })
 
-    kept_places = tx.keeps_rule("volunteers change only their own places", only_own_places)
+    kept_places =
+      tx.keeps_rule("volunteers change only their own places", is_coordinator or others_stay_put)
     proved require kept_places
+    tx.guard_rule("the coordinator can only take others off", not is_coordinator or others_stay_put)
 
     only_leads_notice = shifts.all_changes(before.shifts, (day, _, _) => {
       before.shift(day).notice == after.shift(day).notice
@@ -164,4 +166,11 @@ pub fn State.shift(self, day: Date) -> Shift { @shifts.get(day) else Shift {} }
 // The days of the saved shifts that haven't ended.
 pub fn State.coming_days(self, now: Moment) -> List<Date> {
   @shifts.all().from(calendar.next_shift(now)).keys()
+}
+
+// A loop that edits shifts keeps this true, so that the rule about ended shifts can be proved.
+pub spec fn State.has_same_history(self, earlier: State, now: Moment) -> Bool {
+  every day: Date {
+    day >= calendar.next_shift(now) or identical(@shifts.row(day), earlier.shifts.row(day))
+  }
 }
