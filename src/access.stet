@@ -7,12 +7,16 @@ import server/private_rows { Private }
 import ./calendar
 import ./crew { Crew, Place }
 import ./roles
-import ./state { Phone, Shift, State }
+import ./state { Phone, Shift, State, Volunteer }
 
 pub fn is_coordinator(rank: Int) -> Bool { roles.with_rank(rank) is :coordinator }
 
 // Every volunteer may know every other's name. Only the sample's are ever removed after a shift.
 pub fn name_of(db: State, id: Str) -> Text { db.volunteers.get(id)?.name else "Sample volunteer" }
+
+pub fn own_record(db: State, user: User) -> Volunteer {
+  db.volunteers.get(user.id) else panic("a record is saved with each new account")
+}
 
 // Returns a shift that may still be changed.
 pub fn open_shift(db: State, day: Date, now: Moment) -> Shift {

@@ -37,6 +37,7 @@ test "only the coordinator can tell what a volunteer's email address is" with sc
       () => admin.post_call(Server.people.invite("Ann", "amy@example.com", :volunteer)),
     )
     _ = bo.send(Server.phones.change(Edit.of("", "111")))
+    _ = bo.send(Server.account.rename(Edit.of("bo", "Bo")))
     bo.send(first_sign_up(:waiting))
   })
 }
@@ -48,6 +49,7 @@ fn set_up_users(name: Str) -> Customer {
   expect signed_out.post("/_calls/sign_out", "").status() == 204
   (leaver, leaver_id) = invited("left-{name}", :coordinator)
   _ = user.send(Server.phones.change(Edit.of("", "07700 90000{name.size}")))
+  _ = user.send(Server.account.rename(Edit.of(name, "{name} Jones")))
   user.send(first_sign_up(:waiting))
   work_a_day(admin, user, name)
   leaver.send(first_sign_up(:waiting))

@@ -1,5 +1,5 @@
 // Joining, signing in, and a user's own account.
-import calls
+import calls { Edit }
 import server/backend { Password, Session, User }
 import ../share/joining { anyone_may_join }
 import ../share/qualifications { Qualifications }
@@ -9,15 +9,21 @@ import ./state { database, State, Volunteer }
 
 pub type UserName = state.UserName
 
-pub data Me { id: Text, name: Text, is_coordinator: Bool, qualifications: Qualifications }
+pub data Me { name: UserName, is_coordinator: Bool, qualifications: Qualifications }
 
 export query me(user: User, db: State) -> Me {
   Me {
-    id: user.id,
-    name: access.name_of(db, user.id),
+    name: access.own_record(db, user).name,
     is_coordinator: access.is_coordinator(user.role),
     qualifications: db.qualifications_of(user.id),
   }
+}
+
+export mutation rename(user: User, edit db: State, name: Edit<UserName>) -> UserName {
+  saved = access.own_record(db, user)
+  new_name = name.over(saved.name)
+  db.volunteers.put(user.id, Volunteer { ..saved, name: new_name })
+  new_name
 }
 
 // The page calls this twice: the first call mails a code, and the second brings it. Without that, a

@@ -39,6 +39,7 @@ test "nothing tells a keeper another keeper's number" {
     )
     ann.sign_up(keeping(1, 2))
     bo.sign_up(keeping(1, 2))
+    _ = bo.client.send(Server.account.rename(Edit.of("bo", "Bo")))
     _ = bo.roster()
   })
 }

@@ -2,7 +2,7 @@
 import editing { Draft }
 import widgets/toasts
 import ../../share/qualifications { Qualification }
-import ../../src/account
+import ../../src/account { UserName }
 import ../../src/phones { Phone }
 import ./layout { Field, Shell }
 
@@ -23,9 +23,21 @@ view AccountScreen() at "/account" in Shell {
     </p>
   </hgroup>
   <div class="columns">
+    <NameForm name={@me.name}/>
     <PhoneForm phone={@phone}/>
     <PasswordForm/>
   </div>
+}
+
+view NameForm(name: UserName) {
+  var draft = Draft.of(name)
+
+  <form class="card" edits={edit @draft} key={1} on.submit={await Server.account.rename(form)}>
+    <h2>"On the roster"</h2>
+    <Field label="Name" required autocomplete="name" value={edit @draft}/>
+    <p class="muted">"This is written above your locks."</p>
+    <button>"Save name"</button>
+  </form>
 }
 
 view PhoneForm(phone: Phone) {
