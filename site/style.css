@@ -22,8 +22,10 @@ h2 { font-size: 1.4rem }
 h3 { font-size: 1.1rem }
 .shell > main { padding-top: 1.1rem }
 .shell > header { border-bottom: 3px double var(--foreground) }
+.columns > section { gap: .6rem; padding-top: .5rem; border-top: 3px solid var(--foreground) }
 .nameplate { font: 700 1.35rem/1.1 var(--font-heading) }
-.masthead { padding-block: 2rem 1rem; border-bottom: 3px double; font: italic 1.15rem/1.6 var(--font-heading); text-align: center }
+.masthead svg { display: block; width: 100%; height: auto }
+.masthead { border-bottom: 3px double; font: italic 1.15rem/1.6 var(--font-heading); text-align: center }
 .masthead .nameplate { font-size: clamp(2rem, 7vw, 3.2rem) }
 
 .sign-in { width: 100%; max-width: 24rem; margin-inline: auto }

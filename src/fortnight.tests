@@ -13,11 +13,11 @@ test "the strip points out where one more person would complete the flight" with
     load_sample()
     tab = volunteer("ann", [:keeper]).open(day: 1)
     week: List<Text> = [
-      "One more: locks 7–8",
+      "1 more: locks 7–8",
       "Covered",
       "Needs 4",
-      "One more: a lead",
-      "One more: locks 1–2",
+      "1 more: a lead",
+      "1 more: locks 1–2",
       "Needs 3",
       "Covered",
     ]

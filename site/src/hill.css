@@ -27,7 +27,7 @@ button.wanted:hover { background: var(--gap-color); color: var(--background) }
 .walk { font-family: var(--font-heading); font-style: italic; white-space: nowrap }
 
 /* With room, all the words lie on the drawing and scale with it. */
-@media (width >= 56rem) {
+@media (width >= 64rem) {
   .hill { font-size: 1.14cqw }
   .compact { display: none }
   .lead { position: absolute; z-index: 1; top: 6%; left: 0 }
@@ -36,10 +36,10 @@ button.wanted:hover { background: var(--gap-color); color: var(--background) }
 }
 
 /* Without it, the drawing keeps the initials, and the locks are listed under it. */
-@media (width < 56rem) {
+@media (width < 64rem) {
   .wide { display: none }
   .lead { margin-top: 1rem }
-  .slot .tag { height: 100%; padding: 0; border-width: 1px; font-size: 2.8cqw }
+  .slot .tag { height: 100%; padding: 0; border-width: 1px; font-size: min(2.8cqw, 1rem) }
   ol { padding-block: .75rem }
   li { display: grid; grid-template-columns: 7rem 1fr; align-items: center; column-gap: .75rem }
   .lock { display: flex; justify-content: start; gap: .5em; border: 1px solid; font-size: 1rem }

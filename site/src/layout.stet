@@ -4,6 +4,7 @@ import router
 import widgets/dialog
 import widgets/toasts
 import ../../src/account
+import ./scenery { Scenery }
 import ./sign_in { SignInAgain }
 
 // Goes around every screen.
@@ -19,14 +20,16 @@ pub view Layout(children: view()) {
 }
 
 // Goes around the screens that a visitor can reach.
-pub view Porch(children: view()) in Layout {
-  <main class="flow narrow">
-    <div class="masthead">
-      <p class="nameplate">"The Tansy Hill Flight"</p>
-      <p>"The volunteer lock keepers' roster"</p>
-    </div>
-    children()
-  </main>
+pub view VisitorLayout(children: view()) in Layout {
+  <main class="flow narrow"><Masthead/>children()</main>
+}
+
+pub view Masthead() {
+  <div class="masthead">
+    <div class="nameplate">"The Tansy Hill Flight"</div>
+    <div>"The volunteer lock keepers' roster"</div>
+    <svg viewBox="0 120 1200 350" aria-hidden="true"><Scenery bare_locks={[]}/></svg>
+  </div>
 }
 
 // Goes around the screens that need an account.

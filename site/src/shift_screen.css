@@ -2,4 +2,3 @@
 .story > header { position: relative; margin: 0 }
 .day-links { position: absolute; top: -.3rem; right: 0; display: flex }
 .columns { --column-width: 17rem; gap: 2rem; align-items: start; margin-top: 1.5rem; overflow-wrap: anywhere }
-.columns :global(section) { gap: .6rem; padding-top: .5rem; border-top: 3px solid var(--foreground) }

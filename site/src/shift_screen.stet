@@ -17,6 +17,14 @@ view FrontPage(day: Date? = none) at "/" in Shell {
   live outlooks = await Server.fortnight.outlooks()
 
   <title>"{long_day(@shift.day)} · The Tansy Hill Flight"</title>
+  if @shift.is_coordinator and @outlooks.all(it => it.keeper_counts.sum() == 0) {
+    <p class="alert">
+      <span>
+        "No locks are claimed this fortnight. "
+        <a href="/people">"Invite people, or load the sample"</a> "."
+      </span>
+    </p>
+  }
   <Strip outlooks={@outlooks} shown_day={@shift.day}/>
   <article class="story" key={@shift.day}>
     <header>
@@ -27,8 +35,8 @@ view FrontPage(day: Date? = none) at "/" in Shell {
     <NoticeBoard shift={@shift}/>
     <div class="columns">
       <YourPlace shift={@shift}/>
-      <CrewList shift={@shift}/>
       <Trainees shift={@shift}/>
+      <CrewList shift={@shift}/>
     </div>
   </article>
 }

@@ -22,3 +22,19 @@ circle { fill: var(--foreground) }
 .flag { fill: var(--foreground); stroke: var(--foreground); stroke-linejoin: round }
 .missing { fill: var(--gap-tint); stroke: var(--gap-color); stroke-width: .8 }
 .nearly .missing { fill: var(--gap-color) }
+
+/* On a narrower screen, the two weeks go one above the other. */
+@media (width < 76rem) {
+  nav { grid-auto-flow: row; grid-template-columns: repeat(7, minmax(0, 1fr)) }
+  .miniature:nth-child(n + 8) { border-top: 1px solid var(--border) }
+  .miniature:nth-child(8) { border-left: 0 }
+  .you { right: auto; left: 2.6rem }
+}
+
+@media (width < 38rem) {
+  .miniature { padding: .3rem .1rem; font-size: .64rem; text-align: center }
+  .day { font-size: .72rem }
+  .miniature .small-hill { width: 100%; height: auto }
+  .need b { display: block; letter-spacing: -.03em }
+  .you { position: static; order: 1; padding: 0; font-size: inherit }
+}

@@ -47,7 +47,7 @@ view Miniature(outlook: Outlook, is_shown: Bool) {
     <span class="need">
       match @cover.people_needed {
         0 => "Covered"
-        1 => { "One more: " <b>{last_place(@cover)}</b> }
+        1 => { "1 more: " <b>{last_place(@cover)}</b> }
         else => "Needs {@cover.people_needed}"
       }
     </span>

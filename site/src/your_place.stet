@@ -49,6 +49,10 @@ pub view YourPlace(shift: Roster) {
 }
 
 fn advice(shift: Roster) -> Text {
+  if shift.is_coordinator and not shift.is_keeper {
+    return "To claim locks yourself, first grant yourself a qualification under People."
+  }
+
   if not shift.is_keeper {
     return "Until the coordinator qualifies you as a keeper, you work alongside a mentor."
   }
