@@ -1,4 +1,5 @@
 // These call the server directly, as anyone could.
+import json
 import tasks
 import server/scenarios { anonymous, kill, start, wait }
 import ./account { signed_in }
@@ -96,5 +97,20 @@ test "a place outlasts a crash, and sending its claim again does no harm" {
     start([])
     same_call.send(first_sign_up(keeping(7, 8)))
     expect ann.place() == keeping(7, 8)
+  })
+}
+
+test "a run that's too long, too far or backwards is refused, though the page can't ask for one" {
+  play(() => {
+    ann = volunteer("ann", [:keeper])
+    for (first, last) in [(3, 6), (7, 9), (2, 1)] {
+      body = json.fill(
+        `{"day":"2027-03-06","place":{"keeper":{"first":?,"last":?}},"seen":null}`,
+        first,
+        last,
+      )
+      expect ann.client.post("/_calls/places/sign_up", "{body}")
+        .contains("A run is at most three locks")
+    }
   })
 }
