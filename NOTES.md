@@ -11,7 +11,7 @@ Who may see and do what:
 - A visitor sees only the sign-in form. Nobody joins without the coordinator's invitation.
 - Every volunteer sees every shift, with the names of the people on it.
 - A keeper may claim locks, a lead may take charge of a shift, and a mentor may be joined by a trainee. Mentors and leads are keepers too. Anyone who isn't a keeper is a trainee.
-- Only the coordinator grants or removes a qualification, invites people, closes accounts and sees email addresses.
+- Only the coordinator grants or removes a qualification, invites people, closes accounts and sees email addresses. They may qualify themselves, and make other coordinators.
 - A phone number is seen only by its owner, by the coordinator, and between the lead and the crew of a shift that hasn't ended.
 - Only a shift's lead or the coordinator writes its notice.
 
@@ -35,3 +35,4 @@ The roster:
 - The sample fills only the shifts that nobody has signed up for. Once it's removed, shifts that have ended show its people as “Sample volunteer”.
 - A volunteer is emailed when someone else takes them off a shift or leaves them waiting, unless their account is closed. Nobody is emailed when a mentor comes free.
 - A shift's notice stays when its lead withdraws.
+- Volunteers may correct their own names, which changes them on past shifts too.
