@@ -73,7 +73,9 @@ pub fn phones_on(db: State, user: User, day: Date, now: Moment) -> Map<Text, Tex
 }
 
 fn read_phone(user: User, stored: Private<Phone>, crew: Crew) -> Phone? {
-  claim if result is not none and stored.owner != user.id and not is_coordinator(user.role) {
+  claim if result is not none
+      and stored.owner != user.id
+      and user.role < roles.Role.coordinator.rank() {
     crew.places.get(user.id) is some(mine)
       and crew.places.get(stored.owner) is some(theirs)
       and (mine is :lead or theirs is :lead)

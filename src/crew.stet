@@ -51,6 +51,19 @@ fn Crew.is_held_by_another(self, id: Str, place: Place) -> Bool {
   @places.any((other_id, held) => other_id != id and held == place)
 }
 
+// The harms that a sound crew rules out, worded without the helpers that the code uses.
+pub proof fn nobody_is_double_booked(crew: Crew, a: Text, b: Text, lock: Lock) {
+  require crew.is_sound() and a != b
+  claim not (crew.places.get(a) is some(:lead) and crew.places.get(b) is some(:lead))
+  claim crew.places.count((_, place) => place is :keeper(run) and run.first <= lock <= run.last)
+    <= 2
+  claim if crew.places.get(a) is some(:trainee(mentor_id)) {
+    crew.places.get(mentor_id) is some(:keeper(_)) and crew.places.get(b) != crew.places.get(a)
+  }
+
+  prove locks[lock - 1] == lock
+}
+
 // ## Taking and giving up places
 
 pub type Obstacle = lead_taken | lock_full(Lock) | mentor_absent | mentor_busy
