@@ -39,8 +39,11 @@ test "a trainee doesn't cover a lock" {
 }
 
 test "one keeper can close two gaps across a kept lock, but not across a full one" {
-  expect fewest_runs([3, 5], []) == [Run { first: 3, last: 5 }]
-  expect fewest_runs([3, 5], [4]).size == 2
+  var crew = full_crew()
+  crew.take_place("bo", keeping(4, 4))
+  expect Cover(crew).wanted_runs == [Run { first: 3, last: 5 }]
+  crew.take_place("flo", keeping(4, 4))
+  expect Cover(crew).wanted_runs.map(run => run.label()) == ["Lock 3", "Lock 5"]
 }
 
 // Tries every run through the lowest bare lock.

@@ -45,3 +45,15 @@ test "on a phone, the hill has initials, and the names are listed under it" with
       == ["Alun Pryce (with Jun Takeda) and Edie Marsh", "Edie Marsh", "No keeper"]
   })
 }
+
+test "a name is laid over its own chambers" with test_tabs {
+  play(() => {
+    load_sample()
+    tab = signed_in("admin").open_tab("/")
+
+    // Locks 3 and 5 are 374 and 597 along a drawing of 1,200, and a name reaches 52 past each.
+    style = tab.attribute(css("[data-run='Locks 3–5']"), "style") else ""
+    expect style.contains("left: 26.83") and style.contains("width: 27.25%")
+    expect tab.attribute(css(".chamber[data-lock='3']"), "transform") == "translate(374 300)"
+  })
+}

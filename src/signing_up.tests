@@ -17,12 +17,14 @@ test "a keeper fills the gap from the hill, moves to the café, and withdraws" w
     expect tab.is_visible("Covered") and tab.texts(css(".duty")) == ["Keeping locks 7–8"]
     expect tab.texts(css(".crew .name"))
       == ["Marjorie Oakes", "Colin Tranter", "Alun Pryce", "Edie Marsh", "ann", "Ivor Bell"]
+    expect tab.texts(css(".tag.mine .wide")) == ["ann"]
 
     tab.click("Lock 5, Teapot")
     expect tab.is_visible("This lock is full. It has room for 2 keepers.")
     tab.click("Close")
     tab.click("Lock 4, Kettle")
     expect tab.texts(css("dialog li button")) == ["Move to locks 3–4", "Move to lock 4"]
+    expect tab.texts(css("dialog li small")) == ["2 min from end to end", "No walking"]
     tab.click("Move to lock 4")
     expect tab.is_visible("No keeper at locks 7–8") and not tab.is_visible("Close")
     expect tab.has_text(css(".your-place"), "you could move to a gap")
@@ -41,6 +43,7 @@ test "a trainee waits, joins a mentor, and waits again when the mentor goes to l
     expect not tia.is_visible("Claim locks 1–2") and not tia.is_visible("Take the lead")
     tia.click("Join the waiting list")
     mo.click("Claim locks 1–2")
+    expect not mo.has_text(css(".your-place"), "you could move to a gap")
     expect becomes_true(15s, () => tia.is_visible("Join mo"))
     tia.click("Join mo")
     expect tia.texts(css(".duty")) == ["Training with mo"] and not tia.is_visible("Waiting list")
@@ -100,5 +103,17 @@ test "the coordinator takes off a mentor who has rung in sick" with test_tabs {
     tab.click("Free the place")
     expect tab.is_visible("No keeper at locks 3–4 and 7–8")
     expect tab.texts(css(".waiting .name")) == ["Jun Takeda", "Kit Sorrell"]
+  })
+}
+
+test "only a mentor who is keeping locks and has no trainee is listed as free" with test_tabs {
+  play(() => {
+    load_sample()
+    tia = volunteer("tia", [])
+    expect tia.open(day: 1).texts(css(".training li")) == ["Jun Takeda Training with Alun Pryce"]
+    expect tia.open(day: 5).texts(css(".training li")) == [
+      "Kit Sorrell Training with Marjorie Oakes",
+      "Alun Pryce can take a trainee Keeping lock 9 Join",
+    ]
   })
 }
