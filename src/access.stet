@@ -31,6 +31,8 @@ pub fn open_shift(db: State, day: Date, now: Moment) -> Shift {
 // Says why a volunteer isn't qualified for a place, or gives none if they are. The roster asks this
 // too, so the page offers only what the server would allow.
 pub fn place_refusal(db: State, id: Str, place: Place) -> Str? {
+  claim (result is none) == db.may_take(id, place)
+
   held = db.qualifications_of(id)
   match place {
     :lead if not held.is_lead => "Only a qualified lead can take charge of a shift."

@@ -21,6 +21,9 @@ pub fn fortnight(now: Moment) -> List<Date> {
 }
 
 pub fn timing(day: Date, now: Moment) -> Timing {
+  claim (result is :ended) == (day < next_shift(now))
+  claim (result is :open) == (0 <= time.days_between(next_shift(now), day) < 14)
+
   first = next_shift(now)
   if day < first { return :ended }
   if time.days_between(first, day) < fortnight_days { :open } else { :too_far_ahead }

@@ -68,8 +68,40 @@ pub proof fn nobody_is_double_booked(crew: Crew, a: Text, b: Text, lock: Lock) {
 
 pub type Obstacle = lead_taken | lock_full(Lock) | mentor_absent | mentor_busy
 
+// The caps, as NOTES.md has them, worded without the helpers that the code uses.
+pub spec fn Crew.has_room_for(self, id: Str, place: Place) -> Bool {
+  is_untaken = every other, held in @places { other == id or held != place }
+  match place {
+    :lead => is_untaken
+    :keeper(run) => every lock in run.first..=run.last { @has_room_at(id, lock) }
+    :trainee(mentor_id) => @can_be_joined(id, mentor_id) and is_untaken
+    :waiting => true
+  }
+}
+
+spec fn Crew.has_room_at(self, id: Str, lock: Int) -> Bool {
+  (@places.get(id) is some(:keeper(own)) and own.first <= lock <= own.last)
+    or @places.count((_, place) => place is :keeper(run) and run.first <= lock <= run.last) < 2
+}
+
+spec fn Crew.can_be_joined(self, id: Str, mentor_id: Str) -> Bool {
+  mentor_id != id and @places.get(mentor_id) is some(:keeper(_))
+}
+
 // Says what keeps this volunteer from a place. The place that they'd be leaving never does.
 pub fn Crew.obstacle(self, id: Str, place: Place) -> Obstacle? {
+  claim (result is none) == @has_room_for(id, place)
+
+  // The reason that's given is true.
+  claim match result {
+    some(:lead_taken) => place is :lead
+    some(:lock_full(lock)) => place.keeps(lock) and not @has_room_at(id, lock)
+    some(:mentor_absent) => place is :trainee(mentor_id) and not @can_be_joined(id, mentor_id)
+    some(:mentor_busy) => place is :trainee(mentor_id) and @can_be_joined(id, mentor_id)
+    none => true
+  }
+
+  prove every lock in 1..=lock_count { locks[lock - 1] == lock }
   match place {
     :lead if @is_held_by_another(id, place) => :lead_taken
     :keeper(run) => :lock_full(try locks.first_where(it => run.has(it) and @is_full_for(id, it)))
@@ -80,12 +112,14 @@ pub fn Crew.obstacle(self, id: Str, place: Place) -> Obstacle? {
 }
 
 fn Crew.is_full_for(self, id: Str, lock: Int) -> Bool {
+  claim result == (not @has_room_at(id, lock))
+
   is_there_already = @places.get(id) is some(held) and held.keeps(lock)
   not is_there_already and @keeper_count(lock) >= max_keepers_per_lock
 }
 
 pub fn Crew.take_place(edit self, id: Str, place: Place) {
-  claim succeeds == (old @obstacle(id, place) is none)
+  claim succeeds == (old self).has_room_for(id, place)
   claim if fails { identical(self, old self) } else { @places.get(id) == place }
   claim if old @has_no_crowded_lock() { @has_no_crowded_lock() }
   claim if old @has_no_shared_place() { @has_no_shared_place() }

@@ -3,6 +3,7 @@ import calls { Seen }
 import time { Date }
 import server/backend { Tx }
 import ./access
+import ./calendar
 import ./crew { Obstacle, Place }
 import ./roster { Member }
 import ./state { Shift, State }
@@ -10,6 +11,15 @@ import ./state { Shift, State }
 // This gives up any other place that the user has that day, so `seen` is the one that they were
 // shown. Mutations run one at a time, so the second of two claims finds the place taken.
 export mutation sign_up(edit db: State, edit tx: Tx, day: Date, place: Place, seen: Seen<Member?>) {
+  spec crew_before = (old db).shift(day).crew
+  claim succeeds
+    == (calendar.timing(day, tx.now) is :open
+      and (old db).may_take(tx.user_id, place)
+      and crew_before.has_room_for(tx.user_id, place)
+      and seen.value == roster.member(old db, crew_before, tx.user_id))
+  claim if succeeds { db.shift(day).crew.places.get(tx.user_id) == place }
+  claim db.shifts.differs_only_at(old db.shifts, day)
+
   shift = access.open_shift(db, day, tx.now)
   if access.place_refusal(db, tx.user_id, place) is some(reason) { fail calls.forbidden(reason) }
   seen.check_unchanged(roster.member(db, shift.crew, tx.user_id))

@@ -1,7 +1,7 @@
 // What every volunteer can read of the roster.
 import time { Date }
 import server/backend { Now, User }
-import ../share/flight { runs }
+import ../share/flight { runs, Run }
 import ./access
 import ./calendar { Timing }
 import ./cover { Cover }
@@ -57,9 +57,21 @@ pub fn member(db: State, crew: Crew, id: Str) -> Member? {
 }
 
 fn offers(db: State, crew: Crew, id: Str) -> List<Place> {
+  claim every place: Place {
+    result.has(place)
+      == (crew.places.get(id) != place and db.may_take(id, place) and crew.has_room_for(id, place))
+  }
+
   var places: List<Place> = [:lead, :waiting]
   places += runs.map(run => Place.keeper(run))
   places += crew.places.keys().map(mentor_id => Place.trainee(mentor_id))
+  prove every run: Run { places.has(Place.keeper(run)) } by { flight.is_listed(run) }
+  prove every mentor_id, _ in crew.places { places.has(Place.trainee(mentor_id)) }
+  prove places.has(Place.lead) and places.has(Place.waiting)
+  prove every place: Place {
+    if crew.has_room_for(id, place) { places.has(place) }
+  } by { cases place }
+
   places.filter(place => {
     crew.places.get(id) != place
       and access.place_refusal(db, id, place) is none

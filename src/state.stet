@@ -7,7 +7,7 @@ import server/saved_state
 import server/store
 import ../share/qualifications { Qualifications }
 import ./calendar
-import ./crew { Crew }
+import ./crew { Crew, Place }
 import ./place_mail
 import ./roles { Role }
 
@@ -148,6 +148,17 @@ fn State.is_crew_qualified(self, day: Date) -> Bool {
     :trainee(mentor_id) => @qualifications_of(mentor_id).is_mentor
     :waiting => true
   })
+}
+
+// Who may take which place, as NOTES.md has it.
+pub spec fn State.may_take(self, id: Str, place: Place) -> Bool {
+  held = @qualifications_of(id)
+  match place {
+    :lead => held.is_lead
+    :keeper(_) => held.is_keeper
+    :trainee(mentor_id) => not held.is_keeper and @qualifications_of(mentor_id).is_mentor
+    :waiting => not held.is_keeper
+  }
 }
 
 pub fn State.qualifications_of(self, id: Str) -> Qualifications {
