@@ -70,9 +70,7 @@ fn list_runs() -> List<Run> {
   found
 }
 
-pub proof fn is_listed(run: Run) {
-  claim runs.has(run)
-}
+pub proof fn is_listed(run: Run) { claim runs.has(run) }
 
 // Gives "Lock 7" or "Locks 3–5".
 pub fn Run.label(self) -> Text {

@@ -70,7 +70,9 @@ fn offers(db: State, crew: Crew, id: Str) -> List<Place> {
   prove places.has(Place.lead) and places.has(Place.waiting)
   prove every place: Place {
     if crew.has_room_for(id, place) { places.has(place) }
-  } by { cases place }
+  } by {
+    cases place
+  }
 
   places.filter(place => {
     crew.places.get(id) != place
