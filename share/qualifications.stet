@@ -21,6 +21,11 @@ pub fn Qualifications.has(self, qualification: Qualification) -> Bool {
 // takes both with it when it goes.
 pub fn Qualifications.changed(self, qualification: Qualification, is_held: Bool) -> Qualifications {
   claim result.has(qualification) == is_held
+  claim every other: Qualification {
+    comes_too = is_held and other is :keeper
+    goes_too = not is_held and qualification is :keeper
+    other == qualification or result.has(other) == (comes_too or (@has(other) and not goes_too))
+  }
 
   is_keeper = @is_keeper or is_held
   match qualification {

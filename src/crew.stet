@@ -154,7 +154,7 @@ pub fn Crew.withdraw(edit self, id: Str) {
 }
 
 // When a mentor goes, their trainee moves to the waiting list and everyone else stays put.
-spec fn once_gone(mentor_id: Str, held: Place?) -> Place? {
+pub spec fn once_gone(mentor_id: Str, held: Place?) -> Place? {
   if held is some(:trainee(id)) and id == mentor_id { some(:waiting) } else { held }
 }
 

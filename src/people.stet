@@ -3,6 +3,7 @@
 //
 // Nothing here sets a password or an address, since whoever can do that can sign in as anyone, and
 // read what's private to them. People choose their own passwords, by a link that's mailed to them.
+import time { Date }
 import server/backend { After, Now, Staff, Tx }
 import server/members
 import server/password_reset
@@ -10,6 +11,7 @@ import ../share/qualifications { Qualifications }
 import ./access
 import ./account { UserName }
 import ./account_mail
+import ./calendar
 import ./places
 import ./roles { Role }
 import ./state { database, State, Volunteer }
@@ -104,6 +106,12 @@ export mutation set_disabled(
   id: Text,
   is_disabled: Bool,
 ) {
+  claim if succeeds and is_disabled {
+    every day: Date {
+      if day >= calendar.next_shift(tx.now) { places.has_left(old db, db, id, day) }
+    }
+  }
+
   if is_disabled {
     members.disable(edit tx, id, members.as_staff(staff), database)
     places.withdraw_from_coming_shifts(edit db, id, tx.now)

@@ -1,12 +1,12 @@
 import test_tabs { open_tab }
-import server/scenarios { TestClient, anonymous, checkpoint, wait }
+import server/scenarios { TestClient, anonymous, checkpoint, move_clock, wait }
 import ./account { mailed_code, signed_in }
 import ./crew { keeping }
 import ./main { play }
 import ./people
 import ./reset
 import ./roles { Role }
-import ./team { volunteer }
+import ./team { volunteer, Actor }
 import ./qualifying
 
 // Returns someone whom the coordinator has invited, and their account's id.
@@ -86,5 +86,49 @@ test "closing a mentor's account frees their locks, and their trainee waits" wit
     tia.sign_up(:trainee(mo.id))
     signed_in("admin").send(Server.people.set_disabled(mo.id, true))
     expect tia.place() is some(:waiting) and tia.roster().cover.bare_locks.size == 9
+  })
+}
+
+test "closing an account frees every kind of coming place, and no other" with scenarios {
+  play(() => {
+    (mo, tia, ann) =
+      (volunteer("mo", [:mentor, :lead]), volunteer("tia", []), volunteer("ann", [:keeper]))
+    for day in [1, 2, 14] { mo.sign_up(keeping(1, 2), day) }
+    mo.sign_up(:lead, day: 6)
+    for day in [1, 2] { tia.sign_up(:trainee(mo.id), day) }
+    tia.sign_up(:waiting, day: 6)
+    days = [1, 2, 6, 14]
+    for day in days { ann.sign_up(keeping(1, 1), day) }
+    wait(8h)
+
+    coordinator = signed_in("admin")
+    coordinator.send(Server.people.set_disabled(tia.id, true))
+    expect days.map(day => names_on(ann, day)) == ["mo tia ann", "mo ann", "mo ann", "mo ann"]
+    coordinator.send(Server.people.set_disabled(mo.id, true))
+    coordinator.send(Server.people.set_disabled(mo.id, false))
+    expect days.map(day => names_on(ann, day)) == ["mo tia ann", "ann", "ann", "ann"]
+  })
+}
+
+fn names_on(viewer: Actor, day: Int) -> Text {
+  viewer.roster(day).members.map(it => copy it.name).join(" ")
+}
+
+// The last of the fortnight's shifts is then too far ahead to sign up for.
+test "places are still freed after the clock has been set back" with scenarios {
+  is_closing = each(true, false)
+  play(() => {
+    (mo, ann) = (volunteer("mo", [:keeper]), volunteer("ann", []))
+    wait(8h)
+    mo.sign_up(keeping(1, 2), day: 15)
+    move_clock(-1h)
+    signed_in("admin").send(
+      if is_closing {
+        Server.people.set_disabled(mo.id, true)
+      } else {
+        Server.qualifying.set(mo.id, :keeper, false)
+      }
+    )
+    expect ann.roster(day: 15).timing is :too_far_ahead and names_on(ann, 15) == ""
   })
 }

@@ -8,6 +8,7 @@ import server/jobs
 import server/mail
 import server/saved_state { Tx }
 import ../share/days { long_day }
+import ./calendar
 import ./mail_settings { Mailer }
 import ./state { database, is_sample, State }
 
@@ -24,7 +25,7 @@ PlaceMails is jobs.Queue {
 
 // This is part of every change, so no mutation can forget it.
 pub fn queue(before: State, after: State, edit tx: Tx) {
-  for day in before.coming_days(tx.now) {
+  for day in before.shifts.all().from(calendar.next_shift(tx.now)).keys() {
     (old_crew, new_crew) = (before.shift(day).crew, after.shift(day).crew)
     for id, place in old_crew.places {
       if new_crew.places.get(id) != place and id != tx.user_id and not is_sample(id) {

@@ -4,7 +4,8 @@ import time { Date }
 import server/backend { Tx }
 import ./access
 import ./calendar
-import ./crew { Obstacle, Place }
+import ./crew { once_gone, Obstacle, Place }
+import ./roles { Role }
 import ./roster { Member }
 import ./state { Shift, State }
 
@@ -30,6 +31,13 @@ export mutation sign_up(edit db: State, edit tx: Tx, day: Date, place: Place, se
 }
 
 export mutation withdraw(edit db: State, edit tx: Tx, day: Date, seen: Seen<Member>) {
+  spec current = roster.member(old db, (old db).shift(day).crew, seen.value.id)
+  claim succeeds == (calendar.timing(day, tx.now) is :open
+    and (seen.value.id == tx.user_id or tx.role >= Role.coordinator.rank())
+    and (current is none or current == seen.value))
+  claim if succeeds { has_left(old db, db, seen.value.id, day) }
+  claim db.shifts.differs_only_at(old db.shifts, day)
+
   id = seen.value.id
   access.check_may_withdraw(tx, id)
   shift = access.open_shift(db, day, tx.now)
@@ -52,12 +60,33 @@ fn explain(obstacle: Obstacle) -> Text {
 
 // For someone who is leaving the flight. The shifts that they've worked keep their name.
 pub fn withdraw_from_coming_shifts(edit db: State, id: Str, now: Moment) {
-  for day in db.coming_days(now) {
-    invariant db.has_same_history(old db, now)
+  claim db.has_same_history(old db, now)
+  claim every day: Date {
+    if day >= calendar.next_shift(now) { has_left(old db, db, id, day) }
+  }
 
-    shift = access.open_shift(db, day, now)
+  days = db.coming_days(now)
+  for at, day in days {
+    invariant db.has_same_history(old db, now)
+    invariant every it: Date {
+      if days[..at].has(it) {
+        has_left(old db, db, id, it)
+      } else {
+        identical(db.shifts.row(it), (old db).shifts.row(it))
+      }
+    }
+
+    shift = db.shift(day)
     var crew = shift.crew
     crew.withdraw(id)
     if shift.crew.places.has(id) { db.shifts.put(day, Shift { ..shift, crew }) }
+  }
+}
+
+// They're off that day's shift, their trainee is waiting, and the rest of it is as it was.
+pub spec fn has_left(before: State, after: State, id: Str, day: Date) -> Bool {
+  after.shift(day).notice == before.shift(day).notice and every other: Text {
+    after.place_of(other, day)
+      == if other == id { none } else { once_gone(id, before.place_of(other, day)) }
   }
 }

@@ -174,9 +174,21 @@ pub fn State.qualifications_of(self, id: Str) -> Qualifications {
 // A shift has no row until someone signs up for it.
 pub fn State.shift(self, day: Date) -> Shift { @shifts.get(day) else Shift {} }
 
-// The days of the saved shifts that haven't ended.
+// The days of the saved shifts that haven't ended. A proof can't follow `from` on dates, so this
+// reads every key, of which there's at most one a day.
 pub fn State.coming_days(self, now: Moment) -> List<Date> {
-  @shifts.all().from(calendar.next_shift(now)).keys()
+  claim every day: Date {
+    result.has(day) == (day >= calendar.next_shift(now) and @shifts.row(day) is not none)
+  }
+
+  claim result.all_distinct(day => day)
+
+  first = calendar.next_shift(now)
+  @shifts.all().keys().filter(day => day >= first)
+}
+
+pub spec fn State.place_of(self, id: Str, day: Date) -> Place? {
+  (try @shifts.row(day)).crew.places.get(id)
 }
 
 // A loop that edits shifts keeps this true, so that the rule about ended shifts can be proved.
