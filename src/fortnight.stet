@@ -16,13 +16,16 @@ pub data Outlook {
 }
 
 export query outlooks(user: User, db: State, now: Now) -> List<Outlook> {
+  claim succeeds and result.map(it => it.day) == calendar.fortnight(now)
+  claim succeeds and every it in result { roster.is_true_of(it.cover, db, it.day) }
+
   today = calendar.today(now)
   calendar.fortnight(now).map(day => {
     crew = db.shift(day).crew
     Outlook {
       day,
       is_today: day == today,
-      cover: Cover(crew),
+      cover: roster.cover_on(db, day),
       keeper_counts: locks.map(lock => crew.keeper_count(lock)),
       mine: roster.member(db, crew, user.id),
     }

@@ -60,6 +60,17 @@ test "inviting someone again keeps their qualifications" with scenarios {
   })
 }
 
+test "withdrawing an invitation is refused once it's accepted, and frees no place" with scenarios {
+  play(() => {
+    (ann, coordinator) = (volunteer("ann", [:keeper]), signed_in("admin"))
+    ann.sign_up(keeping(1, 2))
+    expect coordinator.send(Server.people.withdraw(ann.id)) fails e and e.code == "in_use"
+    coordinator.send(Server.people.invite("bo", "bo@example.com", :volunteer))
+    coordinator.send(Server.people.withdraw(id_of(coordinator, "bo")))
+    expect ann.place() == keeping(1, 2) and coordinator.send(Server.people.list()).size == 2
+  })
+}
+
 test "a volunteer can't invite anyone, give a role or close an account" with scenarios {
   play(() => {
     ((ann, ann_id), (_, bo_id)) = (invited("ann"), invited("bo"))

@@ -32,9 +32,10 @@ export mutation sign_up(edit db: State, edit tx: Tx, day: Date, place: Place, se
 
 export mutation withdraw(edit db: State, edit tx: Tx, day: Date, seen: Seen<Member>) {
   spec current = roster.member(old db, (old db).shift(day).crew, seen.value.id)
-  claim succeeds == (calendar.timing(day, tx.now) is :open
-    and (seen.value.id == tx.user_id or tx.role >= Role.coordinator.rank())
-    and (current is none or current == seen.value))
+  claim succeeds
+    == (calendar.timing(day, tx.now) is :open
+      and (seen.value.id == tx.user_id or tx.role >= Role.coordinator.rank())
+      and (current is none or current == seen.value))
   claim if succeeds { has_left(old db, db, seen.value.id, day) }
   claim db.shifts.differs_only_at(old db.shifts, day)
 
@@ -81,6 +82,18 @@ pub fn withdraw_from_coming_shifts(edit db: State, id: Str, now: Moment) {
     crew.withdraw(id)
     if shift.crew.places.has(id) { db.shifts.put(day, Shift { ..shift, crew }) }
   }
+}
+
+// For someone who has no account. They can't stay on a shift, since their qualifications go too.
+pub fn remove_volunteer(edit db: State, id: Str, now: Moment) {
+  spec first = calendar.next_shift(now)
+  claim if (old db).is_qualified_from(first) { db.is_qualified_from(first) }
+  claim db.has_same_history(old db, now)
+  claim every day: Date { day < first or has_left(old db, db, id, day) }
+  claim db.volunteers.differs_only_at(old db.volunteers, id)
+
+  withdraw_from_coming_shifts(edit db, id, now)
+  db.volunteers.remove(id)
 }
 
 // They're off that day's shift, their trainee is waiting, and the rest of it is as it was.

@@ -29,6 +29,9 @@ export mutation set(
     }
   }
 
+  spec first = calendar.next_shift(old tx.now)
+  claim if succeeds and (old db).is_qualified_from(first) { db.is_qualified_from(first) }
+
   saved = db.volunteers.get(id) else fail calls.not_found("That volunteer is no longer listed.")
   qualifications = saved.qualifications.changed(qualification, is_held)
   db.volunteers.put(id, Volunteer { ..saved, qualifications })

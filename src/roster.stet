@@ -26,6 +26,16 @@ pub data Roster {
 }
 
 export query shift(user: User, db: State, now: Now, day: Date?) -> Roster {
+  claim succeeds and result.day == (day else calendar.next_shift(now))
+  claim succeeds and is_true_of(result.cover, db, result.day)
+  claim succeeds and every place: Place {
+    result.offers.has(place)
+      == (calendar.timing(result.day, now) is :open
+        and db.place_of(user.id, result.day) != place
+        and db.may_take(user.id, place)
+        and db.shift(result.day).crew.has_room_for(user.id, place))
+  }
+
   shown_day = day else calendar.next_shift(now)
   (saved, timing) = (db.shift(shown_day), calendar.timing(shown_day, now))
   crew = saved.crew
@@ -34,7 +44,7 @@ export query shift(user: User, db: State, now: Now, day: Date?) -> Roster {
     timing,
     members: crew.places.keys().filter_map(id => member(db, crew, id)),
     phones: access.phones_on(db, user, shown_day, now),
-    cover: Cover(crew),
+    cover: cover_on(db, shown_day),
     mine: member(db, crew, user.id),
     offers: if timing is :open { offers(db, crew, user.id) } else { [] },
     notice: saved.notice,
@@ -42,6 +52,26 @@ export query shift(user: User, db: State, now: Now, day: Date?) -> Roster {
     is_keeper: db.qualifications_of(user.id).is_keeper,
     is_coordinator: access.is_coordinator(user.role),
   }
+}
+
+// The brief's main rule. `State.rules` proves that `is_qualified_on` holds until the shift ends.
+pub spec fn is_true_of(cover: Cover, db: State, day: Date) -> Bool {
+  places = db.shift(day).crew.places
+  has_lead = any id, place in places { place is :lead and db.qualifications_of(id).is_lead }
+  has_keepers = every lock in 1..=9 {
+    any id, place in places {
+      place is :keeper(run) and run.first <= lock <= run.last and db.qualifications_of(id).is_keeper
+    }
+  }
+
+  cover == Cover(db.shift(day).crew)
+    and (not db.is_qualified_on(day) or cover.is_covered == (has_lead and has_keepers))
+}
+
+pub fn cover_on(db: State, day: Date) -> Cover {
+  claim is_true_of(result, db, day)
+
+  Cover(db.shift(day).crew)
 }
 
 pub fn member(db: State, crew: Crew, id: Str) -> Member? {

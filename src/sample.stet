@@ -1,6 +1,7 @@
 // Invented volunteers and a fortnight of their shifts, for the coordinator to try the roster with.
 // They have no accounts, so nobody can sign in as one of them.
 import calls
+import time { Date }
 import server/backend { Staff, Tx }
 import ../share/flight { Lock, Run }
 import ../share/qualifications { Qualification, Qualifications }
@@ -84,23 +85,63 @@ fn has_sample(db: State) -> Bool { db.volunteers.all().keys().any(id => is_sampl
 
 // A shift that a real volunteer has signed up for is left as it is.
 export mutation load(_: Staff, edit db: State, edit tx: Tx) {
+  claim if succeeds {
+    every day: Date {
+      if (old db).is_qualified_on(day) { db.is_qualified_on(day) }
+    }
+  }
+
   if has_sample(db) {
     fail calls.invalid("The sample volunteers are already here.")
   }
 
-  for who in Sample.all { db.volunteers.put(who.id(), who.volunteer()) }
+  add_volunteers(edit db)
+  spec with_sample = db
+  prove every it: Date {
+    if (old db).is_qualified_on(it) { db.is_qualified_on(it) }
+  }
+
   for day in calendar.fortnight(tx.now) {
     invariant db.has_same_history(old db, tx.now)
+    invariant identical(db.volunteers, with_sample.volunteers)
+    invariant every it: Date {
+      if (old db).is_qualified_on(it) { db.is_qualified_on(it) }
+    }
 
     shift = access.open_shift(db, day, tx.now)
     if shift.crew.places.is_empty() {
+      spec earlier = db
       db.shifts.put(day, Shift { ..shift, crew: sample_crew(day.weekday()) })
+      prove db.is_qualified_on(day)
+      prove every it: Date {
+        if it != day and earlier.is_qualified_on(it) { db.is_qualified_on(it) }
+      }
     }
   }
 }
 
+fn add_volunteers(edit db: State) {
+  claim every who: Sample {
+    db.qualifications_of(who.id()) == who.volunteer().qualifications
+  }
+
+  claim every id: Text {
+    if (old db).volunteers.has(id) { db.qualifications_of(id) == (old db).qualifications_of(id) }
+  }
+
+  for who in Sample.all { db.volunteers.insert(who.id(), who.volunteer()) }
+}
+
 fn sample_crew(weekday: Int) -> Crew {
   claim every id, _ in result.places { is_sample(id) }
+  claim every id, place in result.places {
+    match place {
+      :lead => any who: Sample { who.id() == id and who.is_lead }
+      :keeper(_) => any who: Sample { who.id() == id and who.is_keeper }
+      :trainee(mentor_id) => any who: Sample { who.id() == mentor_id and who.is_mentor }
+      :waiting => true
+    }
+  }
 
   Crew { places: Map.of(sign_ups(weekday), it => (it.who.id(), it.place)) }
 }
@@ -108,8 +149,10 @@ fn sample_crew(weekday: Int) -> Crew {
 export mutation remove(_: Staff, edit db: State, edit tx: Tx) {
   for who in Sample.all {
     invariant db.has_same_history(old db, tx.now)
+    invariant if (old db).is_qualified_from(calendar.next_shift(tx.now)) {
+      db.is_qualified_from(calendar.next_shift(tx.now))
+    }
 
-    places.withdraw_from_coming_shifts(edit db, who.id(), tx.now)
-    db.volunteers.remove(who.id())
+    places.remove_volunteer(edit db, who.id(), tx.now)
   }
 }

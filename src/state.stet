@@ -64,6 +64,7 @@ pub State is saved_state.Stored {
   fn rules(before: State, after: State, edit tx: saved_state.Tx) {
     State { volunteers, shifts, phones } = after
     is_coordinator = tx.role >= Role.coordinator.rank()
+    first = calendar.next_shift(tx.now)  // of the shifts that haven't ended
 
     only_own_record = volunteers.all_changes(before.volunteers, (id, _, _) => id == tx.user_id)
     tx.guard_rule(
@@ -84,8 +85,7 @@ pub State is saved_state.Stored {
     )
     proved require kept_qualifications
 
-    only_coming_shifts =
-      shifts.all_changes(before.shifts, (day, _, _) => day >= calendar.next_shift(tx.now))
+    only_coming_shifts = shifts.all_changes(before.shifts, (day, _, _) => day >= first)
     kept_history = tx.keeps_rule("a shift that has ended never changes", only_coming_shifts)
     proved require kept_history
 
@@ -115,6 +115,11 @@ pub State is saved_state.Stored {
       })
 
     tx.guard_rule("nobody holds a coming place that they aren't qualified for", all_qualified)
+    if not tx.skips_proof {
+      proved require if before.is_qualified_from(first) {
+        all_qualified and after.is_qualified_from(first)
+      }
+    }
   }
 }
 
@@ -141,7 +146,31 @@ fn State.leaves_others_alone(
   })
 }
 
+// Everyone on the shifts from this day on is qualified for their place.
+pub spec fn State.is_qualified_from(self, first: Date) -> Bool {
+  every day: Date { day < first or @is_qualified_on(day) }
+}
+
+pub spec fn State.is_qualified_on(self, day: Date) -> Bool {
+  every id: Text {
+    match @place_of(id, day) {
+      some(:lead) => @qualifications_of(id).is_lead
+      some(:keeper(_)) => @qualifications_of(id).is_keeper
+      some(:trainee(mentor_id)) => @qualifications_of(mentor_id).is_mentor
+      else => true
+    }
+  }
+}
+
+// It's true of a new server, each change keeps it true, and so does time's passing.
+pub proof fn starts_and_stays_qualified(db: State, first: Date, later: Date) {
+  claim State {}.is_qualified_from(first)
+  claim if db.is_qualified_from(first) and first <= later { db.is_qualified_from(later) }
+}
+
 fn State.is_crew_qualified(self, day: Date) -> Bool {
+  claim result == @is_qualified_on(day)
+
   @shift(day).crew.places.all((id, place) => match place {
     :lead => @qualifications_of(id).is_lead
     :keeper(_) => @qualifications_of(id).is_keeper
