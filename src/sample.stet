@@ -27,7 +27,11 @@ table Sample | full_name: Str   | is_keeper: Bool | is_mentor: Bool | is_lead: B
   nia        | "Nia Campbell"   | false           | false           | false
 }
 
-fn Sample.id(self) -> Text { "{sample_prefix}{@name}" }
+fn Sample.id(self) -> Text {
+  claim is_sample(result)
+
+  "{sample_prefix}{@name}"
+}
 
 fn Sample.volunteer(self) -> Volunteer {
   Volunteer {
@@ -91,6 +95,10 @@ export mutation load(_: Staff, edit db: State, edit tx: Tx) {
     }
   }
 
+  claim if succeeds {
+    every day: Date { is_untouched_or_filled(old db, db, day) }
+  }
+
   if has_sample(db) {
     fail calls.invalid("The sample volunteers are already here.")
   }
@@ -103,6 +111,7 @@ export mutation load(_: Staff, edit db: State, edit tx: Tx) {
 
   for day in calendar.fortnight(tx.now) {
     invariant db.has_same_history(old db, tx.now)
+    invariant every it: Date { is_untouched_or_filled(old db, db, it) }
     invariant identical(db.volunteers, with_sample.volunteers)
     invariant every it: Date {
       if (old db).is_qualified_on(it) { db.is_qualified_on(it) }
@@ -118,6 +127,12 @@ export mutation load(_: Staff, edit db: State, edit tx: Tx) {
       }
     }
   }
+}
+
+spec fn is_untouched_or_filled(before: State, after: State, day: Date) -> Bool {
+  identical(after.shifts.row(day), before.shifts.row(day))
+    or (before.shift(day).crew.places.is_empty()
+      and every id, _ in after.shift(day).crew.places { is_sample(id) })
 }
 
 fn add_volunteers(edit db: State) {
@@ -147,12 +162,31 @@ fn sample_crew(weekday: Int) -> Crew {
 }
 
 export mutation remove(_: Staff, edit db: State, edit tx: Tx) {
+  spec first = calendar.next_shift(old tx.now)
+  claim db.has_same_history(old db, tx.now)
+  claim if (old db).is_qualified_from(first) { db.is_qualified_from(first) }
+  claim every day: Date { day < first or only_sample_has_left(old db, db, day) }
+
   for who in Sample.all {
+    invariant every day: Date { day < first or only_sample_has_left(old db, db, day) }
     invariant db.has_same_history(old db, tx.now)
-    invariant if (old db).is_qualified_from(calendar.next_shift(tx.now)) {
-      db.is_qualified_from(calendar.next_shift(tx.now))
-    }
+    invariant if (old db).is_qualified_from(first) { db.is_qualified_from(first) }
 
     places.remove_volunteer(edit db, who.id(), tx.now)
+  }
+}
+
+// Every real volunteer has the place that they had, or is waiting if their mentor has gone.
+spec fn only_sample_has_left(before: State, after: State, day: Date) -> Bool {
+  every id: Text {
+    (old_place, new_place) = (before.place_of(id, day), after.place_of(id, day))
+    has_lost_mentor =
+      old_place is some(:trainee(mentor_id)) and after.place_of(mentor_id, day) is none
+    if new_place is none {
+      old_place is none or is_sample(id)
+    } else {
+      new_place == (if has_lost_mentor { some(Place.waiting) } else { old_place })
+        and after.qualifications_of(id) == before.qualifications_of(id)
+    }
   }
 }

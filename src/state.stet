@@ -67,13 +67,18 @@ pub State is saved_state.Stored {
     first = calendar.next_shift(tx.now)  // of the shifts that haven't ended
 
     only_own_record = volunteers.all_changes(before.volunteers, (id, _, _) => id == tx.user_id)
-    tx.guard_rule(
+    kept_records = tx.keeps_rule(
       "only the coordinator changes someone else's record",
       is_coordinator or only_own_record,
     )
+    proved require kept_records
 
-    only_own_phone = phones.all_changes(before.phones, (id, _, _) => id == tx.user_id)
-    tx.guard_rule("only its owner changes a phone number", only_own_phone)
+    only_own_phone = phones.all_changes(before.phones, (id, _, saved) => {
+      id == tx.user_id and (saved is none or saved?.owner == id)
+    })
+
+    kept_phones = tx.keeps_rule("only its owner changes a phone number", only_own_phone)
+    proved require kept_phones
 
     same_qualifications = volunteers.all_changes(before.volunteers, (id, _, _) => {
       before.qualifications_of(id) == after.qualifications_of(id)
@@ -96,17 +101,27 @@ pub State is saved_state.Stored {
     kept_places =
       tx.keeps_rule("volunteers change only their own places", is_coordinator or others_stay_put)
     proved require kept_places
-    tx.guard_rule("the coordinator can only take others off", not is_coordinator or others_stay_put)
+    kept_choices = tx.keeps_rule(
+      "the coordinator can only take others off",
+      not is_coordinator or others_stay_put,
+    )
+    proved require kept_choices
+
+    trainees_wait =
+      shifts.all_changes(before.shifts, (day, _, _) => after.keeps_trainees(before, day))
+    kept_trainees = tx.keeps_rule("a trainee who loses their mentor is left waiting", trainees_wait)
+    proved require kept_trainees
 
     only_leads_notice = shifts.all_changes(before.shifts, (day, _, _) => {
       before.shift(day).notice == after.shift(day).notice
         or before.shift(day).crew.is_led_by(tx.user_id)
     })
 
-    tx.guard_rule(
+    kept_notices = tx.keeps_rule(
       "only the lead or the coordinator writes a notice",
       is_coordinator or only_leads_notice,
     )
+    proved require kept_notices
 
     // This can be broken from either side: by a new place, or by a lost qualification.
     all_qualified = shifts.all_changes(before.shifts, (day, _, _) => after.is_crew_qualified(day))
@@ -140,10 +155,23 @@ fn State.leaves_others_alone(
   adds_nobody_else and before.places.all((id, old_place) => {
     if id == user_id { return true }
     new_place = after.places.get(id) else return is_coordinator
-    has_lost_mentor = old_place is :trainee(mentor_id)
-      and not (after.is_keeping(mentor_id) and @qualifications_of(mentor_id).is_mentor)
+    has_lost_mentor = old_place is :trainee(mentor_id) and not @is_mentoring(mentor_id, day)
     new_place == old_place or (has_lost_mentor and new_place is :waiting)
   })
+}
+
+// This holds for a coordinator's changes too. Only the sample's trainees go with their mentors.
+fn State.keeps_trainees(self, before: State, day: Date) -> Bool {
+  after = @shift(day).crew
+  before.shift(day).crew.places.all((id, old_place) => {
+    :trainee(mentor_id) = old_place else return true
+    has_lost_mentor = before.is_mentoring(mentor_id, day) and not @is_mentoring(mentor_id, day)
+    not has_lost_mentor or is_sample(id) or after.places.get(id) is some(:waiting)
+  })
+}
+
+fn State.is_mentoring(self, id: Str, day: Date) -> Bool {
+  @shift(day).crew.is_keeping(id) and @qualifications_of(id).is_mentor
 }
 
 // Everyone on the shifts from this day on is qualified for their place.

@@ -76,6 +76,30 @@ test "a trainee is only moved by their mentor's going" {
   expect not is_allowed("mo", db => force(edit db, "tia", Place.waiting))
 }
 
+test "a trainee who loses their mentor is left waiting, and not dropped" {
+  loss = each("place", "qualification", "record")
+  expect is_allowed("cora", db => lose_mentor(edit db, loss))
+  expect not is_allowed("cora", db => {
+    lose_mentor(edit db, loss)
+    force(edit db, "tia", none)
+  })
+}
+
+fn lose_mentor(edit db: State, loss: Str) {
+  if loss == "qualification" {
+    qualify(edit db, "mo", Qualifications { is_keeper: true })
+    return force(edit db, "tia", Place.waiting)
+  }
+
+  force(edit db, "mo", none)
+  if loss == "record" { db.volunteers.remove("mo") }
+}
+
+test "the coordinator may take off a trainee whose mentor stays" {
+  expect is_allowed("cora", db => force(edit db, "tia", none))
+  expect not is_allowed("cora", db => force(edit db, "tia", Place.waiting))
+}
+
 test "nobody holds a coming place that they aren't qualified for" {
   expect not is_allowed("tia", db => force(edit db, "tia", keeping(1, 1)))
   expect not is_allowed("ann", db => force(edit db, "ann", Place.lead))
@@ -91,6 +115,7 @@ test "only its owner changes a phone number" {
   phone: Phone = "111"
   expect is_allowed("ann", db => db.phones.put("ann", Private("ann", phone)))
   expect not is_allowed(each("mo", "cora"), db => db.phones.put("ann", Private("ann", phone)))
+  expect not is_allowed("ann", db => db.phones.put("ann", Private("mo", phone)))
 }
 
 test "only the lead or the coordinator writes a notice" {
