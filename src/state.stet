@@ -123,6 +123,16 @@ pub State is saved_state.Stored {
     )
     proved require kept_notices
 
+    // A closed account is in the library's tables, which a proof can't read and which have no
+    // `before`. Only a coordinator can close one, so their changes have every coming shift checked.
+    none_closed = if is_coordinator {
+      after.coming_days(tx.now).all(day => after.has_no_closed_account(tx.members, day))
+    } else {
+      shifts.all_changes(before.shifts, (day, _, _) => after.has_no_closed_account(tx.members, day))
+    }
+
+    tx.guard_rule("a closed account holds no coming place", none_closed)
+
     // This can be broken from either side: by a new place, or by a lost qualification.
     all_qualified = shifts.all_changes(before.shifts, (day, _, _) => after.is_crew_qualified(day))
       and volunteers.all_changes(before.volunteers, (_, _, _) => {
@@ -172,6 +182,10 @@ fn State.keeps_trainees(self, before: State, day: Date) -> Bool {
 
 fn State.is_mentoring(self, id: Str, day: Date) -> Bool {
   @shift(day).crew.is_keeping(id) and @qualifications_of(id).is_mentor
+}
+
+fn State.has_no_closed_account(self, accounts: members.Members, day: Date) -> Bool {
+  @shift(day).crew.places.all((id, _) => accounts.get(id)?.disabled != true)
 }
 
 // Everyone on the shifts from this day on is qualified for their place.

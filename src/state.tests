@@ -123,3 +123,26 @@ test "only the lead or the coordinator writes a notice" {
   expect is_allowed("cora", db => db.shifts.put(march(6), with_notice))
   expect not is_allowed("mo", db => db.shifts.put(march(6), with_notice))
 }
+
+// Returns the rule that's broken if Bo's account is closed, and Bo then holds a place on this day.
+fn rule_broken_by_closed_account(role: Role, day: Int, is_new_place: Bool) -> Text? {
+  var tx = saved_state.fake_tx("cora", march(2).start_of_day(), role.rank())
+  bo = members.add_account(edit tx, "bo@example.com", members.no_password(), database)
+  members.disable(edit tx, bo.id, members.allowed_by_app(), database)
+  if is_new_place { saved_state.act_as(edit tx, bo.id) }
+
+  var before = sample_state()
+  if not is_new_place { force(edit before, bo.id, Place.waiting, day) }
+  var after = copy before
+  if is_new_place { force(edit after, bo.id, Place.waiting, day) }
+  saved_state.run_rules(before, after, edit tx)
+  tx.broken_rule.map(it => "{it.text()}")
+}
+
+test "a closed account holds no coming place" {
+  rule = "a closed account holds no coming place"
+  day = each(2, 6, 15)
+  expect rule_broken_by_closed_account(:coordinator, day, false) == rule
+  expect rule_broken_by_closed_account(:volunteer, day, true) == rule
+  expect rule_broken_by_closed_account(:coordinator, 1, false) is none
+}
