@@ -21,9 +21,9 @@ The roster:
 - A shift has at most one lead, a lock at most two keepers, and a mentor at most one trainee. Two people claiming the last place can't both get it.
 - A keeper's run is at most three neighbouring locks, and at most six minutes' walk from end to end.
 - A trainee is always with a qualified mentor who is keeping locks on that shift, or else on its waiting list.
-- If a mentor withdraws, their trainee moves to the waiting list and everyone else stays put.
+- If a mentor withdraws, their trainee moves to the waiting list and everyone else stays put. So it is when the coordinator takes the mentor off, closes their account or removes their qualification.
 - Apart from that, volunteers change only their own places.
-- Nobody holds a place on a coming shift that they aren't qualified for.
+- Nobody holds a place on a coming shift that they aren't qualified for, and a closed account holds none.
 - A shift that has ended never changes.
 
 ## Other rules
@@ -33,6 +33,6 @@ The roster:
 - A trainee goes along when their mentor moves to other locks, and goes to the waiting list if the mentor takes the lead.
 - A trainee who qualifies keeps the training places that they had, but can't take new ones.
 - The sample fills only the shifts that nobody has signed up for. Once it's removed, shifts that have ended show its people as “Sample volunteer”.
-- A volunteer is emailed when someone else takes them off a shift or leaves them waiting, unless their account is closed. Nobody is emailed when a mentor comes free.
+- A volunteer is emailed when someone else takes them off a shift or leaves them waiting, unless by the time that the mail goes their account is closed or that's no longer where they stand. Nobody is emailed when a mentor comes free.
 - A shift's notice stays when its lead withdraws.
 - Volunteers may correct their own names, which changes them on past shifts too.

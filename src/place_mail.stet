@@ -12,7 +12,8 @@ import ./calendar
 import ./mail_settings { Mailer }
 import ./state { database, is_sample, State }
 
-data Moved { volunteer_id: Text, day: Date }
+// `was_taken_off` is false if they were left waiting, and none in a job from an earlier release.
+data Moved { volunteer_id: Text, day: Date, was_taken_off: Bool? = none }
 
 Moved is Json { is_saved = true }
 
@@ -29,7 +30,8 @@ pub fn queue(before: State, after: State, edit tx: Tx) {
     (old_crew, new_crew) = (before.shift(day).crew, after.shift(day).crew)
     for id, place in old_crew.places {
       if new_crew.places.get(id) != place and id != tx.user_id and not is_sample(id) {
-        PlaceMails {}.add(edit tx, id, Moved { volunteer_id: id, day })
+        was_taken_off = not new_crew.places.has(id)
+        PlaceMails {}.add(edit tx, id, Moved { volunteer_id: id, day, was_taken_off })
       }
     }
   }
@@ -41,14 +43,15 @@ pub fn send_queued() {
   PlaceMails {}.run_calls(database, :one_peer, job => send(mailer, site_url, job.value))
 }
 
-// The place is looked up at each try, since they may have found another by then.
+// The place is looked up at each try, since the news may no longer be true.
 fn send(mailer: Mailer, site_url: Href, moved: Moved) {
   account = database.members().get(moved.volunteer_id) else return
   if account.disabled { return }
   news = match database.state().shift(moved.day).crew.places.get(moved.volunteer_id) {
-    none => "The coordinator has taken you off this shift."
-    some(:waiting) => "Your mentor can no longer take you, so you're on the waiting list."
-    some(_) => return
+    none if moved.was_taken_off != false => "The coordinator has taken you off this shift."
+    some(:waiting) if moved.was_taken_off != true =>
+      "Your mentor can no longer take you, so you're on the waiting list."
+    else => return
   }
 
   address = smtp.Address.parse_international(account.name)

@@ -1,10 +1,15 @@
-import server/scenarios { checkpoint, last_as_reply, wait }
+import server/scenarios { checkpoint, last_as_reply, power_loss, set_peer, start, wait, Checkpoint }
 import ./account { signed_in }
 import ./crew { keeping }
 import ./main { play }
-import ./team { volunteer }
+import ./people
+import ./qualifying
+import ./sample { load_sample }
+import ./team { volunteer, Actor }
 
-test "only someone whose place is changed by another is mailed" with scenarios {
+with scenarios
+
+test "only someone whose place is changed by another is mailed" {
   play(() => {
     (mo, tia, ann) = (volunteer("mo", [:mentor]), volunteer("tia", []), volunteer("ann", [:keeper]))
     since = checkpoint()
@@ -21,5 +26,133 @@ test "only someone whose place is changed by another is mailed" with scenarios {
     signed_in("admin").send(ann.withdrawal())
     wait(1m)
     expect last_as_reply(since.outgoing_calls("MAIL ann@example.com")).contains("taken you off")
+  })
+}
+
+// Mo is keeping locks on Saturday, with Tia as trainee, and Ann is keeping others.
+fn saturday_crew() -> (Actor, Actor, Actor) {
+  (mo, tia, ann) =
+    (volunteer("mo", [:mentor, :lead]), volunteer("tia", []), volunteer("ann", [:keeper]))
+  mo.sign_up(keeping(1, 2))
+  ann.sign_up(keeping(3, 5))
+  tia.sign_up(:trainee(mo.id))
+  (mo, tia, ann)
+}
+
+// Gives a line such as "tia waiting on Saturday 6 March" for each mail, once all have had time to
+// go.
+fn mail_since(since: Checkpoint) -> List<Text> {
+  wait(15m)
+  var lines = List<Text>()
+  for name in ["admin", "ann", "mo", "tia"] {
+    for mail in since.outgoing_calls("MAIL {name}@example.com") {
+      is_waiting = mail.contains("you're on the waiting list")
+      expect is_waiting != mail.contains("taken you off")
+      day = mail.header("subject").replace("Your place ", "")
+      lines.push("{name} {if is_waiting { "waiting" } else { "off" }} {day}")
+    }
+  }
+
+  expect lines.size == since.outgoing_calls("MAIL").size
+  lines.sorted()
+}
+
+const tia_waiting: Str = "tia waiting on Saturday 6 March"
+const tia_off: Str = "tia off on Saturday 6 March"
+
+test "a lost qualification is mailed once for each place that it costs" {
+  play(() => {
+    (mo, _, _) = saturday_crew()
+    mo.sign_up(:lead, day: 7)
+    (coordinator, since) = (signed_in("admin"), checkpoint())
+    coordinator.send(Server.qualifying.set(mo.id, :mentor, false))
+    expect mail_since(since) == [tia_waiting]
+
+    later = checkpoint()
+    coordinator.send(Server.qualifying.set(mo.id, :keeper, false))
+    expect mail_since(later) == ["mo off on Saturday 6 March", "mo off on Sunday 7 March"]
+  })
+}
+
+test "a trainee is mailed when their mentor takes the lead, but not when they change locks" {
+  play(() => {
+    ((mo, _, _), since) = (saturday_crew(), checkpoint())
+    mo.sign_up(keeping(7, 8))
+    expect mail_since(since).is_empty()
+    mo.sign_up(:lead)
+    expect mail_since(since) == [tia_waiting]
+  })
+}
+
+test "a closed account gets no mail, though its trainee does" {
+  play(() => {
+    ((mo, _, _), since) = (saturday_crew(), checkpoint())
+    signed_in("admin").send(Server.people.set_disabled(mo.id, true))
+    expect mail_since(since) == [tia_waiting]
+  })
+}
+
+test "removing the sample mails just the real trainee that it leaves waiting" {
+  play(() => {
+    load_sample()
+    volunteer("tia", []).sign_up(:trainee("sample-bea"))
+    since = checkpoint()
+    signed_in("admin").send(Server.sample.remove())
+    expect mail_since(since) == [tia_waiting]
+  })
+}
+
+type NextMove = stays | rejoins | withdraws | is_taken_off | is_closed
+
+test "a mail that's held up is only sent if the trainee is still waiting" {
+  next_move = each(NextMove.all)
+  play(() => {
+    ((mo, tia, _), coordinator, since) = (saturday_crew(), signed_in("admin"), checkpoint())
+    set_peer("smtp", :down)
+    mo.client.send(mo.withdrawal())
+    match next_move {
+      :stays => {}
+      :rejoins => {
+        mo.sign_up(keeping(7, 8))
+        tia.sign_up(:trainee(mo.id))
+      }
+      :withdraws => tia.client.send(tia.withdrawal())
+      :is_taken_off => coordinator.send(tia.withdrawal())
+      :is_closed => coordinator.send(Server.people.set_disabled(tia.id, true))
+    }
+
+    set_peer("smtp", :ok)
+    expected: List<Text> = match next_move {
+      :stays => [tia_waiting]
+      :is_taken_off => [tia_off]
+      :rejoins | :withdraws | :is_closed => []
+    }
+
+    expect mail_since(since) == expected
+  })
+}
+
+test "a mail that's held up isn't sent to someone who has signed up again" {
+  play(() => {
+    ((_, tia, ann), coordinator, since) = (saturday_crew(), signed_in("admin"), checkpoint())
+    set_peer("smtp", :down)
+    coordinator.send(tia.withdrawal())
+    coordinator.send(ann.withdrawal())
+    tia.sign_up(:waiting)
+    ann.sign_up(keeping(9, 9))
+    set_peer("smtp", :ok)
+    expect mail_since(since).is_empty()
+  })
+}
+
+test "a mail that's held up outlasts a power cut" {
+  play(() => {
+    ((mo, _, _), since) = (saturday_crew(), checkpoint())
+    set_peer("smtp", :down)
+    mo.client.send(mo.withdrawal())
+    power_loss()
+    start([])
+    set_peer("smtp", :ok)
+    expect mail_since(since) == [tia_waiting]
   })
 }
