@@ -56,36 +56,77 @@ pub fn may_write_notice(shift: Shift, id: Str, rank: Int) -> Bool {
 
 // ## Phone numbers
 
+// Who may see whose number on a shift's page, as NOTES.md has it.
+pub spec fn may_see_phone(db: State, user: User, owner_id: Str, day: Date, now: Moment) -> Bool {
+  are_lead_and_crew = db.place_of(user.id, day) is some(mine)
+    and db.place_of(owner_id, day) is some(theirs)
+    and (mine is :lead or theirs is :lead)
+  owner_id == user.id
+    or user.role >= roles.Role.coordinator.rank()
+    or (are_lead_and_crew and day >= calendar.next_shift(now))
+}
+
 pub fn own_phone(db: State, user: User) -> Phone {
-  stored = db.phones.get(user.id) else return ""
-  read_phone(user, stored, Crew {}) else ""
+  claim result == (saved_phone(db, user.id) else "")
+
+  read_phone(db, user, user.id, Crew {}) else ""
 }
 
 // The numbers that this user may see of a shift's people, by volunteer id.
 pub fn phones_on(db: State, user: User, day: Date, now: Moment) -> Map<Text, Text> {
+  claim are_shown_phones(result, db, user, day, now)
+
   crew = db.shift(day).crew
   coming_crew = if calendar.timing(day, now) is :ended { Crew {} } else { copy crew }
   var phones = Map<Text, Text>()
   for id, _ in crew.places {
-    stored = db.phones.get(id) else continue
-    if read_phone(user, stored, coming_crew) is some(phone) { phones[id] = phone }
+    invariant every it: Text {
+      phones.get(it)
+        == if crew.places.has(it) and not _rest.has(it) {
+          read_phone(db, user, it, coming_crew)
+        } else {
+          none
+        }
+    }
+
+    if read_phone(db, user, id, coming_crew) is some(phone) { phones[id] = phone }
   }
 
   phones
 }
 
-fn read_phone(user: User, stored: Private<Phone>, crew: Crew) -> Phone? {
+pub spec fn are_shown_phones(
+  phones: Map<Text, Text>,
+  db: State,
+  user: User,
+  day: Date,
+  now: Moment,
+) -> Bool {
+  every id: Text {
+    is_shown = db.place_of(id, day) is not none and may_see_phone(db, user, id, day, now)
+    phones.get(id) == if is_shown { saved_phone(db, id) } else { none }
+  }
+}
+
+spec fn saved_phone(db: State, id: Str) -> Text? {
+  (try db.phones.row(id)).read(private_rows.read_as(id))
+}
+
+fn read_phone(db: State, user: User, owner_id: Str, crew: Crew) -> Phone? {
+  claim result is none or result == saved_phone(db, owner_id)
   claim if result is not none
-      and stored.owner != user.id
+      and owner_id != user.id
       and user.role < roles.Role.coordinator.rank() {
     crew.places.get(user.id) is some(mine)
-      and crew.places.get(stored.owner) is some(theirs)
+      and crew.places.get(owner_id) is some(theirs)
       and (mine is :lead or theirs is :lead)
   }
 
-  may_see = stored.owner == user.id
+  may_see = owner_id == user.id
     or is_coordinator(user.role)
-    or (crew.is_led_by(user.id) and crew.places.has(stored.owner))
-    or (crew.is_led_by(stored.owner) and crew.places.has(user.id))
-  if may_see { copy try stored.read(private_rows.read_as(stored.owner)) } else { none }
+    or (crew.is_led_by(user.id) and crew.places.has(owner_id))
+    or (crew.is_led_by(owner_id) and crew.places.has(user.id))
+  if not may_see { return none }
+  stored = try db.phones.get(owner_id)
+  copy try stored.read(private_rows.read_as(owner_id))
 }

@@ -18,8 +18,10 @@ import ./people
 import ./routes
 import ./state { database }
 
-// Only one function can look at a saved phone number.
+// Only one function can look at a saved phone number, and its two callers claim just what they
+// give.
 claim never uses private_rows.read_as except [access.read_phone]
+claim never uses access.read_phone except [access.own_phone, access.phones_on]
 
 // Only one mutation can close an account, and it's proved to free their places.
 claim never uses members.disable except [people.set_disabled]

@@ -1,10 +1,11 @@
 import test_tabs { css }
-import server/scenarios { wait }
+import server/scenarios { move_clock, wait }
 import server/two_worlds
 import ./account { signed_in }
 import ./crew { keeping }
 import ./main { play }
-import ./team { volunteer, Actor }
+import ./team { saturday, volunteer, Actor }
+import ./notice
 import ./roster
 
 with scenarios
@@ -28,6 +29,21 @@ test "numbers pass only between the lead and the crew, until the shift ends" {
   })
 }
 
+test "numbers stop passing when the lead stands down, and don't pass to another day's lead" {
+  play(() => {
+    (lee, lou, ann) =
+      (volunteer("lee", [:lead]), volunteer("lou", [:lead]), volunteer("ann", [:keeper]))
+    _ = lee.client.send(Server.phones.change(Edit.of("", "111")))
+    _ = ann.client.send(Server.phones.change(Edit.of("", "222")))
+    lee.sign_up(:lead, day: 1)
+    lou.sign_up(:lead, day: 2)
+    ann.sign_up(keeping(1, 2), day: 1)
+    expect numbers_seen_by(ann) == ["111", "222"] and numbers_seen_by(lou).is_empty()
+    lee.sign_up(keeping(3, 5), day: 1)
+    expect numbers_seen_by(ann) == ["222"] and numbers_seen_by(lee) == ["111"]
+  })
+}
+
 test "nothing tells a keeper another keeper's number" {
   set_time_limit(5m)
   two_worlds.run(play, worlds => {
@@ -41,6 +57,29 @@ test "nothing tells a keeper another keeper's number" {
     bo.sign_up(keeping(1, 2))
     _ = bo.client.send(Server.account.rename(Edit.of("bo", "Bo")))
     _ = bo.roster()
+  })
+}
+
+test "once a shift has ended, nothing tells its lead or its crew the other's number" {
+  set_time_limit(5m)
+  is_leads_number = each(true, false)
+  two_worlds.run(play, worlds => {
+    (lee, ann) = (volunteer("lee", [:lead]), volunteer("ann", [:lead]))
+    lee.sign_up(:lead, day: 1)
+    ann.sign_up(keeping(1, 2), day: 1)
+    move_clock(8h)
+    (owner, outsider) = if is_leads_number { (lee, ann) } else { (ann, lee) }
+    _ = worlds.secretly(
+      owner: owner.client,
+      outsiders: [copy outsider.client],
+      () => owner.client.post_call(Server.phones.change(Edit.of("", "07700 900123"))),
+    )
+    _ = outsider.client.send(
+      Server.account.rename(Edit.of(if is_leads_number { "ann" } else { "lee" }, "Someone"))
+    )
+    outsider.sign_up(:lead)
+    _ = outsider.client.send(Server.notice.write(saturday, Edit.of("", "Meet at the café.")))
+    _ = outsider.roster(day: 1)
   })
 }
 

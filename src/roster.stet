@@ -28,6 +28,7 @@ pub data Roster {
 export query shift(user: User, db: State, now: Now, day: Date?) -> Roster {
   claim succeeds and result.day == (day else calendar.next_shift(now))
   claim succeeds and is_true_of(result.cover, db, result.day)
+  claim succeeds and access.are_shown_phones(result.phones, db, user, result.day, now)
   claim succeeds and every place: Place {
     result.offers.has(place)
       == (calendar.timing(result.day, now) is :open
