@@ -7,7 +7,7 @@ import ./calendar { march }
 import ./crew { keeping }
 import ./main { play }
 import ./people { id_of, invited }
-import ./team { first_sign_up, Actor }
+import ./team { first_sign_up, volunteer, Actor }
 import ./phones
 import ./qualifying
 import ./notice
@@ -24,7 +24,24 @@ test "each route keeps users apart" with scenarios {
   ])
 }
 
-// The test above lets a `:shared` route send anything. This one plays a scene twice, changing only
+// The users above are qualified, so they can't join a mentor, and these can't keep locks. So each
+// test reports that some kind of place was never taken.
+test "each route keeps trainees apart" with scenarios {
+  set_time_limit(5m)
+  access_test.run(play, set_up_trainee, [
+    :shared("/_calls/account/join"),
+    :shared("/_calls/reset/*"),
+    :shared("/_calls/roster/*"),
+    :shared("/_calls/fortnight/*"),
+    :shared_input("/_calls/places/sign_up", "trainee"),  // Any trainee may join any mentor.
+    :untested("/_calls/people/*"),                       // The test above has these four.
+    :untested("/_calls/qualifying/*"),
+    :untested("/_calls/sample/*"),
+    :untested("/_calls/notice/*"),
+  ])
+}
+
+// The tests above let a `:shared` route send anything. This one plays a scene twice, changing only
 // a secret, and fails if any route then sends an outsider something different.
 test "only the coordinator can tell what a volunteer's email address is" with scenarios {
   set_time_limit(5m)
@@ -72,4 +89,15 @@ fn work_a_day(coordinator: TestClient, client: TestClient, name: Str) {
   user.sign_up(keeping(1, 2), day)
   user.sign_up(:lead, day)
   _ = client.send(Server.notice.write(march(day), Edit.of("", "Meet at the café.")))
+}
+
+// The trainee withdraws at the end, so that the test can send the same sign-up again.
+fn set_up_trainee(name: Str) -> Customer {
+  (mentor, trainee) = (volunteer("mentor-{name}", [:mentor]), volunteer(name, []))
+  _ = trainee.client.send(Server.phones.change(Edit.of("", "07700 90000{name.size}")))
+  _ = trainee.client.send(Server.account.rename(Edit.of(name, "{name} Jones")))
+  mentor.sign_up(keeping(3, 5))
+  trainee.sign_up(:trainee(mentor.id))
+  trainee.client.send(trainee.withdrawal())
+  Customer { people: [trainee.client] }
 }
