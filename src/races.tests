@@ -1,0 +1,123 @@
+// Calls that overlap. Each generated input spaces them differently, and runs the server's tasks in
+// another order.
+import calls { ExportCall, Seen }
+import concurrency_check { Timing }
+import tasks
+import server/scenarios { Reply, TestClient }
+import ./account { signed_in }
+import ./crew { keeping, Place }
+import ./main { play }
+import ./people
+import ./places
+import ./qualifying
+import ./team { first_sign_up, saturday, volunteer }
+import ./roster
+
+with scenarios
+
+// How long a caller hangs back. A change takes a few milliseconds to save.
+type Pause = Int where 0 <= it <= 6
+
+fn send_together(sends: [(TestClient, ExportCall<()>)], pauses: [Pause]) -> List<Reply> {
+  tasks.map_index(sends.size, i => {
+    pace = Timing { gaps: [1ms * pauses[i]] }
+    made = concurrency_check.call(i, pace, it => sends[it].0.post_call(sends[it].1))
+    made.result else panic("nothing cancels it")
+  })
+}
+
+table LastPlace | refusal: Str {
+  lead          | "already taken the lead"
+  lock          | "last place at lock 5"
+  mentor        | "already has a trainee"
+}
+
+test "whoever is told that they got the last place has it, and the others keep what they had" (
+  pauses: [Pause; 3],
+) {
+  set_time_limit(5m)
+  last = each(LastPlace.all)
+  play(() => {
+    mo = volunteer("mo", [:mentor])
+    mo.sign_up(keeping(3, 5))
+    wanted: Place = match last {
+      :lead => :lead
+      :lock => keeping(5, 6)
+      :mentor => :trainee(mo.id)
+    }
+
+    had = [1, 7, 9].map(lock => if last is :mentor { Place.waiting } else { keeping(lock, lock) })
+    rivals = ["ann", "bo", "cy"].map(name => {
+      if last is :mentor { volunteer(name, []) } else { volunteer(name, [:lead]) }
+    })
+
+    for i, rival in rivals { rival.sign_up(had[i]) }
+    claims = rivals.map(
+      it => (copy it.client, Server.places.sign_up(saturday, wanted, Seen.of(it.roster().mine)))
+    )
+    replies = send_together(claims, pauses)
+    expect replies.count(reply => reply.status() == 200) == 1
+    for i, reply in replies {
+      if reply.status() == 200 {
+        expect rivals[i].place() == wanted
+      } else {
+        expect reply.contains(last.refusal) and rivals[i].place() == had[i]
+      }
+    }
+  })
+}
+
+type Loss = withdraws | is_taken_off | is_unqualified | is_closed
+
+test "a trainee who joins as their mentor goes is refused, kept or left waiting, but never dropped" (
+  pauses: [Pause; 2],
+) {
+  set_time_limit(5m)
+  loss = each(Loss.all)
+  play(() => {
+    (mo, tia, coordinator) = (volunteer("mo", [:mentor]), volunteer("tia", []), signed_in("admin"))
+    mo.sign_up(keeping(3, 5))
+    going = match loss {
+      :withdraws => (copy mo.client, mo.withdrawal())
+      :is_taken_off => (coordinator, mo.withdrawal())
+      :is_unqualified => (coordinator, Server.qualifying.set(mo.id, :mentor, false))
+      :is_closed => (coordinator, Server.people.set_disabled(mo.id, true))
+    }
+
+    replies = send_together([(copy tia.client, first_sign_up(:trainee(mo.id))), going], pauses)
+    if replies[0].status() != 200 {
+      expect replies[0].contains(
+        if loss is :is_unqualified { "qualified mentor" } else { "isn't keeping" }
+      )
+      expect replies[1].status() == 200 and tia.place() is none
+    } else if loss is :withdraws | :is_taken_off {
+      expect replies[1].contains("changed_elsewhere") and tia.place() == Place.trainee(mo.id)
+    } else {
+      expect replies[1].status() == 200 and tia.place() is some(:waiting)
+    }
+  })
+}
+
+test "a keeper who signs up as their account or their qualification goes is left with no place" (
+  pauses: [Pause; 2],
+) {
+  set_time_limit(5m)
+  is_closing = each(true, false)
+  play(() => {
+    (ann, coordinator) = (volunteer("ann", [:keeper]), signed_in("admin"))
+    going = if is_closing {
+      Server.people.set_disabled(ann.id, true)
+    } else {
+      Server.qualifying.set(ann.id, :keeper, false)
+    }
+
+    replies =
+      send_together([(ann.client, first_sign_up(keeping(1, 2))), (copy coordinator, going)], pauses)
+    if replies[0].status() != 200 {
+      expect replies[0].status() == if is_closing { 401 } else { 403 }
+    }
+
+    expect replies[1].status() == 200
+    expect coordinator.send(Server.roster.shift(saturday)).members.is_empty()
+  })
+}
