@@ -57,7 +57,6 @@ fn find_bare_locks(crew: Crew) -> List<Lock> {
 fn find_full_locks(crew: Crew) -> List<Lock> {
   claim every lock: Lock { result.has(lock) == is_full(crew, lock) }
 
-  prove every lock in 1..=lock_count { locks[lock - 1] == lock and locks.has(lock) }
   prove every lock: Lock { (crew.keeper_count(lock) >= 2) == is_full(crew, lock) }
   locks.filter(lock => crew.keeper_count(lock) >= max_keepers_per_lock)
 }
@@ -75,12 +74,9 @@ fn fewest_runs(bare_locks: [Lock], full_locks: [Lock]) -> List<Run> {
 
   var wanted = List<Run>()
   for at, lock in bare_locks {
-    invariant are_apart(wanted)
     invariant every run in wanted {
       bare_locks[..at].has(run.first) and is_longest(run, bare_locks, full_locks)
     }
-
-    invariant every done in bare_locks[..at] { is_in_one_of(wanted, done) }
 
     if wanted.any(run => run.has(lock)) { continue }
     wanted.push(longest_run_from(lock, bare_locks, full_locks))
@@ -105,7 +101,6 @@ fn longest_run_from(lock: Lock, bare_locks: [Lock], full_locks: [Lock]) -> Run {
     }
   } by {
     flight.is_listed(Run { first: lock, last: bare })
-    prove useful.has(Run { first: lock, last: bare })
   }
 
   copy (useful.max_by(run => run.last) else panic("a lock alone is a run"))
@@ -177,13 +172,6 @@ proof fn no_fewer_would_do(crew: Crew, wanted: [Run], new_runs: [Run]) {
   }
 
   claim new_runs.size >= wanted.size
-
-  prove every it in wanted { keeper_for(new_runs, it.first) >= 0 }
-  prove every j in 0..wanted.size {
-    every i in 0..j {
-      keeper_for(new_runs, wanted[i].first) != keeper_for(new_runs, wanted[j].first)
-    }
-  }
 
   pigeonhole_in_range(wanted, it => keeper_for(new_runs, it.first), 0, new_runs.size)
 }

@@ -101,7 +101,6 @@ pub fn Crew.obstacle(self, id: Str, place: Place) -> Obstacle? {
     none => true
   }
 
-  prove every lock in 1..=lock_count { locks[lock - 1] == lock }
   match place {
     :lead if @is_held_by_another(id, place) => :lead_taken
     :keeper(run) => :lock_full(try locks.first_where(it => run.has(it) and @is_full_for(id, it)))

@@ -96,13 +96,9 @@ fn offers(db: State, crew: Crew, id: Str) -> List<Place> {
   var places: List<Place> = [:lead, :waiting]
   places += runs.map(run => Place.keeper(run))
   places += crew.places.keys().map(mentor_id => Place.trainee(mentor_id))
-  prove every run: Run { places.has(Place.keeper(run)) } by { flight.is_listed(run) }
   prove every mentor_id, _ in crew.places { places.has(Place.trainee(mentor_id)) }
-  prove places.has(Place.lead) and places.has(Place.waiting)
   prove every place: Place {
     if crew.has_room_for(id, place) { places.has(place) }
-  } by {
-    cases place
   }
 
   places.filter(place => {

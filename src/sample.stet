@@ -169,8 +169,6 @@ export mutation remove(_: Staff, edit db: State, edit tx: Tx) {
 
   for who in Sample.all {
     invariant every day: Date { day < first or only_sample_has_left(old db, db, day) }
-    invariant db.has_same_history(old db, tx.now)
-    invariant if (old db).is_qualified_from(first) { db.is_qualified_from(first) }
 
     places.remove_volunteer(edit db, who.id(), tx.now)
   }
