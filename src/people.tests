@@ -1,9 +1,11 @@
+import calls { Seen }
 import test_tabs { open_tab }
 import server/scenarios { TestClient, anonymous, checkpoint, move_clock, wait }
 import ./account { mailed_code, signed_in }
 import ./crew { keeping }
 import ./main { play }
 import ./people
+import ./places
 import ./reset
 import ./roles { Role }
 import ./team { volunteer, Actor }
@@ -141,5 +143,20 @@ test "places are still freed after the clock has been set back" with scenarios {
       }
     )
     expect ann.roster(day: 15).timing is :too_far_ahead and names_on(ann, 15) == ""
+  })
+}
+
+test "if the clock goes back into a shift that a closed account worked, they can be taken off it"
+    with scenarios {
+  play(() => {
+    (mo, ann, coordinator) = (volunteer("mo", [:keeper]), volunteer("ann", []), signed_in("admin"))
+    mo.sign_up(keeping(1, 2), day: 1)
+    wait(8h)
+    coordinator.send(Server.people.set_disabled(mo.id, true))
+    move_clock(-1h)
+    ann.sign_up(:waiting, day: 2)
+    today = ann.roster(day: 1)
+    signed_in("admin").send(Server.places.withdraw(today.day, Seen.of(today.members[0])))
+    expect today.timing is :open and names_on(ann, 1) == ""
   })
 }
