@@ -140,6 +140,8 @@ pub State is saved_state.Stored {
       })
 
     tx.guard_rule("nobody holds a coming place that they aren't qualified for", all_qualified)
+
+    // Its proof needs it to have held before the change. Only the rules' own tests skip proofs.
     if not tx.skips_proof {
       proved require if before.is_qualified_from(first) {
         all_qualified and after.is_qualified_from(first)
