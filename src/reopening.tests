@@ -1,14 +1,17 @@
 // Shifts that end, and then reopen because the server's clock is set back. By then, some of their
 // people may have left or lost a qualification.
 import calls { Edit, Seen }
-import server/scenarios { move_clock }
+import server/scenarios { move_clock, TestClient }
+import ../share/qualifications { Qualification }
 import ./account { signed_in }
-import ./crew { keeping }
+import ./calendar { march }
+import ./crew { keeping, Place }
 import ./main { play }
 import ./people
 import ./places
 import ./qualifying
-import ./team { volunteer }
+import ./team { volunteer, Actor }
+import ./roster
 
 with scenarios
 
@@ -40,5 +43,75 @@ test "the roster still takes changes when a shift reopens with two people who ha
     }
 
     expect cy.roster(day: 1).members.map(it => copy it.name) == ["Cy"]
+  })
+}
+
+type Day = Int where 1 <= it <= 2
+type Loss = nothing | account | qualification(Qualification)
+
+type Change = loses(Loss) | is_qualified | is_renamed | is_taken_off(Day) | takes_offer(Day, u8)
+
+type Who = Int where 0 <= it <= 4
+
+// A lead, two mentors and their trainees, on the 1st and the 2nd.
+fn two_days_crew() -> List<Actor> {
+  team = ["lee", "mo", "max"].map(name => volunteer(name, [:lead, :mentor]))
+    + ["tia", "tom"].map(name => volunteer(name, []))
+  places: [Place] = [
+    :lead,
+    keeping(1, 2),
+    keeping(2, 2),
+    :trainee(team[1].id),
+    :trainee(team[2].id),
+  ]
+  for day in 1..=2 {
+    for i, place in places { team[i].sign_up(place, day) }
+  }
+
+  team
+}
+
+fn apply_loss(coordinator: TestClient, id: Str, loss: Loss) {
+  match loss {
+    :nothing => {}
+    :account => coordinator.send(Server.people.set_disabled(id, true))
+    :qualification(it) => coordinator.send(Server.qualifying.set(id, it, false))
+  }
+}
+
+// Each `send` fails the test if it's refused.
+fn apply_change(coordinator: TestClient, actor: Actor, change: Change) {
+  can_sign_in =
+    coordinator.send(Server.people.list()).any(it => it.id == actor.id and it.status is :active)
+  match change {
+    :loses(loss) => apply_loss(coordinator, actor.id, loss)
+    :is_qualified => coordinator.send(Server.qualifying.set(actor.id, :mentor, true))
+    :is_renamed => if can_sign_in {
+      name = actor.client.send(Server.account.me()).name
+      _ = actor.client.send(Server.account.rename(Edit.of(name, "Someone")))
+    }
+    :is_taken_off(day) => {
+      shift = coordinator.send(Server.roster.shift(march(day)))
+      member = shift.members.first_where(it => it.id == actor.id) else return
+      coordinator.send(Server.places.withdraw(shift.day, Seen.of(member)))
+    }
+    :takes_offer(day, pick) => if can_sign_in {
+      offers = actor.roster(day).offers
+      if not offers.is_empty() { actor.sign_up(offers[Int(pick) % offers.size], day) }
+    }
+  }
+}
+
+test "whoever has gone from a reopened shift, every change that the page offers is accepted" (
+  losses: [Loss; 5],
+  changes: [(Who, Change); 8],
+) {
+  set_time_limit(5m)
+  play(() => {
+    (team, coordinator) = (two_days_crew(), signed_in("admin"))
+    move_clock(32h)
+    for i, loss in losses { apply_loss(coordinator, team[i].id, loss) }
+    move_clock(-32h)
+    for (who, change) in changes { apply_change(coordinator, team[who], change) }
   })
 }

@@ -139,13 +139,13 @@ pub State is saved_state.Stored {
         after.coming_days(tx.now).all(day => after.is_crew_qualified(day))
       })
 
-    tx.guard_rule("nobody holds a coming place that they aren't qualified for", all_qualified)
+    kept_qualified =
+      tx.keeps_rule("nobody holds a coming place that they aren't qualified for", all_qualified)
+    proved require kept_qualified
 
-    // Its proof needs it to have held before the change. Only the rules' own tests skip proofs.
+    // Only the rules' own tests skip proofs.
     if not tx.skips_proof {
-      proved require if before.is_qualified_from(first) {
-        all_qualified and after.is_qualified_from(first)
-      }
+      proved require if before.is_qualified_from(first) { after.is_qualified_from(first) }
     }
   }
 }
