@@ -87,7 +87,7 @@ pub fn withdraw_from_coming_shifts(edit db: State, id: Str, now: Moment) {
 // For someone who has no account. They can't stay on a shift, since their qualifications go too.
 pub fn remove_volunteer(edit db: State, id: Str, now: Moment) {
   spec first = calendar.next_shift(now)
-  claim if (old db).is_qualified_from(first) { db.is_qualified_from(first) }
+  claim every day: Date { day < first or db.stays_qualified(old db, day) }
   claim db.has_same_history(old db, now)
   claim every day: Date { day < first or has_left(old db, db, id, day) }
   claim db.volunteers.differs_only_at(old db.volunteers, id)

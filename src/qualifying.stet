@@ -30,7 +30,9 @@ export mutation set(
   }
 
   spec first = calendar.next_shift(old tx.now)
-  claim if succeeds and (old db).is_qualified_from(first) { db.is_qualified_from(first) }
+  claim if succeeds {
+    every day: Date { day < first or db.stays_qualified(old db, day) }
+  }
 
   saved = db.volunteers.get(id) else fail calls.not_found("That volunteer is no longer listed.")
   qualifications = saved.qualifications.changed(qualification, is_held)

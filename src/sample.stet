@@ -90,9 +90,7 @@ fn has_sample(db: State) -> Bool { db.volunteers.all().keys().any(id => is_sampl
 // A shift that a real volunteer has signed up for is left as it is.
 export mutation load(_: Staff, edit db: State, edit tx: Tx) {
   claim if succeeds {
-    every day: Date {
-      if (old db).is_qualified_on(day) { db.is_qualified_on(day) }
-    }
+    every day: Date { db.stays_qualified(old db, day) }
   }
 
   claim if succeeds {
@@ -105,17 +103,13 @@ export mutation load(_: Staff, edit db: State, edit tx: Tx) {
 
   add_volunteers(edit db)
   spec with_sample = db
-  prove every it: Date {
-    if (old db).is_qualified_on(it) { db.is_qualified_on(it) }
-  }
+  prove every it: Date { db.stays_qualified(old db, it) }
 
   for day in calendar.fortnight(tx.now) {
     invariant db.has_same_history(old db, tx.now)
     invariant every it: Date { is_untouched_or_filled(old db, db, it) }
     invariant identical(db.volunteers, with_sample.volunteers)
-    invariant every it: Date {
-      if (old db).is_qualified_on(it) { db.is_qualified_on(it) }
-    }
+    invariant every it: Date { db.stays_qualified(old db, it) }
 
     shift = access.open_shift(db, day, tx.now)
     if shift.crew.places.is_empty() {
@@ -123,7 +117,7 @@ export mutation load(_: Staff, edit db: State, edit tx: Tx) {
       db.shifts.put(day, Shift { ..shift, crew: sample_crew(day.weekday()) })
       prove db.is_qualified_on(day)
       prove every it: Date {
-        if it != day and earlier.is_qualified_on(it) { db.is_qualified_on(it) }
+        if it != day { db.stays_qualified(earlier, it) }
       }
     }
   }
@@ -164,7 +158,7 @@ fn sample_crew(weekday: Int) -> Crew {
 export mutation remove(_: Staff, edit db: State, edit tx: Tx) {
   spec first = calendar.next_shift(old tx.now)
   claim db.has_same_history(old db, tx.now)
-  claim if (old db).is_qualified_from(first) { db.is_qualified_from(first) }
+  claim every day: Date { day < first or db.stays_qualified(old db, day) }
   claim every day: Date { day < first or only_sample_has_left(old db, db, day) }
 
   for who in Sample.all {

@@ -123,24 +123,30 @@ pub State is saved_state.Stored {
     )
     proved require kept_notices
 
-    // A closed account is in the library's tables, which a proof can't read and which have no
-    // `before`. Only a coordinator can close one, so their changes have every coming shift checked.
-    none_closed = if is_coordinator {
-      after.coming_days(tx.now).all(day => after.has_no_closed_account(tx.members, day))
-    } else {
-      shifts.all_changes(before.shifts, (day, _, _) => after.has_no_closed_account(tx.members, day))
-    }
+    // The last two rules pass over places that were already wrong, as they may be on a shift that
+    // has reopened because the clock was set back. Otherwise nobody could change anything.
+    //
+    // A closed account is in the library's tables, which a proof can't read. That closing one frees
+    // its places is claimed by people.set_disabled.
+    none_closed = shifts.all_changes(before.shifts, (day, _, _) => {
+      after.adds_no_closed_account(before, tx.members, day)
+    })
 
-    tx.guard_rule("a closed account holds no coming place", none_closed)
+    tx.guard_rule("a closed account is never given a place", none_closed)
 
     // This can be broken from either side: by a new place, or by a lost qualification.
-    all_qualified = shifts.all_changes(before.shifts, (day, _, _) => after.is_crew_qualified(day))
+    all_qualified = shifts.all_changes(
+      before.shifts,
+      (day, _, _) => after.keeps_crew_qualified(before, day),
+    )
       and volunteers.all_changes(before.volunteers, (_, _, _) => {
-        after.coming_days(tx.now).all(day => after.is_crew_qualified(day))
+        after.coming_days(tx.now).all(day => after.keeps_crew_qualified(before, day))
       })
 
-    kept_qualified =
-      tx.keeps_rule("nobody holds a coming place that they aren't qualified for", all_qualified)
+    kept_qualified = tx.keeps_rule(
+      "nobody is left in a coming place that they aren't qualified for",
+      all_qualified,
+    )
     proved require kept_qualified
 
     // Only the rules' own tests skip proofs.
@@ -186,8 +192,9 @@ fn State.is_mentoring(self, id: Str, day: Date) -> Bool {
   @shift(day).crew.is_keeping(id) and @qualifications_of(id).is_mentor
 }
 
-fn State.has_no_closed_account(self, accounts: members.Members, day: Date) -> Bool {
-  @shift(day).crew.places.all((id, _) => accounts.get(id)?.disabled != true)
+fn State.adds_no_closed_account(self, before: State, accounts: members.Members, day: Date) -> Bool {
+  old_places = before.shift(day).crew.places
+  @shift(day).crew.places.all((id, _) => old_places.has(id) or accounts.get(id)?.disabled != true)
 }
 
 // Everyone on the shifts from this day on is qualified for their place.
@@ -196,12 +203,23 @@ pub spec fn State.is_qualified_from(self, first: Date) -> Bool {
 }
 
 pub spec fn State.is_qualified_on(self, day: Date) -> Bool {
+  every id: Text { not @is_unqualified(id, day) }
+}
+
+spec fn State.is_unqualified(self, id: Str, day: Date) -> Bool {
+  match @place_of(id, day) {
+    some(:lead) => not @qualifications_of(id).is_lead
+    some(:keeper(_)) => not @qualifications_of(id).is_keeper
+    some(:trainee(mentor_id)) => not @qualifications_of(mentor_id).is_mentor
+    else => false
+  }
+}
+
+// Anyone who isn't qualified for their place that day had it before, and wasn't qualified then.
+pub spec fn State.stays_qualified(self, before: State, day: Date) -> Bool {
   every id: Text {
-    match @place_of(id, day) {
-      some(:lead) => @qualifications_of(id).is_lead
-      some(:keeper(_)) => @qualifications_of(id).is_keeper
-      some(:trainee(mentor_id)) => @qualifications_of(mentor_id).is_mentor
-      else => true
+    if @is_unqualified(id, day) {
+      before.is_unqualified(id, day) and before.place_of(id, day) == @place_of(id, day)
     }
   }
 }
@@ -212,15 +230,24 @@ pub proof fn starts_and_stays_qualified(db: State, first: Date, later: Date) {
   claim if db.is_qualified_from(first) and first <= later { db.is_qualified_from(later) }
 }
 
-fn State.is_crew_qualified(self, day: Date) -> Bool {
-  claim result == @is_qualified_on(day)
+fn State.keeps_crew_qualified(self, before: State, day: Date) -> Bool {
+  claim result == @stays_qualified(before, day)
 
-  @shift(day).crew.places.all((id, place) => match place {
+  old_places = before.shift(day).crew.places
+  @shift(day).crew.places.all((id, place) => {
+    @is_qualified_for(id, place)
+      or (old_places.get(id) == place and not before.is_qualified_for(id, place))
+  })
+}
+
+// A trainee's place rests on their mentor's qualification.
+fn State.is_qualified_for(self, id: Str, place: Place) -> Bool {
+  match place {
     :lead => @qualifications_of(id).is_lead
     :keeper(_) => @qualifications_of(id).is_keeper
     :trainee(mentor_id) => @qualifications_of(mentor_id).is_mentor
     :waiting => true
-  })
+  }
 }
 
 // Who may take which place, as NOTES.md has it.

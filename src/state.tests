@@ -111,6 +111,17 @@ test "nobody holds a coming place that they aren't qualified for" {
   })
 }
 
+test "someone who was already unqualified may stay or go, but not move to another such place" {
+  var before = sample_state()
+  force(edit before, "tia", keeping(1, 1))
+  (place, is_accepted) =
+    each<(Place?, Bool)>((keeping(1, 1), true), (none, true), (keeping(2, 2), false))
+  var after = copy before, tx = saved_state.fake_tx("tia", march(2).start_of_day(), 0)
+  force(edit after, "tia", place)
+  saved_state.run_rules(before, after, edit tx)
+  expect (tx.broken_rule is none) == is_accepted
+}
+
 test "only its owner changes a phone number" {
   phone: Phone = "111"
   expect is_allowed("ann", db => db.phones.put("ann", Private("ann", phone)))
@@ -139,10 +150,8 @@ fn rule_broken_by_closed_account(role: Role, day: Int, is_new_place: Bool) -> Te
   tx.broken_rule.map(it => "{it.text()}")
 }
 
-test "a closed account holds no coming place" {
-  rule = "a closed account holds no coming place"
-  day = each(2, 6, 15)
-  expect rule_broken_by_closed_account(:coordinator, day, false) == rule
-  expect rule_broken_by_closed_account(:volunteer, day, true) == rule
-  expect rule_broken_by_closed_account(:coordinator, 1, false) is none
+test "a closed account is never given a place" {
+  (role, day) = (each(Role.all), each(2, 6, 15))
+  expect rule_broken_by_closed_account(role, day, true) == "a closed account is never given a place"
+  expect rule_broken_by_closed_account(role, day, false) is none
 }
