@@ -6,10 +6,12 @@ import ../share/qualifications { Qualification }
 import ./account { signed_in }
 import ./calendar { march }
 import ./crew { keeping, Place }
+import ./fortnight
 import ./main { play }
 import ./people
 import ./places
 import ./qualifying
+import ./sample { load_sample }
 import ./team { volunteer, Actor }
 import ./roster
 
@@ -43,6 +45,29 @@ test "the roster still takes changes when a shift reopens with two people who ha
     }
 
     expect cy.roster(day: 1).members.map(it => copy it.name) == ["Cy"]
+  })
+}
+
+test "a reopened shift isn't covered by someone who has lost the qualification for their place" {
+  loses_lead = each(true, false)
+  play(() => {
+    load_sample()
+    ann = volunteer("ann", [])
+    move_clock(32h)
+    signed_in("admin").send(
+      if loses_lead {
+        Server.qualifying.set("sample-dev", :lead, false)
+      } else {
+        Server.qualifying.set("sample-ivor", :keeper, false)
+      }
+    )
+    expect ann.roster(day: 2).timing is :ended and ann.roster(day: 2).cover.is_covered
+
+    move_clock(-1h)
+    (cover, outlook) = (ann.roster(day: 2).cover, ann.client.send(Server.fortnight.outlooks())[0])
+    expect not cover.is_covered and cover.people_needed == 1 and outlook.cover == cover
+    expect cover.has_lead != loses_lead and cover.bare_locks.has(9) != loses_lead
+    expect outlook.keeper_counts[8] == if loses_lead { 1 } else { 0 }
   })
 }
 
