@@ -17,7 +17,7 @@ pub data Outlook {
 
 export query outlooks(user: User, db: State, now: Now) -> List<Outlook> {
   claim succeeds and result.map(it => it.day) == calendar.fortnight(now)
-  claim succeeds and every it in result { roster.is_true_of(it.cover, db, it.day) }
+  claim succeeds and every it in result { roster.is_true_of(it.cover, db, it.day, now) }
 
   today = calendar.today(now)
   calendar.fortnight(now).map(day => {
@@ -25,7 +25,7 @@ export query outlooks(user: User, db: State, now: Now) -> List<Outlook> {
     Outlook {
       day,
       is_today: day == today,
-      cover: roster.cover_on(db, day),
+      cover: roster.cover_on(db, day, now),
       keeper_counts: locks.map(lock => crew.keeper_count(lock)),
       mine: roster.member(db, crew, user.id),
     }

@@ -27,7 +27,7 @@ pub data Roster {
 
 export query shift(user: User, db: State, now: Now, day: Date?) -> Roster {
   claim succeeds and result.day == (day else calendar.next_shift(now))
-  claim succeeds and is_true_of(result.cover, db, result.day)
+  claim succeeds and is_true_of(result.cover, db, result.day, now)
   claim succeeds and access.are_shown_phones(result.phones, db, user, result.day, now)
   claim succeeds and every place: Place {
     result.offers.has(place)
@@ -45,7 +45,7 @@ export query shift(user: User, db: State, now: Now, day: Date?) -> Roster {
     timing,
     members: crew.places.keys().filter_map(id => member(db, crew, id)),
     phones: access.phones_on(db, user, shown_day, now),
-    cover: cover_on(db, shown_day),
+    cover: cover_on(db, shown_day, now),
     mine: member(db, crew, user.id),
     offers: if timing is :open { offers(db, crew, user.id) } else { [] },
     notice: saved.notice,
@@ -55,8 +55,8 @@ export query shift(user: User, db: State, now: Now, day: Date?) -> Roster {
   }
 }
 
-// The brief's main rule. `State.rules` proves that `is_qualified_on` holds until the shift ends.
-pub spec fn is_true_of(cover: Cover, db: State, day: Date) -> Bool {
+// The brief's main rule, which holds of any shift that hasn't ended, whatever is saved.
+pub spec fn is_true_of(cover: Cover, db: State, day: Date, now: Moment) -> Bool {
   places = db.shift(day).crew.places
   has_lead = any id, place in places { place is :lead and db.qualifications_of(id).is_lead }
   has_keepers = every lock in 1..=9 {
@@ -66,11 +66,11 @@ pub spec fn is_true_of(cover: Cover, db: State, day: Date) -> Bool {
   }
 
   cover == Cover(db.shift(day).crew)
-    and (not db.is_qualified_on(day) or cover.is_covered == (has_lead and has_keepers))
+    and (day < calendar.next_shift(now) or cover.is_covered == (has_lead and has_keepers))
 }
 
-pub fn cover_on(db: State, day: Date) -> Cover {
-  claim is_true_of(result, db, day)
+pub fn cover_on(db: State, day: Date, now: Moment) -> Cover {
+  claim is_true_of(result, db, day, now)
 
   Cover(db.shift(day).crew)
 }
