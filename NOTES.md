@@ -28,7 +28,7 @@ The roster:
 
 ## Other rules
 - There's one shift a day, from 9 am to 5 pm British time. Places can change until it ends, since people arrive late and go home early.
-- Setting the server's clock back past 5 pm reopens that shift as it stood. Anyone on it who has since left or lost their qualification stays there until they're taken off or it ends again.
+- Setting the server's clock back past 5 pm reopens that shift as it stood. Anyone on it who has since left or lost their qualification stays there until they're taken off or it ends again, but someone unqualified doesn't count towards its cover.
 - The fortnight is the next 14 shifts that haven't ended, and only those take sign-ups.
 - Taking a second place on a shift gives up the first. If the second is refused, the first is kept.
 - A trainee goes along when their mentor moves to other locks, and goes to the waiting list if the mentor takes the lead.

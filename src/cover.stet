@@ -10,7 +10,7 @@ pub data Cover {
   people_needed: Int,      // if nobody who has signed up moves
 }
 
-// `State.rules` sees to it that whoever holds a place is qualified for it.
+// This takes everyone in the crew to be qualified, so pass it `roster.counted_crew`.
 pub fn Cover.new(crew: Crew) -> Cover {
   spec is_led = any _, place in crew.places { place is :lead }
   claim result.is_covered == (is_led and every lock in 1..=lock_count { has_keeper(crew, lock) })
@@ -108,7 +108,7 @@ fn longest_run_from(lock: Lock, bare_locks: [Lock], full_locks: [Lock]) -> Run {
 
 // ## The words of the claims
 
-spec fn has_keeper(crew: Crew, lock: Int) -> Bool {
+pub spec fn has_keeper(crew: Crew, lock: Int) -> Bool {
   any _, place in crew.places { place is :keeper(run) and run.first <= lock <= run.last }
 }
 

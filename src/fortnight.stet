@@ -21,13 +21,13 @@ export query outlooks(user: User, db: State, now: Now) -> List<Outlook> {
 
   today = calendar.today(now)
   calendar.fortnight(now).map(day => {
-    crew = db.shift(day).crew
+    counted = roster.counted_crew(db, day, now)
     Outlook {
       day,
       is_today: day == today,
       cover: roster.cover_on(db, day, now),
-      keeper_counts: locks.map(lock => crew.keeper_count(lock)),
-      mine: roster.member(db, crew, user.id),
+      keeper_counts: locks.map(lock => counted.keeper_count(lock)),
+      mine: roster.member(db, db.shift(day).crew, user.id),
     }
   })
 }

@@ -59,20 +59,43 @@ export query shift(user: User, db: State, now: Now, day: Date?) -> Roster {
 pub spec fn is_true_of(cover: Cover, db: State, day: Date, now: Moment) -> Bool {
   places = db.shift(day).crew.places
   has_lead = any id, place in places { place is :lead and db.qualifications_of(id).is_lead }
-  has_keepers = every lock in 1..=9 {
-    any id, place in places {
-      place is :keeper(run) and run.first <= lock <= run.last and db.qualifications_of(id).is_keeper
-    }
-  }
-
-  cover == Cover(db.shift(day).crew)
+  has_keepers = every lock in 1..=9 { has_qualified_keeper(db, day, lock) }
+  cover == Cover(counted_crew(db, day, now))
     and (day < calendar.next_shift(now) or cover.is_covered == (has_lead and has_keepers))
+}
+
+spec fn has_qualified_keeper(db: State, day: Date, lock: Int) -> Bool {
+  any id, place in db.shift(day).crew.places {
+    place is :keeper(run) and run.first <= lock <= run.last and db.qualifications_of(id).is_keeper
+  }
 }
 
 pub fn cover_on(db: State, day: Date, now: Moment) -> Cover {
   claim is_true_of(result, db, day, now)
 
-  Cover(db.shift(day).crew)
+  counted = counted_crew(db, day, now)
+  prove every lock in 1..=9 {
+    day < calendar.next_shift(now)
+      or has_qualified_keeper(db, day, lock) == cover.has_keeper(counted, lock)
+  }
+
+  Cover(counted)
+}
+
+// The people who count towards cover. That's the whole crew, unless the shift has reopened with
+// someone on it who has since lost their qualification.
+pub fn counted_crew(db: State, day: Date, now: Moment) -> Crew {
+  claim every id: Text {
+    counts = day < calendar.next_shift(now) or not db.is_unqualified(id, day)
+    result.places.get(id) == if counts { db.place_of(id, day) } else { none }
+  }
+
+  var crew = db.shift(day).crew
+  if calendar.timing(day, now) is not :ended {
+    crew.places.retain((id, place) => db.is_qualified_for(id, place))
+  }
+
+  crew
 }
 
 pub fn member(db: State, crew: Crew, id: Str) -> Member? {

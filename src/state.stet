@@ -206,7 +206,7 @@ pub spec fn State.is_qualified_on(self, day: Date) -> Bool {
   every id: Text { not @is_unqualified(id, day) }
 }
 
-spec fn State.is_unqualified(self, id: Str, day: Date) -> Bool {
+pub spec fn State.is_unqualified(self, id: Str, day: Date) -> Bool {
   match @place_of(id, day) {
     some(:lead) => not @qualifications_of(id).is_lead
     some(:keeper(_)) => not @qualifications_of(id).is_keeper
@@ -241,7 +241,7 @@ fn State.keeps_crew_qualified(self, before: State, day: Date) -> Bool {
 }
 
 // A trainee's place rests on their mentor's qualification.
-fn State.is_qualified_for(self, id: Str, place: Place) -> Bool {
+pub fn State.is_qualified_for(self, id: Str, place: Place) -> Bool {
   match place {
     :lead => @qualifications_of(id).is_lead
     :keeper(_) => @qualifications_of(id).is_keeper
