@@ -3,6 +3,7 @@ import test_tabs { css }
 import server/scenarios { becomes_true, wait }
 import ./account { signed_in }
 import ./calendar { march }
+import ./crew { keeping }
 import ./main { play }
 import ./sample { load_sample }
 import ./team { volunteer }
@@ -115,5 +116,28 @@ test "only a mentor who is keeping locks and has no trainee is listed as free" w
       "Kit Sorrell Training with Marjorie Oakes",
       "Alun Pryce can take a trainee Keeping lock 9 Join",
     ]
+  })
+}
+
+test "a keeper who is alone at a lock isn't told that it's full" with test_tabs {
+  play(() => {
+    ann = volunteer("ann", [:keeper])
+    ann.sign_up(keeping(7, 7))
+    for name in ["bo", "cy"] { volunteer(name, [:keeper]).sign_up(keeping(8, 9)) }
+    tab = ann.open()
+    tab.click("Lock 7, Lonely")
+    expect tab.texts(css("dialog .stack > p"))
+      == ["You're keeping this lock, and no other run through it has room."]
+  })
+}
+
+test "a shift that has ended doesn't say that a mentor can take a trainee" with test_tabs {
+  play(() => {
+    (mo, tia) = (volunteer("mo", [:mentor]), volunteer("tia", []))
+    mo.sign_up(keeping(1, 2), day: 1)
+    wait(8h)
+    tab = tia.open(day: 1)
+    expect not tab.has_text(css("main"), "can take a trainee")
+    expect tab.is_visible("Nobody is down to train on this shift.")
   })
 }
