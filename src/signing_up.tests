@@ -1,9 +1,10 @@
 // Taking and giving up places, through the page.
 import test_tabs { css }
-import server/scenarios { becomes_true, wait }
+import server/scenarios { becomes_true, move_clock, wait }
+import ../share/flight { lock_name, runs }
 import ./account { signed_in }
 import ./calendar { march }
-import ./crew { keeping }
+import ./crew { keeping, Place }
 import ./main { play }
 import ./sample { load_sample }
 import ./team { volunteer }
@@ -139,5 +140,39 @@ test "a shift that has ended doesn't say that a mentor can take a trainee" with 
     tab = tia.open(day: 1)
     expect not tab.has_text(css("main"), "can take a trainee")
     expect tab.is_visible("Nobody is down to train on this shift.")
+  })
+}
+
+type RunIndex = Int where 0 <= it < runs.size
+
+// Newcomers are the judges, since the server is proved to offer them just the places with room.
+test "the page doesn't misreport where a newcomer would be given a place" (
+  own: RunIndex,
+  crowded: RunIndex,
+) with test_tabs {
+  set_time_limit(5m)
+  play(() => {
+    (ann, keeper, trainee) =
+      (volunteer("ann", [:mentor]), volunteer("kay", [:keeper]), volunteer("tia", []))
+    ann.sign_up(:keeper(runs[own]), day: 1)
+    for other in ["bo", "cy"].map(name => volunteer(name, [:mentor])) {
+      place = Place.keeper(runs[crowded])
+      if other.roster(day: 1).offers.has(place) { other.sign_up(place, day: 1) }
+    }
+
+    for has_ended in [false, true] {
+      if has_ended { move_clock(8h) }
+      (tab, offers) = (ann.open(day: 1), keeper.roster(day: 1).offers)
+      expect tab.texts(css(".training li")).count(it => it.contains("can take a trainee"))
+        == trainee.roster(day: 1).offers.count(it => it is :trainee(_))
+
+      for lock in runs[own].locks() + runs[crowded].locks() {
+        tab.click("Lock {lock}, {lock_name(lock)}")
+        if tab.has_text(css("dialog"), "is full") { expect not offers.has(keeping(lock, lock)) }
+        tab.click("Close")
+      }
+
+      tab.close()
+    }
   })
 }
