@@ -22,13 +22,20 @@ pub view CrewList(shift: Roster) {
 pub view Trainees(shift: Roster) {
   live paired = shift.members.filter(member => member.place is :trainee(_))
   live waiting = shift.members.filter(member => member.place is :waiting)
-  live free_mentors =
-    shift.members.filter(it => it.is_mentor and it.place is :keeper(_) and it.partner is none)
+  live free_mentors = shift.members.filter(it => {
+    shift.timing is :open and it.is_mentor and it.place is :keeper(_) and it.partner is none
+  })
 
   <section class="stack">
     <h2>"Trainees"</h2>
     if @paired.is_empty() and @free_mentors.is_empty() {
-      <p class="muted">"No mentor is keeping locks on this shift."</p>
+      <p class="muted">
+        if shift.timing is :open {
+          "No mentor is keeping locks on this shift."
+        } else {
+          "Nobody is down to train on this shift."
+        }
+      </p>
     } else {
       <ul class="list training">
         for member in @paired { <MemberRow shift={shift} member={member}/> }

@@ -22,7 +22,7 @@ pub view LockDialog(shift: Roster, lock: Lock, on.close) {
         <p>{keepers_at(shift, lock)}</p>
       </hgroup>
       if @offered.is_empty() {
-        <p>{why_nothing_is_offered(shift)}</p>
+        <p>{why_nothing_is_offered(shift, lock)}</p>
       } else {
         <ul class="list">
           for run in @offered key run.label() {
@@ -49,8 +49,15 @@ pub view LockDialog(shift: Roster, lock: Lock, on.close) {
   </dialog.Dialog>
 }
 
-fn why_nothing_is_offered(shift: Roster) -> Text {
+fn why_nothing_is_offered(shift: Roster, lock: Lock) -> Text {
   if shift.timing is not :open { return "This shift isn't taking sign-ups." }
   if not shift.is_keeper { return "Only a qualified keeper can claim locks." }
+
+  // A lock that has room is always offered by itself, unless that's the place that they have.
+  keeper_count = shift.members.count(member => member.place is :keeper(run) and run.has(lock))
+  if keeper_count < max_keepers_per_lock {
+    return "You're keeping this lock, and no other run through it has room."
+  }
+
   "This lock is full. It has room for {max_keepers_per_lock} keepers."
 }
