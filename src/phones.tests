@@ -99,3 +99,20 @@ test "a keeper gives their number, and the lead sees it beside their name" with 
       == ["lee Leading the shift", "ann Keeping locks 1–2 07700 900456"]
   })
 }
+
+test "a number's link rings that number, and what can't be rung has no link" with test_tabs {
+  (typed, link) = each<(Text, Text?)>(
+    ("+44 (0)7700 900-123", "tel:+447700900123"),
+    ("07700 900123", "tel:07700900123"),
+    ("---", none),
+  )
+  play(() => {
+    ann = volunteer("ann", [:keeper])
+    _ = ann.client.send(Server.phones.change(Edit.of("", typed)))
+    ann.sign_up(keeping(1, 2))
+    tab = ann.open()
+    expect tab.texts(css(".crew li")) == ["ann Keeping locks 1–2 {typed}"]
+    links = css(".crew a")
+    expect (if tab.count(links) == 0 { none } else { tab.attribute(links, "href") }) == link
+  })
+}
