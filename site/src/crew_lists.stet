@@ -74,7 +74,7 @@ view MemberRow(shift: Roster, member: Member) {
   <li>
     <div><span class="name">{member.name}</span> <small>{duty(member)}</small></div>
     if shift.phones.get(member.id) is some(phone) {
-      <a href="tel:{phone.replace(" ", "")}">{phone}</a>
+      if Href.tel(phone) is some(link) { <a href={link}>{phone}</a> } else { <span>{phone}</span> }
     }
     if shift.is_coordinator and shift.timing is :open and member.id != shift.mine?.id {
       <WithdrawButton
