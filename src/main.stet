@@ -23,8 +23,18 @@ import ./state { database }
 claim never uses private_rows.read_as except [access.read_phone]
 claim never uses access.read_phone except [access.own_phone, access.phones_on]
 
-// Only one mutation can close an account, and it's proved to free their places.
+// Only one mutation can close an account, and one remove it. Each is proved to free their places.
 claim never uses members.disable except [people.set_disabled]
+claim never uses members.withdraw_invitation except [people.withdraw]
+claim never uses members.remove_account except [people.withdraw]
+
+// `State.rules` goes by who is a coordinator, and can't see an account's role change. So only code
+// that takes `Staff` gives a role, apart from the first coordinator's.
+claim never uses members.set_role except [
+  people.set_role,
+  people.Invitation.save,
+  people.add_first_coordinator,
+]
 
 fn main() {
   system.private_file_modes()  // so that this machine's other users can't read what it saves

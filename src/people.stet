@@ -89,6 +89,12 @@ Invitation is backend.Change {
 
 // Removes someone who hasn't accepted, which ends their link and frees their address.
 export mutation withdraw(staff: Staff, edit db: State, edit tx: Tx, id: Text) {
+  claim if succeeds {
+    every day: Date {
+      if day >= calendar.next_shift(tx.now) { places.has_left(old db, db, id, day) }
+    }
+  }
+
   members.withdraw_invitation(edit tx, id, members.as_staff(staff), database)
   places.remove_volunteer(edit db, id, tx.now)
 }

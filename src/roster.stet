@@ -29,6 +29,15 @@ export query shift(user: User, db: State, now: Now, day: Date?) -> Roster {
   claim succeeds and result.day == (day else calendar.next_shift(now))
   claim succeeds and is_true_of(result.cover, db, result.day, now)
   claim succeeds and access.are_shown_phones(result.phones, db, user, result.day, now)
+  claim succeeds and result.timing == calendar.timing(result.day, now)
+
+  // Everyone on the shift is listed, in the place that they have, and nobody else is.
+  claim succeeds and result.mine?.place == db.place_of(user.id, result.day)
+  claim succeeds and every it in result.members { db.place_of(it.id, result.day) == it.place }
+  claim succeeds and every id, _ in db.shift(result.day).crew.places {
+    any it in result.members { it.id == id }
+  }
+
   claim succeeds and every place: Place {
     result.offers.has(place)
       == (calendar.timing(result.day, now) is :open
@@ -99,6 +108,9 @@ pub fn counted_crew(db: State, day: Date, now: Moment) -> Crew {
 }
 
 pub fn member(db: State, crew: Crew, id: Str) -> Member? {
+  claim result?.place == crew.places.get(id)
+  claim if result is some(found) { found.id == id }
+
   place = try crew.places.get(id)
   partner_id = if place is :trainee(mentor_id) { some(copy mentor_id) } else { crew.trainee_of(id) }
   Member {
