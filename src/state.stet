@@ -135,17 +135,15 @@ pub State is saved_state.Stored {
     tx.guard_rule("a closed account is never given a place", none_closed)
 
     // This can be broken from either side: by a new place, or by a lost qualification.
-    all_qualified = shifts.all_changes(
-      before.shifts,
-      (day, _, _) => after.keeps_crew_qualified(before, day),
-    )
-      and volunteers.all_changes(before.volunteers, (_, _, _) => {
-        after.coming_days(tx.now).all(day => after.keeps_crew_qualified(before, day))
-      })
+    places_qualified =
+      shifts.all_changes(before.shifts, (day, _, _) => after.keeps_crew_qualified(before, day))
+    people_qualified = volunteers.all_changes(before.volunteers, (_, _, _) => {
+      after.coming_days(tx.now).all(day => after.keeps_crew_qualified(before, day))
+    })
 
     kept_qualified = tx.keeps_rule(
-      "nobody is left in a coming place that they aren't qualified for",
-      all_qualified,
+      "no change leaves someone in a coming place that they aren't qualified for",
+      places_qualified and people_qualified,
     )
     proved require kept_qualified
 
