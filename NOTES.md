@@ -5,6 +5,12 @@
 - **Does a waiting trainee get the next mentor automatically?** No, since one volunteer's sign-up would then change another's place. The trainee is shown who is free and chooses, so being on the list gives no priority.
 - **May the lead also keep a lock?** No. The lead walks the flight, so a covered shift takes at least six people.
 - **What happens to someone's places when they lose a qualification or leave?** They lose the coming places that depended on it, so that no shift reads as covered on their account.
+- **Should a shift reopen when the server's clock is set back?** It does, so that a clock that was fast can't freeze the roster. Until it ends again it can be changed, and a qualified keeper whose account has since been closed still counts towards its cover, unless the coordinator takes them off. The alternative is to save the latest shift that has ended, and never reopen it.
+- **Is someone on the waiting list part of the crew?** For phone numbers, yes. The list has no cap, so any trainee can join it, read the lead's number and withdraw. The alternative is to share numbers only with keepers and paired trainees.
+- **Should a coordinator's invitations end when they're demoted or their account is closed?** They don't, and People shows an invitee as “Invited” whatever their role. So a coordinator who has invited another address of their own can come back by it, unless that invitation is withdrawn. The alternative is to end such invitations, or at least to show their roles.
+- **Should sample volunteers count towards cover once real people use the roster?** They do, and only People marks them as samples. So a volunteer can read “Covered” of a day when nobody will come, until the sample is removed. The alternative is a warning on every shift that has one.
+- **May volunteers choose any name?** Yes, even another volunteer's, or one made of invisible direction marks. The alternative is that only the coordinator changes names.
+- **Should a move to another place ask first?** It only does if a trainee would be left waiting. On a phone, the “+” over a gap doesn't say that it gives up the place that the volunteer has. The alternative is to ask before every move.
 
 ## Rules that always hold
 Who may see and do what:
@@ -23,8 +29,8 @@ The roster:
 - A trainee is always with a qualified mentor who is keeping locks on that shift, or else on its waiting list.
 - If a mentor withdraws, their trainee moves to the waiting list and everyone else stays put. So it is when the coordinator takes the mentor off, closes their account or removes their qualification.
 - Apart from that, volunteers change only their own places.
-- Nobody holds a place on a coming shift that they aren't qualified for, and a closed account holds none.
-- A shift that has ended never changes.
+- Nobody holds a place on a coming shift that they aren't qualified for, and a closed account holds none, unless the shift has reopened.
+- A shift that has ended, by the server's clock, never changes.
 
 ## Other rules
 - There's one shift a day, from 9 am to 5 pm British time. Places can change until it ends, since people arrive late and go home early.
