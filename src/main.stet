@@ -30,11 +30,9 @@ claim never uses members.remove_account except [people.withdraw]
 
 // `State.rules` goes by who is a coordinator, and can't see an account's role change. So only code
 // that takes `Staff` gives a role, apart from the first coordinator's.
-claim never uses members.set_role except [
-  people.set_role,
-  people.Invitation.save,
-  people.add_first_coordinator,
-]
+claim never uses members.set_role except [people.set_role, people.Invitation.save]
+claim never uses members.add_admin_from_env_with except [people.add_first_coordinator]
+claim never uses members.add_admin_from_env
 
 fn main() {
   system.private_file_modes()  // so that this machine's other users can't read what it saves
