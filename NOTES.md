@@ -1,12 +1,6 @@
 # Notes
 
 ## Open questions
-- **May the coordinator take someone off a shift?** The brief only says that volunteers change their own places. People ring in sick, so the coordinator may take anyone off, but can't sign a real person up or move them.
-- **Does a waiting trainee get the next mentor automatically?** No, since one volunteer's sign-up would then change another's place. The trainee is shown who is free and chooses, so being on the list gives no priority.
-- **May the lead also keep a lock?** No. The lead walks the flight, so a covered shift takes at least six people.
-- **What happens to someone's places when they lose a qualification or leave?** They lose the coming places that depended on it, so that no shift reads as covered on their account.
-- **Should a shift reopen when the server's clock is set back?** It does, so that a clock that was fast can't freeze the roster. Until it ends again it can be changed, and a qualified keeper whose account has since been closed still counts towards its cover, unless the coordinator takes them off. The alternative is to save the latest shift that has ended, and never reopen it.
-- **Is someone on the waiting list part of the crew?** For phone numbers, yes. The list has no cap, so any trainee can join it, read the lead's number and withdraw. The alternative is to share numbers only with keepers and paired trainees.
 - **Should a coordinator's invitations end when they're demoted or their account is closed?** They don't, and People shows an invitee as “Invited” whatever their role. So a coordinator who has invited another address of their own can come back by it, unless that invitation is withdrawn. The alternative is to end such invitations, or at least to show their roles.
 - **Should sample volunteers count towards cover once real people use the roster?** They do, and only People marks them as samples. So a volunteer can read “Covered” of a day when nobody will come, until the sample is removed. The alternative is a warning on every shift that has one.
 - **May volunteers choose any name?** Yes, even another volunteer's, or one made of invisible direction marks. The alternative is that only the coordinator changes names.
@@ -18,25 +12,26 @@ Who may see and do what:
 - Every volunteer sees every shift, with the names of the people on it.
 - A keeper may claim locks, a lead may take charge of a shift, and a mentor may be joined by a trainee. Mentors and leads are keepers too. Anyone who isn't a keeper is a trainee.
 - Only the coordinator grants or removes a qualification, invites people, closes accounts and sees email addresses. They may qualify themselves, and make other coordinators.
-- A phone number is seen only by its owner, by the coordinator, and between the lead and the crew of a shift that hasn't ended.
+- A phone number is seen only by its owner, by the coordinator, and between the lead and the crew of a shift that hasn't ended. The waiting list counts as crew.
 - Only a shift's lead or the coordinator writes its notice.
 
 The roster:
 - A shift reads as covered exactly when it has a lead and every lock has a qualified keeper.
-- Nobody has two places on one shift.
+- Nobody has two places on one shift, so the lead keeps no lock.
 - A shift has at most one lead, a lock at most two keepers, and a mentor at most one trainee. Two people claiming the last place can't both get it.
 - A keeper's run is at most three neighbouring locks, and at most six minutes' walk from end to end.
 - A trainee is always with a qualified mentor who is keeping locks on that shift, or else on its waiting list.
 - If a mentor withdraws, their trainee moves to the waiting list and everyone else stays put. So it is when the coordinator takes the mentor off, closes their account or removes their qualification.
-- Apart from that, volunteers change only their own places.
-- Nobody holds a place on a coming shift that they aren't qualified for, and a closed account holds none, unless the shift has reopened.
+- Apart from that, volunteers change only their own places. The coordinator may take anyone off, but can't sign a real person up or move them.
+- Nobody holds a place on a coming shift that they aren't qualified for, and a closed account holds none, unless the shift has reopened. So leaving, or losing a qualification, frees the coming places that depended on it.
 - A shift that has ended, by the server's clock, never changes.
 
 ## Other rules
 - There's one shift a day, from 9 am to 5 pm British time. Places can change until it ends, since people arrive late and go home early.
-- Setting the server's clock back past 5 pm reopens that shift as it stood. Anyone on it who has since left or lost their qualification stays there until they're taken off or it ends again, but someone unqualified doesn't count towards its cover.
+- Setting the server's clock back past 5 pm reopens that shift as it stood. Anyone on it who has since left or lost their qualification stays there until they're taken off or it ends again, and counts towards its cover only if they're still qualified.
 - The fortnight is the next 14 shifts that haven't ended, and only those take sign-ups.
 - Taking a second place on a shift gives up the first. If the second is refused, the first is kept.
+- Pairing isn't automatic. A waiting trainee is shown which mentors are free and chooses one, so being on the list gives no priority.
 - A trainee goes along when their mentor moves to other locks, and goes to the waiting list if the mentor takes the lead.
 - A trainee who qualifies keeps the training places that they had, but can't take new ones.
 - The sample fills only the shifts that nobody has signed up for. Once it's removed, shifts that have ended show its people as “Sample volunteer”.
