@@ -83,3 +83,70 @@ test "demoting a coordinator ends just the invitations that are still theirs" wi
     expect signed_in("tess").send(Server.account.me()).name == "Tess"
   })
 }
+
+type Sender = bob | cy
+type Invitee = robin | sam
+
+type Step =
+  | invites(Sender, Invitee, Role)
+  | accepts(Invitee)
+  | is_demoted(Sender)
+  | is_closed(Sender)
+  | is_restored(Sender)
+  | restart
+
+data Sent { invitee: Invitee, sender: Sender, code: Text, is_live: Bool = true }
+
+test "a link works exactly while it's the latest, and its sender has stayed a coordinator" (
+  steps: [Step; 10],
+) {
+  set_time_limit(5m)
+  play(() => {
+    (owner, ids) = (signed_in("admin"), Sender.all.map(it => invited(it.name, :coordinator).1))
+    var sent = List<Sent>(), gone = Set<Sender>(), joined = Set<Invitee>()
+    for step in steps {
+      match step {
+        :invites(sender, invitee, role) => if not gone.has(sender) and not joined.has(invitee) {
+          for edit it in sent { it.is_live = it.is_live and it.invitee != invitee }
+          code = invite(signed_in(sender.name), invitee.name, role)
+          sent.push(Sent { invitee, sender, code })
+        }
+        :accepts(invitee) => for edit it in sent {
+          if it.invitee != invitee or joined.has(invitee) { continue }
+          expect link_works(it.code) == it.is_live
+          if it.is_live { joined.add(invitee) }
+          it.is_live = false
+        }
+        :is_demoted(sender) | :is_closed(sender) => {
+          id = ids[Int(sender)]
+          if step is :is_demoted(_) {
+            owner.send(Server.people.set_role(id, :volunteer))
+          } else {
+            owner.send(Server.people.set_disabled(id, true))
+          }
+
+          gone.add(sender)
+          for edit it in sent { it.is_live = it.is_live and it.sender != sender }
+        }
+        :is_restored(sender) => {
+          owner.send(Server.people.set_disabled(ids[Int(sender)], false))
+          owner.send(Server.people.set_role(ids[Int(sender)], :coordinator))
+          gone.swap_remove(sender)
+        }
+        :restart => {
+          kill()
+          start([])
+        }
+      }
+
+      everyone = owner.send(Server.people.list())
+      for invitee in Invitee.all {
+        status = everyone.first_where(it => it.name == invitee.name)?.status
+        expect (status is some(:invited)) == sent.any(it => it.invitee == invitee and it.is_live)
+        expect (status is some(:active)) == joined.has(invitee)
+      }
+    }
+
+    for it in sent { expect link_works(it.code) == it.is_live }
+  })
+}
