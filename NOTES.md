@@ -1,7 +1,6 @@
 # Notes
 
 ## Open questions
-- **Should a coordinator's invitations end when they're demoted or their account is closed?** They don't, and People shows an invitee as “Invited” whatever their role. So a coordinator who has invited another address of their own can come back by it, unless that invitation is withdrawn. The alternative is to end such invitations, or at least to show their roles.
 - **Should sample volunteers count towards cover once real people use the roster?** They do, and only People marks them as samples. So a volunteer can read “Covered” of a day when nobody will come, until the sample is removed. The alternative is a warning on every shift that has one.
 - **May volunteers choose any name?** Yes, even another volunteer's, or one made of invisible direction marks. The alternative is that only the coordinator changes names.
 - **Should a move to another place ask first?** It only does if a trainee would be left waiting. On a phone, the “+” over a gap doesn't say that it gives up the place that the volunteer has. The alternative is to ask before every move.
@@ -9,6 +8,7 @@
 ## Rules that always hold
 Who may see and do what:
 - A visitor sees only the sign-in form. Nobody joins without the coordinator's invitation.
+- Nobody joins by an invitation whose known sender has since been demoted or closed.
 - Every volunteer sees every shift, with the names of the people on it.
 - A keeper may claim locks, a lead may take charge of a shift, and a mentor may be joined by a trainee. Mentors and leads are keepers too. Anyone who isn't a keeper is a trainee.
 - Only the coordinator grants or removes a qualification, invites people, closes accounts and sees email addresses. They may qualify themselves, and make other coordinators.
@@ -36,5 +36,7 @@ The roster:
 - A trainee who qualifies keeps the training places that they had, but can't take new ones.
 - The sample fills only the shifts that nobody has signed up for. Once it's removed, shifts that have ended show its people as “Sample volunteer”.
 - A volunteer is emailed when someone else takes them off a shift or leaves them waiting, unless by the time that the mail goes their account is closed or that's no longer where they stand. Nobody is emailed when a mentor comes free.
+- An invitation belongs to whoever sent it last, and People shows its role. When a coordinator is demoted or closed, each of theirs that nobody has accepted ends as if withdrawn, and promoting or reopening them brings none back. One from before senders were saved stays.
+- Demoting and closing ask first, and give the name and address of each invitee who would go. If those change while the question is open, it still goes ahead, so that nobody can put off their own removal, and the page then says which ended.
 - A shift's notice stays when its lead withdraws.
 - Volunteers may correct their own names, which changes them on past shifts too.

@@ -3,7 +3,7 @@ import test_tabs { css, BrowserTab }
 import server/scenarios { anonymous, checkpoint, kill, start, wait, TestClient }
 import ./account { mailed_code, signed_in }
 import ./main { play }
-import ./people { invited }
+import ./people { id_of, invited }
 import ./reset
 import ./roles { Role }
 
@@ -38,9 +38,12 @@ test "a coordinator whose account is closed can't come back by their own invitat
     office = signed_in("admin").open_tab("/people")
     office.click("Account of bob")
     office.click("Close account")
+    expect office.texts(css("dialog p")) == [
+      "They'll be signed out, and come off every coming shift. Their invitations to Robin (robin@example.com), Sam (sam@example.com) will end. You can send them again yourself.",
+    ]
     office.click("Close it")
     expect not link_works(robins_code) and not link_works(sams_code)
-    expect listed(office) == ["bob", "Coordinator"]
+    expect listed(office) == ["bob", "Coordinator"] and not office.has_text(css("body"), "changed")
     expect not forgot_password_sends_a_link("Robin") and not forgot_password_sends_a_link("Sam")
 
     office.click("Account of bob")
@@ -75,12 +78,44 @@ test "demoting a coordinator ends just the invitations that are still theirs" wi
     office = coordinator.open_tab("/people")
     office.click("Account of bob")
     office.click("Make a volunteer")
-    expect office.texts(css("dialog p"))
-      == ["Their invitation to Robin will end. You can send it again yourself."]
+    expect office.texts(css("dialog p")) == [
+      "They'll no longer be a coordinator. Their invitation to Robin (robin@example.com) will end. You can send it again yourself.",
+    ]
     office.click("Demote them")
     expect listed(office) == ["bob", "Coordinator", "Sam", "Tess"]
     expect not link_works(robins_code) and link_works(sams_code)
     expect signed_in("tess").send(Server.account.me()).name == "Tess"
+  })
+}
+
+test "cancelling ends nothing, and the page says if invitations changed while it was asking"
+    with test_tabs {
+  (choice, answer) = each(("Make a volunteer", "Demote them"), ("Close account", "Close it"))
+  accepts = each(true, false)
+  play(() => {
+    (bob, _) = invited("bob", :coordinator)
+    (robins_code, office) = (invite(bob, "Robin"), signed_in("admin").open_tab("/people"))
+    for step in ["Account of bob", choice, "Cancel", "Account of bob", choice] {
+      office.click(step)
+    }
+
+    if accepts { expect link_works(robins_code) } else { _ = invite(bob, "Sam") }
+    office.click(answer)
+    ended = if accepts { "none" } else { "Robin (robin@example.com), Sam (sam@example.com)" }
+    expect office.is_visible("Their invitations changed while you were deciding. Ended: {ended}.")
+    expect listed(office).has("Robin") == accepts and not listed(office).has("Sam")
+    expect bob.send(Server.people.list()) fails e and e.kind is :forbidden | :signed_out
+  })
+}
+
+test "an invitee whose own account was closed goes with their sender too" {
+  play(() => {
+    ((bob, bob_id), owner) = (invited("bob", :coordinator), signed_in("admin"))
+    _ = invite(bob, "robin", :coordinator)
+    robin_id = id_of(owner, "robin")
+    bob.send(Server.people.set_disabled(robin_id, true))
+    owner.send(Server.people.set_disabled(bob_id, true))
+    expect owner.send(Server.people.list()).map(it => copy it.name) == ["Coordinator", "bob"]
   })
 }
 

@@ -23,10 +23,11 @@ import ./state { database }
 claim never uses private_rows.read_as except [access.read_phone]
 claim never uses access.read_phone except [access.own_phone, access.phones_on]
 
-// Only one mutation can close an account, and one remove it. Each is proved to free their places.
+// Only one mutation can close an account, and only two functions remove one. Each is proved to
+// leave them no coming place.
 claim never uses members.disable except [people.set_disabled]
-claim never uses members.withdraw_invitation except [people.withdraw]
-claim never uses members.remove_account except [people.withdraw]
+claim never uses members.withdraw_invitation except [people.withdraw, people.end_invitations_from]
+claim never uses members.remove_account except [people.withdraw, people.end_invitations_from]
 
 // `State.rules` goes by who is a coordinator, and can't see an account's role change. So only code
 // that takes `Staff` gives a role, apart from the first coordinator's.

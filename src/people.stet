@@ -38,6 +38,7 @@ pub data Person {
   email: Text,
   role: Role,
   status: Status,
+  sender_id: Text?,  // of an invitation that they've yet to accept, if that's known
   qualifications: Qualifications,
   coming_shifts: Int,
   may_change: Bool,  // whether they have an account that this coordinator may change
@@ -54,6 +55,7 @@ export query list(staff: Staff, now: Now) -> List<Person> {
       email: account?.name else "",
       role: roles.with_rank(account?.role else 0),
       status: status_of(account),
+      sender_id: db.senders.get(id),
       qualifications: db.qualifications_of(id),
       coming_shifts: crews.count(crew => crew.places.has(id)),
       may_change: account is not none and id != staff.id,
@@ -84,6 +86,8 @@ Invitation is backend.Change {
       name: @name,
       qualifications: db.qualifications_of(member.id),
     })
+
+    db.senders.put(member.id, tx.user_id)
   }
 }
 
@@ -95,16 +99,70 @@ export mutation withdraw(staff: Staff, edit db: State, edit tx: Tx, id: Text) {
     }
   }
 
+  claim if succeeds {
+    every day: Date {
+      day < calendar.next_shift(tx.now) or db.stays_qualified(old db, day)
+    }
+  }
+
   members.withdraw_invitation(edit tx, id, members.as_staff(staff), database)
   places.remove_volunteer(edit db, id, tx.now)
+  db.senders.remove(id)
 }
 
-export mutation set_role(staff: Staff, edit _db: State, edit tx: Tx, id: Text, role: Role) {
+// Otherwise a coordinator could come back by inviting another address of their own. This doesn't
+// check what the page showed, or they could put off their removal by sending more.
+fn end_invitations_from(staff: Staff, edit db: State, edit tx: Tx, sender_id: Str) {
+  claim if succeeds { are_uninvited(old db, db, (old db).invitees_of(sender_id)) }
+  claim identical(db.shifts, old db.shifts)
+  claim if succeeds {
+    every day: Date {
+      day < calendar.next_shift(old tx.now)
+        or every id in (old db).invitees_of(sender_id) { db.place_of(id, day) is none }
+    }
+  }
+
+  invitees = db.invitees_of(sender_id)
+  if db.coming_days(tx.now).any(day => invitees.any(id => db.shift(day).crew.places.has(id))) {
+    panic("an invitee can't sign in, and nobody else can sign them up")
+  }
+
+  for at, id in invitees {
+    invariant are_uninvited(old db, db, invitees[..at])
+
+    members.withdraw_invitation(edit tx, id, members.as_staff(staff), database)
+    db.volunteers.remove(id)
+    db.senders.remove(id)
+  }
+}
+
+// These people are no longer listed, and everyone else's record and invitation is as it was.
+spec fn are_uninvited(before: State, after: State, ids: [Text]) -> Bool {
+  every id: Text {
+    if ids.has(id) {
+      after.volunteers.row(id) is none and after.senders.row(id) is none
+    } else {
+      identical(after.volunteers.row(id), before.volunteers.row(id))
+        and after.senders.row(id) == before.senders.row(id)
+    }
+  }
+}
+
+export mutation set_role(staff: Staff, edit db: State, edit tx: Tx, id: Text, role: Role) {
+  claim if succeeds and role is :volunteer { are_uninvited(old db, db, (old db).invitees_of(id)) }
+
+  claim if succeeds {
+    every day: Date {
+      day < calendar.next_shift(tx.now) or db.stays_qualified(old db, day)
+    }
+  }
+
   members.set_role(edit tx, id, role.rank(), members.as_staff(staff), database)
+  if role is not :coordinator { end_invitations_from(staff, edit db, edit tx, id) }
 }
 
-// For someone who has left. They're signed out and can't sign in, and their coming places are
-// freed.
+// For someone who has left. They're signed out and can't sign in, their coming places are freed,
+// and their invitations end.
 export mutation set_disabled(
   staff: Staff,
   edit db: State,
@@ -112,15 +170,24 @@ export mutation set_disabled(
   id: Text,
   is_disabled: Bool,
 ) {
+  claim if succeeds and is_disabled { are_uninvited(old db, db, (old db).invitees_of(id)) }
+
   claim if succeeds and is_disabled {
     every day: Date {
       if day >= calendar.next_shift(tx.now) { places.has_left(old db, db, id, day) }
     }
   }
 
+  claim if succeeds {
+    every day: Date {
+      day < calendar.next_shift(tx.now) or db.stays_qualified(old db, day)
+    }
+  }
+
   if is_disabled {
     members.disable(edit tx, id, members.as_staff(staff), database)
     places.withdraw_from_coming_shifts(edit db, id, tx.now)
+    end_invitations_from(staff, edit db, edit tx, id)
   } else {
     members.enable(edit tx, id, members.as_staff(staff), database)
   }

@@ -38,6 +38,7 @@ test "a coordinator invites another, demotes them, and disables them" with scena
     expect ann.send(Server.people.list()).size == 2
     office.click("Account of ann")
     office.click("Make a volunteer")
+    office.click("Demote them")
     expect ann.send(Server.people.list()) fails e and e.kind is :forbidden
     office.click("Account of ann")
     office.click("Close account")

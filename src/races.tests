@@ -3,13 +3,14 @@
 import calls { ExportCall, Seen }
 import concurrency_check { Timing }
 import tasks
-import server/scenarios { Reply, TestClient }
-import ./account { signed_in }
+import server/scenarios { anonymous, checkpoint, Reply, TestClient }
+import ./account { mailed_code, signed_in }
 import ./crew { keeping, Place }
 import ./main { play }
-import ./people
+import ./people { invited }
 import ./places
 import ./qualifying
+import ./reset
 import ./team { first_sign_up, saturday, volunteer }
 import ./roster
 
@@ -119,5 +120,37 @@ test "a keeper who signs up as their account or their qualification goes is left
 
     expect replies[1].status() == 200
     expect coordinator.send(Server.roster.shift(saturday)).members.is_empty()
+  })
+}
+
+test "an invitation that's sent or accepted as its sender is removed is never left open" (
+  pauses: [Pause; 3],
+) {
+  set_time_limit(5m)
+  is_closing = each(true, false)
+  play(() => {
+    ((bob, bob_id), owner, since) = (invited("bob", :coordinator), signed_in("admin"), checkpoint())
+    bob.send(Server.people.invite("robin", "robin@example.com", :coordinator))
+    removing = if is_closing {
+      Server.people.set_disabled(bob_id, true)
+    } else {
+      Server.people.set_role(bob_id, :volunteer)
+    }
+
+    replies = send_together(
+      [
+        (copy owner, removing),
+        (anonymous(), Server.reset.set_password(mailed_code("robin", since), "a-password")),
+        (bob, Server.people.invite("sam", "sam@example.com", :coordinator)),
+      ],
+      pauses,
+    )
+    others = owner.send(Server.people.list()).filter(it => it.name == "robin" or it.name == "sam")
+    expect replies[0].status() == 200
+    if replies[1].status() == 200 {
+      expect others.map(it => (copy it.name, it.status)) == [("robin", :active)]
+    } else {
+      expect others.is_empty()
+    }
   })
 }

@@ -34,6 +34,10 @@ pub type State {
   pub volunteers: store.Table<Text, Volunteer> = store.Table(),  // by account id
   pub shifts: store.Table<Date, Shift> = store.Table(),
   pub phones: store.Table<Text, Private<Phone>> = store.Table(),  // by account id
+
+  // Who last sent each invitation that's still to be accepted, by the invitee's account id. One
+  // from a release that didn't save this has no row.
+  pub senders: store.Table<Text, Text> = store.Table(),
 }
 
 pub State is store.Tables
@@ -62,7 +66,7 @@ pub State is saved_state.Stored {
   // This runs after every change, whichever mutation, job or sign-up made it. If a rule is broken,
   // nothing is saved.
   fn rules(before: State, after: State, edit tx: saved_state.Tx) {
-    State { volunteers, shifts, phones } = after
+    State { volunteers, shifts, phones, senders } = after
     is_coordinator = tx.role >= Role.coordinator.rank()
     first = calendar.next_shift(tx.now)  // of the shifts that haven't ended
 
@@ -89,6 +93,24 @@ pub State is saved_state.Stored {
       is_coordinator or same_qualifications,
     )
     proved require kept_qualifications
+
+    only_own_invitations = senders.all_changes(before.senders, (id, _, sender_id) => {
+      if sender_id is none {
+        is_coordinator or id == tx.user_id
+      } else {
+        is_coordinator and sender_id == tx.user_id
+      }
+    })
+
+    kept_senders =
+      tx.keeps_rule("an invitation belongs to the coordinator who sent it", only_own_invitations)
+    proved require kept_senders
+
+    // Accounts aren't among the rows that are seen to change, so this looks at every sender. Only a
+    // coordinator can demote or close one.
+    senders_remain =
+      not is_coordinator or senders.all().values().all(id => is_open_coordinator(tx.members, id))
+    tx.guard_rule("an invitation ends when its sender is demoted or closed", senders_remain)
 
     only_coming_shifts = shifts.all_changes(before.shifts, (day, _, _) => day >= first)
     kept_history = tx.keeps_rule("a shift that has ended never changes", only_coming_shifts)
@@ -152,6 +174,12 @@ pub State is saved_state.Stored {
       proved require if before.is_qualified_from(first) { after.is_qualified_from(first) }
     }
   }
+}
+
+fn is_open_coordinator(accounts: members.Members, id: Str) -> Bool {
+  accounts.get(id) is some(account)
+    and not account.disabled
+    and account.role >= Role.coordinator.rank()
 }
 
 // Someone else's place can only change if they're a trainee who has lost their mentor, or if the
@@ -267,6 +295,13 @@ pub fn State.qualifications_of(self, id: Str) -> Qualifications {
   }
 
   @volunteers.get(id)?.qualifications else Qualifications {}
+}
+
+// The people who haven't yet accepted an invitation of this coordinator's.
+pub fn State.invitees_of(self, sender_id: Str) -> List<Text> {
+  claim every id: Text { result.has(id) == (@senders.row(id) == sender_id) }
+
+  @senders.all().keys().filter(id => @senders.get(id) == sender_id)
 }
 
 // A shift has no row until someone signs up for it.

@@ -155,3 +155,40 @@ test "a closed account is never given a place" {
   expect rule_broken_by_closed_account(role, day, true) == "a closed account is never given a place"
   expect rule_broken_by_closed_account(role, day, false) is none
 }
+
+test "an invitation belongs to the coordinator who sent it, until it's accepted or ended" {
+  (user_id, sender_id, is_accepted) = each<(Text, Text?, Bool)>(
+    ("cora", "cora", true),
+    ("cora", none, true),
+    ("tia", none, true),
+    ("cora", "cass", false),
+    ("ann", "ann", false),
+    ("ann", none, false),
+    ("tia", "tia", false),
+  )
+  role: Role = if user_id == "cora" { :coordinator } else { :volunteer }
+  var before = sample_state()
+  var tx = saved_state.fake_tx(user_id, march(2).start_of_day(), role.rank())
+  before.senders.put("tia", "bob")
+  var after = copy before
+  if sender_id is some(id) { after.senders.put("tia", id) } else { after.senders.remove("tia") }
+  saved_state.run_rules(before, after, edit tx)
+  is_refused = tx.broken_rule.map(it => "{it.text()}")
+    == "an invitation belongs to the coordinator who sent it"
+  expect is_refused != is_accepted
+}
+
+test "an invitation can't outlast its sender's role or account" {
+  (role, is_closed) = (each(Role.all), each(true, false))
+  var db = sample_state()
+  var tx = saved_state.fake_tx("cora", march(2).start_of_day(), Role.coordinator.rank())
+  bob = members.add_account(edit tx, "bob@example.com", members.no_password(), database)
+  members.set_role(edit tx, bob.id, role.rank(), members.allowed_by_app(), database)
+  if is_closed {
+    members.disable(edit tx, bob.id, members.allowed_by_app(), database)
+  }
+
+  db.senders.put("tia", bob.id)
+  saved_state.run_rules(db, db, edit tx)
+  expect (tx.broken_rule is none) == (role is :coordinator and not is_closed)
+}

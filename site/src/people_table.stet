@@ -4,6 +4,7 @@ import icons { Icon }
 import extra/data_table { DataTable }
 import widgets/dialog
 import widgets/menus
+import widgets/toasts
 import ../../share/qualifications { Qualification }
 import ../../src/people { Person, Status }
 import ../../src/qualifying
@@ -15,7 +16,8 @@ Row is fields.Fields
 
 table standing(status: Status, role: Role) -> Str {
   :sample  | _            => "Sample"
-  :invited | _            => "Invited"
+  :invited | :coordinator => "Invited as coordinator"
+  :invited | :volunteer   => "Invited as volunteer"
   :closed  | _            => "Closed"
   :active  | :coordinator => "Coordinator"
   :active  | :volunteer   => "Volunteer"
@@ -43,7 +45,9 @@ pub view PeopleTable(everyone: List<Person>) {
             <QualificationToggle person={row.person} qualification={it}/>
           }
         </div>
-        "actions" => if row.person.may_change { <AccountMenu person={row.person}/> }
+        "actions" => if row.person.may_change {
+          <AccountMenu person={row.person} everyone={everyone}/>
+        }
         else => "{@table.cell_text(row, field)}"
       }
     }
@@ -78,26 +82,63 @@ view QualificationToggle(person: Person, qualification: Qualification) {
   </button>
 }
 
-view AccountMenu(person: Person) {
-  action close_account() {
+// With their addresses, which People won't have once their invitations have ended.
+fn invitees_of(sender: Person, everyone: [Person]) -> List<Text> {
+  everyone.filter(it => it.sender_id == sender.id).map(it => "{it.name} ({it.email})")
+}
+
+fn invitations_warning(invitees: [Text]) -> Text {
+  match invitees.size {
+    0 => ""
+    1 => " Their invitation to {invitees[0]} will end. You can send it again yourself."
+    else =>
+      " Their invitations to {invitees.join(", ")} will end. You can send them again yourself."
+  }
+}
+
+table Removal | effect: Str                           | accept: Str {
+  demotion    | "They'll no longer be a coordinator." | "Demote them"
+  closure     | "They'll be signed out, and come off every coming shift." | "Close it"
+}
+
+view AccountMenu(person: Person, everyone: List<Person>) {
+  action remove(removal: Removal, question: Text) {
     skip if running
 
-    detail = "They'll be signed out, and come off every coming shift."
-    if await dialog.confirm(
-      "Close {person.name}'s account?",
-      detail,
-      accept: "Close it",
-      is_destructive: true,
-    ) {
-      await Server.people.set_disabled(person.id, true)
+    named = invitees_of(person, everyone)
+    detail = "{removal.effect}{invitations_warning(named)}"
+    if not await dialog.confirm(question, detail, accept: removal.accept, is_destructive: true) {
+      return
+    }
+
+    ending = invitees_of(person, await Server.people.list())
+    match removal {
+      :demotion => await Server.people.set_role(person.id, :volunteer)
+      :closure => await Server.people.set_disabled(person.id, true)
+    }
+
+    if ending != named {
+      ended = if ending.is_empty() { "none" } else { ending.join(", ") }
+      toasts.show(
+        "Their invitations changed while you were deciding. Ended: {ended}.",
+        kind: :warning,
+        duration: 0s,
+      )
     }
   }
 
   <menus.Menu class="ghost icon small" aria-label="Account of {person.name}">
     view label() { <Icon name={icons.ellipsis}/> }
-    for role in Role.all.filter(it => it != person.role) key role {
-      <menus.MenuItem on.click={await Server.people.set_role(person.id, role)}>
-        "Make a {role.name}"
+    match person.role {
+      :volunteer => <menus.MenuItem
+        on.click={await Server.people.set_role(person.id, :coordinator)}
+      >
+        "Make a coordinator"
+      </menus.MenuItem>
+      :coordinator => <menus.MenuItem
+        on.click={remove(:demotion, "Make {person.name} a volunteer?")}
+      >
+        "Make a volunteer"
       </menus.MenuItem>
     }
     match person.status {
@@ -107,7 +148,9 @@ view AccountMenu(person: Person) {
       :closed => <menus.MenuItem on.click={await Server.people.set_disabled(person.id, false)}>
         "Reopen account"
       </menus.MenuItem>
-      else => <menus.MenuItem on.click={close_account()}>"Close account"</menus.MenuItem>
+      else => <menus.MenuItem on.click={remove(:closure, "Close {person.name}'s account?")}>
+        "Close account"
+      </menus.MenuItem>
     }
   </menus.Menu>
 }
