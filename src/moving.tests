@@ -1,10 +1,12 @@
 // The question that's asked before a volunteer gives up one place for another.
 import test_tabs { css, BrowserTab }
-import server/scenarios { becomes_true, move_clock, wait }
+import server/scenarios { move_clock, wait }
+import ../share/flight { lock_name, locks, runs }
 import ./account { signed_in }
 import ./crew { keeping, Place }
 import ./main { play }
 import ./qualifying
+import ./roster { Roster }
 import ./team { volunteer, Actor }
 
 with scenarios
@@ -101,5 +103,104 @@ test "a move is refused if her own place changed while the question was open" wi
     wait(5s)
     tab.click("Move")
     expect ann.place() == new_place and tab.has_text(css("body"), "changed")
+  })
+}
+
+// Presses one of the page's buttons for this place. Some places have several.
+fn press_for(tab: BrowserTab, shift: Roster, place: Place, choice: Int) {
+  label = match place {
+    :lead => "Take the lead"
+    :keeper(run) =>
+      "{if shift.mine is none { "Claim" } else { "Move to" }} {words_for(shift, place)}"
+    :trainee(id) => "Join {name_on(shift, id)}"
+    :waiting => "Join the waiting list"
+  }
+
+  shown = ["Lead wanted: {label}", "Keeper wanted: {label}", label].filter(it => tab.is_visible(it))
+  if place is :keeper(run) and shown.is_empty() {
+    tab.click("Lock {run.first}, {lock_name(run.first)}")
+    return tab.click(label)
+  }
+
+  tab.click(shown[choice % shown.size])
+}
+
+fn name_on(shift: Roster, id: Str) -> Text {
+  shift.members.first_where(it => it.id == id)?.name else panic("they're on it")
+}
+
+fn words_for(shift: Roster, place: Place) -> Text {
+  match place {
+    :lead => "the lead"
+    :keeper(run) => run.label().lower_ascii()
+    :trainee(id) => "training with {name_on(shift, id)}"
+    :waiting => "the waiting list"
+  }
+}
+
+// Reads a sentence such as "Locks 3–4 and 6 would have no keeper."
+fn locks_called_bare(text: Str) -> List<Int> {
+  (start, some(_)) = text.cut_text(" would have no keeper.") else return []
+  start.cut_text("? Lock").1.map(it => it.words().list().flat_map(word => {
+    (first, last) = word.cut_text("–")
+    locks
+      .map(lock => Int(lock))
+      .filter(
+        lock => first.to_int() is some(low) and low <= lock <= ((last else first).to_int() else 0)
+      )
+  })) else []
+}
+
+type RunIndex = Int where 0 <= it < runs.size
+
+// The judge is what the move then does. On a reopened shift, Bo has lost his qualification.
+test "every move asks once, and the question says just what the move then costs" (
+  others: [RunIndex; 2],
+  choices: [u8; 6],
+  is_trainee: Bool,
+  is_reopened: Bool,
+) with test_tabs {
+  set_time_limit(5m)
+  play(() => {
+    (ann, tess) = (volunteer("ann", [:mentor, :lead]), volunteer("tess", []))
+    for i, name in ["bo", "cy"] {
+      other = volunteer(name, [:mentor])
+      other.sign_up(:keeper(runs[others[i]]), day: 1)
+      if is_reopened and name == "bo" {
+        move_clock(8h)
+        signed_in("admin").send(Server.qualifying.set(other.id, :keeper, false))
+        move_clock(-8h)
+      }
+    }
+
+    mover = if is_trainee { copy tess } else { copy ann }
+    for choice in choices.map(it => Int(it)) {
+      if tess.place(day: 1) is none and is_trainee { tess.sign_up(:waiting, day: 1) }
+      if tess.roster(day: 1).offers.has(:trainee(ann.id)) { tess.sign_up(:trainee(ann.id), day: 1) }
+      (before, tess_before) = (mover.roster(day: 1), tess.place(day: 1))
+      offers = before.offers.filter(it => it is not :waiting)
+      if offers.is_empty() { continue }
+      (wanted, tab) = (offers[choice % offers.size], mover.open(day: 1))
+      press_for(tab, before, wanted, choice)
+      asked = question(tab)
+      if before.mine?.place is some(held) and held is not :waiting {
+        expect mover.place(day: 1) == held
+        expect asked.starts_with(
+          "Move from {words_for(before, held)} to {words_for(before, wanted)}?"
+        )
+        tab.click(if wanted is :lead { "Lead" } else { "Move" })
+      }
+
+      after = mover.roster(day: 1)
+      expect after.mine?.place == wanted and tab.count(css("dialog")) == 0
+      expect locks_called_bare(asked)
+        == after.cover.bare_locks
+          .filter(it => not before.cover.bare_locks.has(it))
+          .map(it => Int(it))
+      expect asked.contains("no lead") == (before.cover.has_lead and not after.cover.has_lead)
+      expect asked.contains("tess will move to the waiting list")
+        == (tess_before is some(:trainee(_)) and tess.place(day: 1) is some(:waiting))
+      tab.close()
+    }
   })
 }
