@@ -3,7 +3,6 @@
 ## Open questions
 - **Should sample volunteers count towards cover once real people use the roster?** They do, and only People marks them as samples. So a volunteer can read “Covered” of a day when nobody will come, until the sample is removed. The alternative is a warning on every shift that has one.
 - **May volunteers choose any name?** Yes, even another volunteer's, or one made of invisible direction marks. The alternative is that only the coordinator changes names.
-- **Should a move to another place ask first?** It only does if a trainee would be left waiting. On a phone, the “+” over a gap doesn't say that it gives up the place that the volunteer has. The alternative is to ask before every move.
 
 ## Rules that always hold
 Who may see and do what:
@@ -18,6 +17,7 @@ Who may see and do what:
 The roster:
 - A shift reads as covered exactly when it has a lead and every lock has a qualified keeper.
 - Nobody has two places on one shift, so the lead keeps no lock.
+- No volunteer gives up one place for another without being told what they give up.
 - A shift has at most one lead, a lock at most two keepers, and a mentor at most one trainee. Two people claiming the last place can't both get it.
 - A keeper's run is at most three neighbouring locks, and at most six minutes' walk from end to end.
 - A trainee is always with a qualified mentor who is keeping locks on that shift, or else on its waiting list.
@@ -31,6 +31,7 @@ The roster:
 - Setting the server's clock back past 5 pm reopens that shift as it stood. Anyone on it who has since left or lost their qualification stays there until they're taken off or it ends again, and counts towards its cover only if they're still qualified.
 - The fortnight is the next 14 shifts that haven't ended, and only those take sign-ups.
 - Taking a second place on a shift gives up the first. If the second is refused, the first is kept.
+- Every move asks first, once. The question names both places, any locks that would lose their only qualified keeper, a lost lead and a trainee who would be left waiting, as the page then has them. A first sign-up doesn't ask, and nor does leaving the waiting list. The move is refused if the volunteer's own place or partner changes while the question is open, but not if someone else comes or goes.
 - Pairing isn't automatic. A waiting trainee is shown which mentors are free and chooses one, so being on the list gives no priority.
 - A trainee goes along when their mentor moves to other locks, and goes to the waiting list if the mentor takes the lead.
 - A trainee who qualifies keeps the training places that they had, but can't take new ones.

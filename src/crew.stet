@@ -24,6 +24,18 @@ pub fn Crew.trainee_of(self, mentor_id: Str) -> Text? {
   none
 }
 
+pub fn Crew.locks_kept_alone(self, id: Str) -> List<Lock> {
+  claim every lock: Lock { result.has(lock) == @is_only_keeper(id, lock) }
+
+  locks.filter(lock => @is_only_keeper(id, lock))
+}
+
+fn Crew.is_only_keeper(self, id: Str, lock: Int) -> Bool {
+  @places.get(id) is some(own)
+    and own.keeps(lock)
+    and not @places.any((other_id, place) => other_id != id and place.keeps(lock))
+}
+
 // ## What's true of every crew
 
 pub fn Crew.is_sound(self) -> Bool {

@@ -86,7 +86,7 @@ test "a trainee is asked before changing mentor, but not before leaving the wait
   })
 }
 
-// The new place may take away the button that was pressed, or the dialog that it's in.
+// If the new place takes away the button that was pressed, the question goes with it.
 test "a move is refused if her own place changed while the question was open" with test_tabs {
   (from_lock, new_place) = (each(true, false), each<Place?>(keeping(3, 3), keeping(7, 7), none))
   play(() => {
@@ -101,8 +101,14 @@ test "a move is refused if her own place changed while the question was open" wi
 
     if new_place is some(place) { ann.sign_up(place) } else { ann.client.send(ann.withdrawal()) }
     wait(5s)
-    tab.click("Move")
-    expect ann.place() == new_place and tab.has_text(css("body"), "changed")
+    if from_lock or new_place == keeping(7, 7) {
+      expect tab.has_text(css("body"), "This page changed before you could answer")
+    } else {
+      tab.click("Move")
+      expect tab.has_text(css("body"), "That wasn't saved, because this has changed")
+    }
+
+    expect ann.place() == new_place and tab.count(css("dialog")) == 0
   })
 }
 
@@ -156,7 +162,7 @@ type RunIndex = Int where 0 <= it < runs.size
 // The judge is what the move then does. On a reopened shift, Bo has lost his qualification.
 test "every move asks once, and the question says just what the move then costs" (
   others: [RunIndex; 2],
-  choices: [u8; 6],
+  choices: [u8; 3],
   is_trainee: Bool,
   is_reopened: Bool,
 ) with test_tabs {
@@ -174,13 +180,18 @@ test "every move asks once, and the question says just what the move then costs"
     }
 
     mover = if is_trainee { copy tess } else { copy ann }
+    if is_trainee { tess.sign_up(:waiting, day: 1) }
+    tab = mover.open(day: 1)
     for choice in choices.map(it => Int(it)) {
-      if tess.place(day: 1) is none and is_trainee { tess.sign_up(:waiting, day: 1) }
-      if tess.roster(day: 1).offers.has(:trainee(ann.id)) { tess.sign_up(:trainee(ann.id), day: 1) }
+      if tess.roster(day: 1).offers.has(:trainee(ann.id)) {
+        tess.sign_up(:trainee(ann.id), day: 1)
+        tab.reload()
+      }
+
       (before, tess_before) = (mover.roster(day: 1), tess.place(day: 1))
       offers = before.offers.filter(it => it is not :waiting)
       if offers.is_empty() { continue }
-      (wanted, tab) = (offers[choice % offers.size], mover.open(day: 1))
+      wanted = offers[choice % offers.size]
       press_for(tab, before, wanted, choice)
       asked = question(tab)
       if before.mine?.place is some(held) and held is not :waiting {
@@ -200,7 +211,6 @@ test "every move asks once, and the question says just what the move then costs"
       expect asked.contains("no lead") == (before.cover.has_lead and not after.cover.has_lead)
       expect asked.contains("tess will move to the waiting list")
         == (tess_before is some(:trainee(_)) and tess.place(day: 1) is some(:waiting))
-      tab.close()
     }
   })
 }

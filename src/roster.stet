@@ -1,7 +1,7 @@
 // What every volunteer can read of the roster.
 import time { Date }
 import server/backend { Now, User }
-import ../share/flight { runs, Run }
+import ../share/flight { runs, Lock, Run }
 import ./access
 import ./calendar { Timing }
 import ./cover { Cover }
@@ -18,7 +18,8 @@ pub data Roster {
   phones: Map<Text, Text>,  // those that this user may see, by volunteer id
   cover: Cover,
   mine: Member?,
-  offers: List<Place>,  // the other places that this user could take now
+  kept_alone: List<Lock>,  // those that would have no keeper without this user
+  offers: List<Place>,     // the other places that this user could take now
   notice: Notice,
   may_write_notice: Bool,
   is_keeper: Bool,
@@ -46,6 +47,8 @@ export query shift(user: User, db: State, now: Now, day: Date?) -> Roster {
         and db.shift(result.day).crew.has_room_for(user.id, place))
   }
 
+  claim succeeds and are_kept_alone(result.kept_alone, db, user.id, result.day, now)
+
   shown_day = day else calendar.next_shift(now)
   (saved, timing) = (db.shift(shown_day), calendar.timing(shown_day, now))
   crew = saved.crew
@@ -56,6 +59,7 @@ export query shift(user: User, db: State, now: Now, day: Date?) -> Roster {
     phones: access.phones_on(db, user, shown_day, now),
     cover: cover_on(db, shown_day, now),
     mine: member(db, crew, user.id),
+    kept_alone: kept_alone(db, user.id, shown_day, now),
     offers: if timing is :open { offers(db, crew, user.id) } else { [] },
     notice: saved.notice,
     may_write_notice: timing is :open and access.may_write_notice(saved, user.id, user.role),
@@ -105,6 +109,38 @@ pub fn counted_crew(db: State, day: Date, now: Moment) -> Crew {
   }
 
   crew
+}
+
+fn kept_alone(db: State, id: Str, day: Date, now: Moment) -> List<Lock> {
+  claim are_kept_alone(result, db, id, day, now)
+
+  counted = counted_crew(db, day, now)
+  prove every it: Text {
+    every lock: Lock {
+      day < calendar.next_shift(now)
+        or is_keeping(db, it, day, lock)
+          == (counted.places.get(it) is some(place) and place.keeps(lock))
+    }
+  }
+
+  counted.locks_kept_alone(id)
+}
+
+// On a shift that hasn't ended, these are just the locks where they're the one qualified keeper.
+spec fn are_kept_alone(kept: [Lock], db: State, id: Str, day: Date, now: Moment) -> Bool {
+  day < calendar.next_shift(now) or every lock: Lock {
+    has_company = any other, _ in db.shift(day).crew.places {
+      other != id and is_keeping(db, other, day, lock)
+    }
+
+    kept.has(lock) == (is_keeping(db, id, day, lock) and not has_company)
+  }
+}
+
+spec fn is_keeping(db: State, id: Str, day: Date, lock: Int) -> Bool {
+  db.place_of(id, day) is some(:keeper(run))
+    and run.first <= lock <= run.last
+    and db.qualifications_of(id).is_keeper
 }
 
 pub fn member(db: State, crew: Crew, id: Str) -> Member? {

@@ -28,6 +28,7 @@ test "a keeper fills the gap from the hill, moves to the café, and withdraws" w
     expect tab.texts(css("dialog li button")) == ["Move to locks 3–4", "Move to lock 4"]
     expect tab.texts(css("dialog li small")) == ["2 min from end to end", "No walking"]
     tab.click("Move to lock 4")
+    tab.click("Move")
     expect tab.is_visible("No keeper at locks 7–8") and not tab.is_visible("Close")
     expect tab.has_text(css(".your-place"), "you could move to a gap")
 
@@ -52,7 +53,7 @@ test "a trainee waits, joins a mentor, and waits again when the mentor goes to l
 
     mo.reload()
     mo.click("Take the lead")
-    expect mo.is_visible("tia will move to the waiting list.")
+    expect mo.is_visible("Locks 1–2 would have no keeper. tia will move to the waiting list.")
     mo.click("Lead")
     expect becomes_true(15s, () => tia.texts(css(".waiting .name")) == ["tia"])
     expect tia.is_visible("No mentor is keeping locks on this shift.")

@@ -32,7 +32,7 @@ pub fn headline(cover: Cover) -> Text {
 }
 
 // Gives "1–2, 4 and 7–9".
-fn stretches(bare_locks: [Lock]) -> Text {
+pub fn stretches(bare_locks: [Lock]) -> Text {
   var ends = List<(Int, Int)>()
   for lock in bare_locks {
     if ends.last()?.1 == lock - 1 { ends[ends.size - 1].1 = lock } else { ends.push((lock, lock)) }

@@ -8,6 +8,7 @@ import ../../share/flight { Run }
 import ../../src/crew { Place }
 import ../../src/places
 import ../../src/roster { Member, Roster }
+import ./headline { stretches }
 
 // Gives "Claim locks 7–8", or "Move to locks 7–8" for someone who already has a place.
 pub fn claim_label(shift: Roster, run: Run) -> Text {
@@ -23,17 +24,42 @@ fn trainee_warning(member: Member) -> Text {
   ""
 }
 
+fn place_name(shift: Roster, place: Place) -> Text {
+  match place {
+    :lead => "the lead"
+    :keeper(run) => run.label().lower_ascii()
+    :trainee(id) =>
+      "training with {shift.members.first_where(it => it.id == id)?.name else "a mentor"}"
+    :waiting => "the waiting list"
+  }
+}
+
+// What the shift would lose if this volunteer went from their place to the one that they want.
+fn cost_of_moving(shift: Roster, mine: Member, wanted: Place) -> Text {
+  if mine.place is :lead { return "The shift would have no lead." }
+  left_bare = shift.kept_alone.filter(lock => not (wanted is :keeper(run) and run.has(lock)))
+  gap = match left_bare.size {
+    0 => ""
+    1 => "Lock {stretches(left_bare)} would have no keeper."
+    else => "Locks {stretches(left_bare)} would have no keeper."
+  }
+
+  if wanted is :keeper(_) { gap } else { "{gap} {trainee_warning(mine)}".trim() }
+}
+
 pub view PlaceButton(shift: Roster, place: Place, children: view(), ...button) {
   live decision = calls.deciding_on(shift.mine)
 
   <button
     on.click={
       (day, wanted, seen) = (shift.day, copy place, @decision.seen)
-      warning = shift.mine.map(mine => trainee_warning(mine)) else ""
-      if wanted is :lead and not warning.is_empty() {
-        if not await dialog.confirm("Leave your locks to lead?", detail: warning, accept: "Lead") {
-          return
-        }
+      if shift.mine is some(mine) and mine.place is not :waiting {
+        is_sure = await dialog.confirm(
+          "Move from {place_name(shift, mine.place)} to {place_name(shift, wanted)}?",
+          detail: cost_of_moving(shift, mine, wanted),
+          accept: if wanted is :lead { "Lead" } else { "Move" },
+        )
+        if not is_sure { return }
       }
 
       await Server.places.sign_up(day, wanted, seen)
