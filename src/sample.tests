@@ -1,11 +1,13 @@
 import calls { Seen }
 import test_tabs { css, BrowserTab }
-import server/scenarios
+import server/scenarios { move_clock }
 import ./account { signed_in }
 import ./crew { keeping }
+import ./fortnight
 import ./main { play }
 import ./places
-import ./team { volunteer }
+import ./roster
+import ./team { volunteer, Actor }
 
 with scenarios
 
@@ -72,5 +74,72 @@ test "my shifts warns of samples too, even of one" with test_tabs {
     coordinator.send(Server.places.withdraw(wednesday.day, Seen.of(wednesday.members[0])))
     expect ann.client.open_tab("/mine").texts(css(".booked .sample-warning"))
       == ["1 of these volunteers is a sample, and won't come."]
+  })
+}
+
+type Day = Int where 1 <= it <= 3
+type Step = loads | removes | signs_up(Day) | takes_off(Day, u8) | day_passes | clock_goes_back
+
+fn take_step(ann: Actor, step: Step) {
+  coordinator = signed_in("admin")
+  match step {
+    :loads => {
+      coordinator.send(Server.sample.remove())
+      load_sample()
+    }
+    :removes => coordinator.send(Server.sample.remove())
+    :signs_up(day) => if ann.roster(day).offers.first() is some(place) { ann.sign_up(place, day) }
+    :takes_off(day, pick) => {
+      shift = ann.roster(day)
+      if shift.timing is not :open or shift.members.is_empty() { return }
+      member = shift.members[Int(pick) % shift.members.size]
+      coordinator.send(Server.places.withdraw(shift.day, Seen.of(member)))
+    }
+    :day_passes => move_clock(24h)
+    :clock_goes_back => move_clock(-24h)
+  }
+}
+
+// The coordinator is on no shift, so anyone but Ann is a sample.
+fn samples_on(ann: Actor, day: Int) -> Int {
+  shift = ann.roster(day)
+  if shift.timing is :ended { 0 } else { shift.members.count(it => it.id != ann.id) }
+}
+
+fn numbers_in(shown_warnings: [Text]) -> List<Int> {
+  shown_warnings.filter_map(it => it.cut(' ').0.to_int())
+}
+
+test "wherever a coming shift is shown, it owns up to just the samples that are on it" (
+  before_loading: Step,
+  steps: [Step; 4],
+  day: Day,
+) with test_tabs {
+  set_time_limit(5m)
+  play(() => {
+    ann = volunteer("ann", [:keeper])
+    for step in [before_loading, :loads] { take_step(ann, step) }
+    for step in steps { take_step(ann, step) }
+
+    (tab, count) = (ann.open(day), samples_on(ann, day))
+    expect numbers_in(warnings(tab)) == [count].filter(it => it > 0)
+    expect tab.count(css(".columns .name + .sample")) == count
+
+    outlooks = ann.client.send(Server.fortnight.outlooks())
+    counts = Map.of(
+      outlooks,
+      it => (
+        it.day,
+        ann.client.send(Server.roster.shift(it.day)).members.count(member => member.id != ann.id),
+      ),
+    )
+    expect tab.texts(css(".miniature")).map(it => it.contains("Sample"))
+      == counts.values().map(it => it > 0)
+
+    tab.click("My shifts")
+    listed = outlooks.filter(it => it.mine is not none)
+      + outlooks.filter(it => it.mine is none and it.cover.people_needed == 1)
+    expect numbers_in(tab.texts(css(".sample-warning")))
+      == listed.filter_map(it => counts.get(it.day)).filter(it => it > 0)
   })
 }
