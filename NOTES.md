@@ -1,7 +1,6 @@
 # Notes
 
 ## Open questions
-- **Should sample volunteers count towards cover once real people use the roster?** They do, and only People marks them as samples. So a volunteer can read “Covered” of a day when nobody will come, until the sample is removed. The alternative is a warning on every shift that has one.
 - **May volunteers choose any name?** Yes, even another volunteer's, or one made of invisible direction marks. The alternative is that only the coordinator changes names.
 
 ## Rules that always hold
@@ -16,6 +15,7 @@ Who may see and do what:
 
 The roster:
 - A shift reads as covered exactly when it has a lead and every lock has a qualified keeper.
+- No coming shift counts a sample volunteer without saying so.
 - Nobody has two places on one shift, so the lead keeps no lock.
 - No volunteer gives up one place for another without being told what they give up.
 - A shift has at most one lead, a lock at most two keepers, and a mentor at most one trainee. Two people claiming the last place can't both get it.
@@ -36,6 +36,7 @@ The roster:
 - A trainee goes along when their mentor moves to other locks, and goes to the waiting list if the mentor takes the lead.
 - A trainee who qualifies keeps the training places that they had, but can't take new ones.
 - The sample fills only the shifts that nobody has signed up for. Once it's removed, shifts that have ended show its people as “Sample volunteer”.
+- Samples count towards cover. Until a shift ends, a warning beside its headline gives their number, trainees included, on its page and in My shifts. The strip marks the day “Sample”, and the lists of crew and trainees mark each of them.
 - A volunteer is emailed when someone else takes them off a shift or leaves them waiting, unless by the time that the mail goes their account is closed or that's no longer where they stand. Nobody is emailed when a mentor comes free.
 - An invitation belongs to whoever sent it last, and People shows its role. When a coordinator is demoted or closed, each of theirs that nobody has accepted ends as if withdrawn, and promoting or reopening them brings none back. One from before senders were saved stays.
 - Demoting and closing ask first, and give the name and address of each invitee who would go. If those change while the question is open, it still goes ahead, so that nobody can put off their own removal, and the page then says which ended.

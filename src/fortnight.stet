@@ -11,6 +11,7 @@ pub data Outlook {
   key day: Date,
   is_today: Bool,
   cover: Cover,
+  sample_ids: List<Text>,
   keeper_counts: List<Int>,  // for each lock, from the bottom up
   mine: Member?,
 }
@@ -18,6 +19,7 @@ pub data Outlook {
 export query outlooks(user: User, db: State, now: Now) -> List<Outlook> {
   claim succeeds and result.map(it => it.day) == calendar.fortnight(now)
   claim succeeds and every it in result { roster.is_true_of(it.cover, db, it.day, now) }
+  claim succeeds and every it in result { roster.are_samples_on(it.sample_ids, db, it.day, now) }
 
   today = calendar.today(now)
   calendar.fortnight(now).map(day => {
@@ -26,6 +28,7 @@ export query outlooks(user: User, db: State, now: Now) -> List<Outlook> {
       day,
       is_today: day == today,
       cover: roster.cover_on(db, day, now),
+      sample_ids: roster.samples_on(db, day, now),
       keeper_counts: locks.map(lock => counted.keeper_count(lock)),
       mine: roster.member(db, db.shift(day).crew, user.id),
     }

@@ -58,8 +58,14 @@ test "my shifts lists my places, and the other days that are one short" with tes
     ann.sign_up(:lead, day: 11)
     tab.reload()
     expect tab.texts(css(".booked a, .booked p, .booked small")) == [
-      "Monday 1 March", "Keeping lock 7", "No keeper at lock 8",
-      "Thursday 11 March", "Leading the shift", "Help for boats all the way through",
+      "Monday 1 March",
+      "Keeping lock 7",
+      "No keeper at lock 8",
+      "7 of these volunteers are samples, and won't come.",
+      "Thursday 11 March",
+      "Leading the shift",
+      "Help for boats all the way through",
+      "5 of these volunteers are samples, and won't come.",
     ]
     expect tab.texts(css(".one-short a"))
       == ["Thursday 4 March", "Friday 5 March", "Monday 8 March", "Friday 12 March"]

@@ -6,7 +6,7 @@ import ./access
 import ./calendar { Timing }
 import ./cover { Cover }
 import ./crew { Crew, Place }
-import ./state { Notice, State }
+import ./state { is_sample, Notice, State }
 
 // Someone on a shift. `partner` is the name of a trainee's mentor, or of a mentor's trainee.
 pub data Member { key id: Text, name: Text, place: Place, partner: Text?, is_mentor: Bool }
@@ -17,6 +17,7 @@ pub data Roster {
   members: List<Member>,
   phones: Map<Text, Text>,  // those that this user may see, by volunteer id
   cover: Cover,
+  sample_ids: List<Text>,  // of the members who won't come, until the shift ends
   mine: Member?,
   kept_alone: List<Lock>,  // those that would have no keeper without this user
   offers: List<Place>,     // the other places that this user could take now
@@ -29,6 +30,7 @@ pub data Roster {
 export query shift(user: User, db: State, now: Now, day: Date?) -> Roster {
   claim succeeds and result.day == (day else calendar.next_shift(now))
   claim succeeds and is_true_of(result.cover, db, result.day, now)
+  claim succeeds and are_samples_on(result.sample_ids, db, result.day, now)
   claim succeeds and access.are_shown_phones(result.phones, db, user, result.day, now)
   claim succeeds and result.timing == calendar.timing(result.day, now)
 
@@ -58,6 +60,7 @@ export query shift(user: User, db: State, now: Now, day: Date?) -> Roster {
     members: crew.places.keys().filter_map(id => member(db, crew, id)),
     phones: access.phones_on(db, user, shown_day, now),
     cover: cover_on(db, shown_day, now),
+    sample_ids: samples_on(db, shown_day, now),
     mine: member(db, crew, user.id),
     kept_alone: kept_alone(db, user.id, shown_day, now),
     offers: if timing is :open { offers(db, crew, user.id) } else { [] },
@@ -109,6 +112,21 @@ pub fn counted_crew(db: State, day: Date, now: Moment) -> Crew {
   }
 
   crew
+}
+
+// They count towards cover, so whatever shows a shift's cover has to show these too.
+pub fn samples_on(db: State, day: Date, now: Moment) -> List<Text> {
+  claim are_samples_on(result, db, day, now)
+
+  if calendar.timing(day, now) is :ended { return [] }
+  db.shift(day).crew.places.keys().filter(id => is_sample(id))
+}
+
+pub spec fn are_samples_on(ids: [Text], db: State, day: Date, now: Moment) -> Bool {
+  ids.all_distinct(id => id) and every id: Text {
+    ids.has(id)
+      == (day >= calendar.next_shift(now) and is_sample(id) and db.place_of(id, day) is not none)
+  }
 }
 
 fn kept_alone(db: State, id: Str, day: Date, now: Moment) -> List<Lock> {

@@ -113,9 +113,10 @@ test "only a mentor who is keeping locks and has no trainee is listed as free" w
   play(() => {
     load_sample()
     tia = volunteer("tia", [])
-    expect tia.open(day: 1).texts(css(".training li")) == ["Jun Takeda Training with Alun Pryce"]
+    expect tia.open(day: 1).texts(css(".training li"))
+      == ["Jun Takeda Sample Training with Alun Pryce"]
     expect tia.open(day: 5).texts(css(".training li")) == [
-      "Kit Sorrell Training with Marjorie Oakes",
+      "Kit Sorrell Sample Training with Marjorie Oakes",
       "Alun Pryce can take a trainee Keeping lock 9 Join",
     ]
   })

@@ -72,7 +72,11 @@ view FreeMentorRow(shift: Roster, mentor: Member) {
 
 view MemberRow(shift: Roster, member: Member) {
   <li>
-    <div><span class="name">{member.name}</span> <small>{duty(member)}</small></div>
+    <div>
+      <span class="name">{member.name}</span>
+      if shift.sample_ids.has(member.id) { " " <span class="sample">"Sample"</span> }
+      <small>{duty(member)}</small>
+    </div>
     if shift.phones.get(member.id) is some(phone) {
       if Href.tel(phone) is some(link) { <a href={link}>{phone}</a> } else { <span>{phone}</span> }
     }

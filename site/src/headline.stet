@@ -15,8 +15,17 @@ pub view Headline(shift: Roster) {
       <span class="dateline">"{long_day(shift.day)}, {shift_hours}"</span>
     </p>
     <h1>{headline(shift.cover)}</h1>
+    <SampleWarning count={shift.sample_ids.size}/>
     <p class="standfirst">{standfirst(shift)}</p>
   </hgroup>
+}
+
+pub view SampleWarning(count: Int) {
+  if count > 0 {
+    <p class="sample-warning">
+      "{count} of these volunteers {if count == 1 { "is a sample" } else { "are samples" }}, and won't come."
+    </p>
+  }
 }
 
 pub fn headline(cover: Cover) -> Text {

@@ -1,7 +1,7 @@
 // A volunteer's own places in the fortnight, and the shifts that one more person would complete.
 import ../../share/days { long_day }
 import ../../src/fortnight { Outlook }
-import ./headline { headline }
+import ./headline { headline, SampleWarning }
 import ./layout { Shell }
 import ./strip { SmallHill }
 import ./your_place { duty }
@@ -44,6 +44,7 @@ view ShiftRow(outlook: Outlook) {
         <p class.danger={mine.place is :waiting}>{duty(mine)}</p>
       }
       <small>{headline(outlook.cover)}</small>
+      <SampleWarning count={outlook.sample_ids.size}/>
     </div>
   </li>
 }

@@ -11,6 +11,7 @@ nav { display: grid; grid-auto-flow: column; grid-auto-columns: minmax(4.9rem, 1
 .you { position: absolute; top: 3.6rem; right: .3rem; padding: 0 .25rem; border: 1px solid; background: var(--highlight); font-size: .7rem; font-weight: 700 }
 .need { color: var(--muted-foreground) }
 .need b { white-space: nowrap }
+.sample { justify-self: start }
 .covered .need { color: var(--covered-color); font-weight: 700 }
 .nearly .need { color: var(--gap-color) }
 
@@ -36,5 +37,6 @@ circle { fill: var(--foreground) }
   .day { font-size: .72rem }
   .miniature .small-hill { width: 100%; height: auto }
   .need b { display: block; letter-spacing: -.03em }
+  .sample { justify-self: center }
   .you { position: static; order: 1; padding: 0; font-size: inherit }
 }

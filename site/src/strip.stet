@@ -51,6 +51,7 @@ view Miniature(outlook: Outlook, is_shown: Bool) {
         else => "Needs {@cover.people_needed}"
       }
     </span>
+    if not outlook.sample_ids.is_empty() { <span class="sample">"Sample"</span> }
   </a>
 }
 
