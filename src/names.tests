@@ -1,0 +1,118 @@
+import calls { Edit }
+import test_tabs { css }
+import server/scenarios { anonymous, checkpoint, kill, start, TestClient }
+import ./account { mailed_code, signed_in }
+import ./crew { keeping }
+import ./main { play }
+import ./people
+import ./qualifying
+import ./reset
+import ./sample { load_sample }
+import ./team { volunteer, Actor }
+
+with scenarios
+
+fn rename(client: TestClient, name: Str) {
+  _ = client.send(Server.account.rename(Edit.of(client.send(Server.account.me()).name, name)))
+}
+
+fn invite(name: Str, address: Str) {
+  signed_in("admin").send(Server.people.invite(name, "{address}@example.com", :volunteer))
+}
+
+fn cat_lee() -> Actor {
+  cat = volunteer("cat", [])
+  rename(cat.client, "Cat Lee")
+  cat
+}
+
+test "nobody is given the name of an open account, however it's spaced or capitalised" {
+  name = each("Cat Lee", " cat  LEE ", "CatLee", "Cat\u{a0}Lee", "Cat\u{200b}Lee")
+  play(() => {
+    (cat, ann) = (cat_lee(), volunteer("ann", []))
+    expect rename(ann.client, name) fails e and e.message.contains("adding an initial")
+    expect invite(name, "new") fails e and e.message.contains("adding an initial")
+    expect signed_in("admin").send(Server.people.list()).size == 3
+    rename(cat.client, "CAT LEE")
+  })
+}
+
+test "a name has to be visible, and on one line" {
+  name = each("\u{200e}", "Ann\nLee", "Ann\tLee", "Ann\u{202e}Lee", "\u{ad}", "\u{3164}")
+  play(() => {
+    expect rename(volunteer("ann", []).client, name) fails e and e.kind is :invalid
+    expect invite(name, "new") fails e and e.kind is :invalid
+  })
+}
+
+test "initials, accents and other alphabets are welcome" {
+  play(() => {
+    (_, ann) = (cat_lee(), volunteer("ann", []))
+
+    // The fourth has a Persian half-space, and the last begins with a Cyrillic letter.
+    for name in [
+      "Cat B. Lee",
+      "Siân O'Neill",
+      "李明",
+      "علی\u{200c}رضا",
+      "Cât Lee",
+      "\u{421}at Lee",
+    ] {
+      rename(ann.client, name)
+      expect ann.client.send(Server.account.me()).name == name
+    }
+  })
+}
+
+test "both forms say why a name is refused, and an invitation can be sent again" with test_tabs {
+  play(() => {
+    invite("Sam", "sam")
+    invite("Sam", "sam")
+    refusal = "Someone else already has that name. Try adding an initial."
+    tab = signed_in("admin").open_tab("/account")
+    tab.type("Name", "sam")
+    tab.click("Save name")
+    expect tab.is_visible(refusal) and tab.texts(css("h1")) == ["Coordinator"]
+
+    tab.click("People")
+    tab.type("Their name", "SAM")
+    tab.type("Their email", "samantha@example.com")
+    tab.click("Invite")
+    expect tab.is_visible(refusal) and tab.count(css("tbody tr")) == 2
+  })
+}
+
+test "a closed account reserves no name, and two people who then share one can carry on" {
+  play(() => {
+    (old_cat, coordinator, since) = (cat_lee(), signed_in("admin"), checkpoint())
+    coordinator.send(Server.people.set_disabled(old_cat.id, true))
+    invite("Cat Lee", "new")
+    coordinator.send(Server.people.set_disabled(old_cat.id, false))
+    _ = mailed_code("new", since)
+    again = checkpoint()
+    invite("Cat Lee", "new")
+    anonymous().send(Server.reset.set_password(mailed_code("new", again), "a-password"))
+
+    for address in ["cat", "new"] {
+      cat = Actor { id: people.id_of(coordinator, address), client: signed_in(address) }
+      coordinator.send(Server.qualifying.set(cat.id, :keeper, true))
+      cat.sign_up(keeping(1, 2))
+      rename(cat.client, "Cat Lee")
+      expect cat.roster().mine?.name == "Cat Lee"
+    }
+  })
+}
+
+test "samples reserve no names, and neither they nor a new coordinator is refused over one" {
+  play(() => {
+    load_sample()
+    invite("Dev Patel", "dev")
+    signed_in("admin").send(Server.sample.remove())
+    load_sample()
+    kill()
+    start(["ADMIN_EMAIL=second@example.com"])
+    listed = signed_in("second").send(Server.people.list()).map(it => copy it.name)
+    expect listed.count(it => it == "Dev Patel") == 2
+      and listed.count(it => it == "Coordinator") == 2
+  })
+}
