@@ -116,3 +116,89 @@ test "samples reserve no names, and neither they nor a new coordinator is refuse
       and listed.count(it => it == "Coordinator") == 2
   })
 }
+
+// Two names are the same exactly when they have the same Stem.
+table Stem | first: Str | last: Str {
+  cat      | "Cat"      | "Lee"
+  cat_b    | "Cat B."   | "Lee"
+  dev      | "Dev"      | "Patel"
+}
+
+type Spelling = usual | capitals | padded | joined
+
+// The ticket's line breaks, other control characters and direction marks, as ranges.
+const forbidden: [(u32, u32); 6] = [
+  (0, 0x1f), (0x7f, 0x9f), (0x61c, 0x61c), (0x200e, 0x200f), (0x2028, 0x202e), (0x2066, 0x2069),
+]
+
+data Typed { stem: Stem, spelling: Spelling }
+
+fn Typed.text(self) -> Text {
+  match @spelling {
+    :usual => "{@stem.first} {@stem.last}"
+    :capitals => "{@stem.first} {@stem.last}".upper_ascii()
+    :padded => " {@stem.first}  {@stem.last}\u{3000}"
+    :joined => "{@stem.first}{@stem.last}"
+  }
+}
+
+test "every line break, control character and direction mark is refused, wherever it comes" {
+  play(() => {
+    ann = volunteer("ann", [])
+    for (low, high) in forbidden {
+      for code in low..=high {
+        mark = Char.of(code) else panic("it's a character")
+        name = ["{mark}Ann", "A{mark}nn", "Ann{mark}"][Int(code) % 3]
+        expect rename(ann.client, name) fails e and e.kind is :invalid
+        expect invite(name, "new") fails e and e.kind is :invalid
+      }
+    }
+  })
+}
+
+// Ann and Bo have accounts, and Cy has only been invited.
+type Who = ann | bo | cy
+type Step = is_named(Who, Typed) | is_closed(Who) | is_reopened(Who)
+
+test "a new name is refused exactly when another open or invited account has it" (
+  steps: [Step; 12],
+  has_sample: Bool,
+) {
+  set_time_limit(5m)
+  play(() => {
+    invite("cy", "cy")
+    coordinator = signed_in("admin")
+    ids = [volunteer("ann", []).id, volunteer("bo", []).id, people.id_of(coordinator, "cy")]
+    if has_sample { load_sample() }
+    var held = Map<Who, Typed>(), closed = Set<Who>()
+    for step in steps {
+      match step {
+        :is_closed(who) | :is_reopened(who) => {
+          coordinator.send(Server.people.set_disabled(ids[Int(who)], step is :is_closed(_)))
+          if step is :is_closed(_) { closed.add(who) } else { closed.swap_remove(who) }
+        }
+        :is_named(who, typed) => if not closed.has(who) {
+          is_taken = held.get(who) != typed
+            and held.any(
+              (other, it) => other != who and not closed.has(other) and it.stem == typed.stem
+            )
+          if is_taken {
+            expect give_name(who, typed.text()) fails e and e.message.contains("adding an initial")
+          } else {
+            give_name(who, typed.text())
+            held[who] = typed
+          }
+        }
+      }
+
+      everyone = coordinator.send(Server.people.list())
+      for who, typed in held {
+        expect everyone.any(it => it.id == ids[Int(who)] and it.name == typed.text())
+      }
+    }
+  })
+}
+
+fn give_name(who: Who, name: Str) {
+  if who is :cy { invite(name, "cy") } else { rename(signed_in(who.name), name) }
+}
