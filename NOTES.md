@@ -1,7 +1,7 @@
 # Notes
 
 ## Open questions
-- **May volunteers choose any name?** Yes, even another volunteer's, or one made of invisible direction marks. The alternative is that only the coordinator changes names.
+None.
 
 ## Rules that always hold
 Who may see and do what:
@@ -42,3 +42,5 @@ The roster:
 - Demoting and closing ask first, and give the name and address of each invitee who would go. If those change while the question is open, it still goes ahead, so that nobody can put off their own removal, and the page then says which ended.
 - A shift's notice stays when its lead withdraws.
 - Volunteers may correct their own names, which changes them on past shifts too.
+- A rename or an invitation is refused if the name has a line break, another control character or a direction mark, or nothing that can be seen. So is one that another open or invited account has, ignoring spaces and the case of A to Z. A character that draws nothing, such as a zero-width space, counts as a space.
+- Closed accounts and samples reserve no names. Anyone may keep the exact name that they have, and reopening an account or adding a coordinator at the start is never refused over one, so two people can still share a name.

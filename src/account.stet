@@ -1,10 +1,11 @@
 // Joining, signing in, and a user's own account.
 import calls { Edit }
-import server/backend { Password, Session, User }
+import server/backend { Password, Session, Tx, User }
 import ../share/joining { anyone_may_join }
 import ../share/qualifications { Qualifications }
 import ./access
 import ./account_mail
+import ./names
 import ./state { database, State, Volunteer }
 
 pub type UserName = state.UserName
@@ -19,9 +20,10 @@ export query me(user: User, db: State) -> Me {
   }
 }
 
-export mutation rename(user: User, edit db: State, name: Edit<UserName>) -> UserName {
+export mutation rename(user: User, edit db: State, edit tx: Tx, name: Edit<UserName>) -> UserName {
   saved = access.own_record(db, user)
   new_name = name.over(saved.name)
+  names.check(db, tx.members, user.id, new_name)
   db.volunteers.put(user.id, Volunteer { ..saved, name: new_name })
   new_name
 }

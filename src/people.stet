@@ -12,6 +12,7 @@ import ./access
 import ./account { UserName }
 import ./account_mail
 import ./calendar
+import ./names
 import ./places
 import ./roles { Role }
 import ./state { database, State, Volunteer }
@@ -81,6 +82,7 @@ data Invitation { name: UserName, email: Text, role: Role }
 Invitation is backend.Change {
   fn save(self, staff: Staff, edit db: State, edit tx: Tx) {
     member = password_reset.invite(edit tx, @email, members.as_staff(staff), database)
+    names.check(db, tx.members, member.id, @name)
     members.set_role(edit tx, member.id, @role.rank(), members.as_staff(staff), database)
     db.volunteers.put(member.id, Volunteer {
       name: @name,

@@ -1,6 +1,6 @@
 // Calls that overlap. Each generated input spaces them differently, and runs the server's tasks in
 // another order.
-import calls { ExportCall, Seen }
+import calls { Edit, ExportCall, Seen }
 import concurrency_check { Timing }
 import tasks
 import server/scenarios { anonymous, checkpoint, Reply, TestClient }
@@ -19,7 +19,7 @@ with scenarios
 // How long a caller hangs back. A change takes a few milliseconds to save.
 type Pause = Int where 0 <= it <= 6
 
-fn send_together(sends: [(TestClient, ExportCall<()>)], pauses: [Pause]) -> List<Reply> {
+fn send_together<T: Owned>(sends: [(TestClient, ExportCall<T>)], pauses: [Pause]) -> List<Reply> {
   tasks.map_index(sends.size, i => {
     pace = Timing { gaps: [1ms * pauses[i]] }
     made = concurrency_check.call(i, pace, it => sends[it].0.post_call(sends[it].1))
@@ -152,5 +152,19 @@ test "an invitation that's sent or accepted as its sender is removed is never le
     } else {
       expect others.is_empty()
     }
+  })
+}
+
+test "of three people who ask for one name at once, exactly one gets it" (pauses: [Pause; 3]) {
+  set_time_limit(5m)
+  play(() => {
+    rivals = ["ann", "bo", "cy"].map(name => {
+      (volunteer(name, []).client, Server.account.rename(Edit.of(name, "Cat")))
+    })
+
+    replies = send_together(rivals, pauses)
+    expect replies.count(it => it.status() == 200) == 1
+      and replies.count(it => it.contains("adding an initial")) == 2
+    expect signed_in("admin").send(Server.people.list()).count(it => it.name == "Cat") == 1
   })
 }

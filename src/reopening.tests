@@ -113,7 +113,7 @@ fn apply_change(coordinator: TestClient, actor: Actor, change: Change) {
     :is_qualified => coordinator.send(Server.qualifying.set(actor.id, :mentor, true))
     :is_renamed => if can_sign_in {
       name = actor.client.send(Server.account.me()).name
-      _ = actor.client.send(Server.account.rename(Edit.of(name, "Someone")))
+      _ = actor.client.send(Server.account.rename(Edit.of(name, "{name} Jones")))
     }
     :is_taken_off(day) => {
       shift = coordinator.send(Server.roster.shift(march(day)))

@@ -8,6 +8,7 @@ import server/store
 import ../share/qualifications { Qualifications }
 import ./calendar
 import ./crew { Crew, Place }
+import ./names
 import ./place_mail
 import ./roles { Role }
 
@@ -76,6 +77,18 @@ pub State is saved_state.Stored {
       is_coordinator or only_own_record,
     )
     proved require kept_records
+
+    names_allowed = volunteers.all_changes(before.volunteers, (id, old_record, record) => {
+      is_added_at_start = old_record is none and id == tx.user_id and is_coordinator
+      name = record?.name else return true
+      is_sample(id) or is_added_at_start or names.refusal(before, tx.members, id, name) is none
+    })
+
+    tx.guard_rule(
+      "nobody is given another's name, or one that can't be read",
+      names_allowed,
+      message: "Choose another name.",
+    )
 
     only_own_phone = phones.all_changes(before.phones, (id, _, saved) => {
       id == tx.user_id and (saved is none or saved?.owner == id)

@@ -192,3 +192,20 @@ test "an invitation can't outlast its sender's role or account" {
   saved_state.run_rules(db, db, edit tx)
   expect (tx.broken_rule is none) == (role is :coordinator and not is_closed)
 }
+
+test "nobody is given another's name or an unreadable one, but whoever has one may keep it" {
+  (name, was_theirs) = (each("SOME ONE", "Ann\nLee", "\u{200e}"), each(true, false))
+  var before = sample_state()
+  var tx = saved_state.fake_tx("cora", march(2).start_of_day(), Role.coordinator.rank())
+  bo = members.add_account(edit tx, "bo@example.com", members.no_password(), database)
+  qualify(edit before, bo.id, Qualifications {})
+  if was_theirs { before.volunteers.put("tia", Volunteer { name }) }
+  var after = copy before
+  after.volunteers.put("tia", Volunteer {
+    name,
+    qualifications: Qualifications { is_keeper: true },
+  })
+
+  saved_state.run_rules(before, after, edit tx)
+  expect (tx.broken_rule is none) == was_theirs
+}
