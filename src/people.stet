@@ -101,6 +101,7 @@ export mutation withdraw(staff: Staff, edit db: State, edit tx: Tx, id: Text) {
     }
   }
 
+  // The rule about qualifications needs this, here and wherever else a record is removed.
   claim if succeeds {
     every day: Date {
       day < calendar.next_shift(tx.now) or db.stays_qualified(old db, day)

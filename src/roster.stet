@@ -17,7 +17,7 @@ pub data Roster {
   members: List<Member>,
   phones: Map<Text, Text>,  // those that this user may see, by volunteer id
   cover: Cover,
-  sample_ids: List<Text>,  // of the members who won't come, until the shift ends
+  sample_ids: List<Text>,  // the invented members, or none once the shift has ended
   mine: Member?,
   kept_alone: List<Lock>,  // those that would have no keeper without this user
   offers: List<Place>,     // the other places that this user could take now
