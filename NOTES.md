@@ -11,7 +11,8 @@ Who may see and do what:
 - A keeper may claim locks, a lead may take charge of a shift, and a mentor may be joined by a trainee. Mentors and leads are keepers too. Anyone who isn't a keeper is a trainee.
 - Only the coordinator grants or removes a qualification, invites people, closes accounts and sees email addresses. They may qualify themselves, and make other coordinators.
 - A phone number is seen only by its owner, by the coordinator, and between the lead and the crew of a shift that hasn't ended. The waiting list counts as crew.
-- Only a shift's lead or the coordinator writes its notice.
+- Only a shift's lead or the coordinator writes its notice, or asks its keepers to move.
+- Only a keeper can say that they're staying put, or take it back.
 
 The roster:
 - A shift reads as covered exactly when it has a lead and every lock has a qualified keeper.
@@ -26,17 +27,31 @@ The roster:
 - Nobody holds a place on a coming shift that they aren't qualified for, and a closed account holds none, unless the shift has reopened. So leaving, or losing a qualification, frees the coming places that depended on it.
 - A shift that has ended, by the server's clock, never changes.
 
+Plans:
+- A plan, followed in order and joined by its newcomers, covers the shift, and no plan within the rules below needs fewer newcomers.
+- Accepting a request never leaves a kept lock bare or a trainee waiting.
+- Nobody is moved by being asked, and nobody who is staying put is in a plan.
+
 ## Other rules
 - There's one shift a day, from 9 am to 5 pm British time. Places can change until it ends, since people arrive late and go home early.
 - Setting the server's clock back past 5 pm reopens that shift as it stood. Anyone on it who has since left or lost their qualification stays there until they're taken off or it ends again, and counts towards its cover only if they're still qualified.
 - The fortnight is the next 14 shifts that haven't ended, and only those take sign-ups.
 - Taking a second place on a shift gives up the first. If the second is refused, the first is kept.
 - Every move asks first, once. The question names both places, any locks that would lose their only qualified keeper, a lost lead and a trainee who would be left waiting, as the page then has them. A first sign-up doesn't ask, and nor does leaving the waiting list. The move is refused if the volunteer's own place or partner changes while the question is open, but not if someone else comes or goes.
+- A shift that takes sign-ups shows everyone the same plan whenever moving its own keepers would let fewer newcomers cover it. The plan changes nothing in the shift's cover, headline or counts.
+- A plan's move takes a keeper to another run, or to an empty lead if they're qualified and have no trainee. Nobody moves twice, and the lead stays. Taken in order, each move has room and leaves no kept lock bare. The plan needs the fewest newcomers, then has the fewest moves, then keeps the most open requests.
+- On a reopened shift, someone who has lost their qualification takes up room, keeps no lock and isn't moved. A plan never counts on their being taken off, so there's none while they hold the lead or fill a bare lock.
+- Asking gives a request to each mover who has none, apart from samples. It's refused if the moves or the newcomers' places aren't those that the page showed, or if every mover is a sample. A changed plan asks nobody by itself.
+- A request stays open while its move is in the plan, even if the asker leaves. Once the move drops out or the shift ends, it ends for good, even if the shift reopens.
+- A request is ready when its move has room and would leave no kept lock bare, whatever its number. Until then it can't be accepted, and names the earlier movers who would make that room or take over those locks, even if they're samples.
+- A request's owner is emailed once, when it's first ready, unless by the time that the mail goes it has ended or their account is closed.
+- Accepting asks the usual question, which stays open if the request ends or stops being ready. The answer is then refused, with the reason.
+- Any keeper on a shift may stay put, asked or not. That lasts, on that shift only, until they take it back or their place changes, which a trainee's coming or going doesn't do. A shift that has ended keeps its marks.
 - Pairing isn't automatic. A waiting trainee is shown which mentors are free and chooses one, so being on the list gives no priority.
 - A trainee goes along when their mentor moves to other locks, and goes to the waiting list if the mentor takes the lead.
 - A trainee who qualifies keeps the training places that they had, but can't take new ones.
 - The sample fills only the shifts that nobody has signed up for. Once it's removed, shifts that have ended show its people as “Sample volunteer”.
-- Samples count towards cover. Until a shift ends, a warning beside its headline gives their number, trainees included, on its page and in My shifts. The strip marks the day “Sample”, and the lists of crew and trainees mark each of them.
+- Samples count towards cover. Until a shift ends, a warning beside its headline gives their number, trainees included, on its page and in My shifts. The strip marks the day “Sample”, and the plan and the lists of crew and trainees mark each of them.
 - A volunteer is emailed when someone else takes them off a shift or leaves them waiting, unless by the time that the mail goes their account is closed or that's no longer where they stand. Nobody is emailed when a mentor comes free.
 - An invitation belongs to whoever sent it last, and People shows its role. When a coordinator is demoted or closed, each of theirs that nobody has accepted ends as if withdrawn, and promoting or reopening them brings none back. One from before senders were saved stays.
 - Demoting and closing ask first, and give the name and address of each invitee who would go. If those change while the question is open, it still goes ahead, so that nobody can put off their own removal, and the page then says which ended.
