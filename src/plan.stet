@@ -1,0 +1,72 @@
+// What a plan is: moves that a shift's own keepers could make, and the places left for newcomers.
+import ../share/flight { locks, max_keepers_per_lock, Run }
+import ./crew { Crew, Place }
+
+pub data Move { key id: Text, from: Run, to: Place }
+
+pub data Plan { moves: List<Move>, newcomers: List<Place> }
+
+// All that a shift's plan depends on.
+pub data Lineup {
+  crew: Crew,
+  unqualified: List<Text> = [],  // for their places, as someone on a reopened shift may be
+  qualified_leads: List<Text> = [],
+  staying: List<Text> = [],
+  requests: List<Move> = [],  // those that are open
+}
+
+pub fn Lineup.is_kept(self, lock: Int) -> Bool {
+  @crew.places.any((id, place) => place.keeps(lock) and not @unqualified.has(id))
+}
+
+pub fn Lineup.is_led(self) -> Bool {
+  @crew.places.any((id, place) => place is :lead and not @unqualified.has(id))
+}
+
+fn Lineup.would_leave_bare(self, move: Move, lock: Int) -> Bool {
+  move.from.has(lock) and not move.to.keeps(lock) and not @crew.places.any((id, place) => {
+    id != move.id and place.keeps(lock) and not @unqualified.has(id)
+  })
+}
+
+// Whether a plan could begin with this move.
+pub fn Lineup.allows(self, move: Move) -> Bool {
+  may_go_there = match move.to {
+    :keeper(run) => run != move.from
+    :lead => @qualified_leads.has(move.id) and @crew.trainee_of(move.id) is none
+    else => false
+  }
+
+  may_go_there
+    and @crew.places.get(move.id) == Place.keeper(move.from)
+    and not @unqualified.has(move.id)
+    and not @staying.has(move.id)
+    and @crew.obstacle(move.id, move.to) is none
+    and not locks.any(lock => @would_leave_bare(move, lock))
+}
+
+// Nobody moves twice, so the mover stays put from then on.
+fn Lineup.after(self, move: Move) -> Lineup {
+  var next = self
+  next.crew.places[move.id] = move.to
+  next.staying.push(move.id)
+  next
+}
+
+// Whether the moves can be made in order, and the newcomers then cover the shift.
+pub fn Lineup.is_covered_by(self, moves: [Move], newcomers: [Place]) -> Bool {
+  first = moves.first() else return @is_completed_by(newcomers)
+  @allows(first) and @after(first).is_covered_by(moves[1..], newcomers)
+}
+
+fn Lineup.is_completed_by(self, newcomers: [Place]) -> Bool {
+  new_leads = newcomers.count(place => place is :lead)
+  has_room = new_leads + @crew.places.count((_, place) => place is :lead) <= 1
+    and locks.all(lock => {
+      @crew.keeper_count(lock) + newcomers.count(place => place.keeps(lock)) <= max_keepers_per_lock
+    })
+
+  has_room
+    and (@is_led() or new_leads > 0)
+    and locks.all(lock => @is_kept(lock) or newcomers.any(place => place.keeps(lock)))
+}
