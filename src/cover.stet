@@ -63,7 +63,7 @@ fn find_full_locks(crew: Crew) -> List<Lock> {
 
 // Any part of a run is a run too, so it's best to reach as far as possible from the lowest bare
 // lock. A run may cross a lock that has a keeper, but not one that's full.
-fn fewest_runs(bare_locks: [Lock], full_locks: [Lock]) -> List<Run> {
+pub fn fewest_runs(bare_locks: [Lock], full_locks: [Lock]) -> List<Run> {
   proved require go_uphill(bare_locks)
   claim are_apart(result)
   claim every run in result {
