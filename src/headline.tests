@@ -43,3 +43,11 @@ test "a shift outside the fortnight says why it's closed" with test_tabs {
     expect tab.is_visible("This shift opens for sign-ups a fortnight ahead.")
   })
 }
+
+test "a headline never parts the numbers of a stretch" with test_tabs {
+  play(() => {
+    load_sample()
+    tab = signed_in("admin").open_tab("/?day=2027-03-06")
+    expect tab.texts(css("h1 .unbroken")) == ["1–2", "7–9"]
+  })
+}

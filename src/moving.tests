@@ -11,8 +11,11 @@ import ./team { volunteer, Actor }
 
 with scenarios
 
-fn question(tab: BrowserTab) -> Text {
-  tab.texts(css("[role=alertdialog] h2, [role=alertdialog] p")).join(" ").trim()
+// Gives the question as it's seen. Each dash in it has to be joined to the number that follows.
+pub fn question(tab: BrowserTab) -> Text {
+  text = tab.texts(css("[role=alertdialog] h2, [role=alertdialog] p")).join(" ")
+  expect not text.replace("–\u{2060}", "").contains("–")
+  text.trim().replace("\u{2060}", "")
 }
 
 fn placed(name: Str, place: Place) -> Actor {

@@ -3,6 +3,7 @@ import ../../share/days { long_day, shift_hours }
 import ../../share/flight { lock_count, locks, Lock }
 import ../../src/cover { Cover }
 import ../../src/roster { Roster }
+import ./unbroken { Unbroken }
 
 const cafe_locks = [3, 4, 5, 6]
 
@@ -14,7 +15,7 @@ pub view Headline(shift: Roster) {
       </span>
       <span class="dateline">"{long_day(shift.day)}, {shift_hours}"</span>
     </p>
-    <h1>{headline(shift.cover)}</h1>
+    <h1><Unbroken text={headline(shift.cover)}/></h1>
     <SampleWarning count={shift.sample_ids.size}/>
     <p class="standfirst">{standfirst(shift)}</p>
   </hgroup>

@@ -4,6 +4,7 @@ import ../../src/fortnight { Outlook }
 import ./headline { headline, SampleWarning }
 import ./layout { Shell }
 import ./strip { SmallHill }
+import ./unbroken { Unbroken }
 import ./your_place { duty }
 
 view MyShifts() at "/mine" in Shell {
@@ -43,7 +44,7 @@ view ShiftRow(outlook: Outlook) {
       if outlook.mine is some(mine) {
         <p class.danger={mine.place is :waiting}>{duty(mine)}</p>
       }
-      <small>{headline(outlook.cover)}</small>
+      <small><Unbroken text={headline(outlook.cover)}/></small>
       <SampleWarning count={outlook.sample_ids.size}/>
     </div>
   </li>

@@ -9,6 +9,7 @@ import ../../src/crew { Place }
 import ../../src/places
 import ../../src/roster { Member, Roster }
 import ./headline { stretches }
+import ./unbroken { unbroken }
 
 // Gives "Claim locks 7–8", or "Move to locks 7–8" for someone who already has a place.
 pub fn claim_label(shift: Roster, run: Run) -> Text {
@@ -55,8 +56,8 @@ pub view PlaceButton(shift: Roster, place: Place, children: view(), ...button) {
       (day, wanted, seen) = (shift.day, copy place, @decision.seen)
       if shift.mine is some(mine) and mine.place is not :waiting {
         is_sure = await dialog.confirm(
-          "Move from {place_name(shift, mine.place)} to {place_name(shift, wanted)}?",
-          detail: cost_of_moving(shift, mine, wanted),
+          unbroken("Move from {place_name(shift, mine.place)} to {place_name(shift, wanted)}?"),
+          detail: unbroken(cost_of_moving(shift, mine, wanted)),
           accept: if wanted is :lead { "Lead" } else { "Move" },
         )
         if not is_sure { return }
