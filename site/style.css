@@ -10,6 +10,7 @@
   --gap-color: light-dark(#b3261e, #ff8f84);
   --gap-tint: light-dark(#f9e0d8, #45211d);
   --covered-color: light-dark(#2c6a3f, #85c99a);
+  --plan-color: light-dark(#1d5c7a, #8cc8e6);
   --highlight: light-dark(#fbe49a, #574612);
   --water: light-dark(#6fb0cf, #3d7f9f);
   --earth: light-dark(#e9dfc6, #302b22);

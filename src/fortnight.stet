@@ -4,6 +4,8 @@ import server/backend { Now, User }
 import ../share/flight { locks }
 import ./calendar
 import ./cover { Cover }
+import ./plan { Plan }
+import ./planning
 import ./roster { Member }
 import ./state { State }
 
@@ -11,6 +13,7 @@ pub data Outlook {
   key day: Date,
   is_today: Bool,
   cover: Cover,
+  plan: Plan?,
   sample_ids: List<Text>,
   keeper_counts: List<Int>,  // for each lock, from the bottom up
   mine: Member?,
@@ -28,6 +31,7 @@ export query outlooks(user: User, db: State, now: Now) -> List<Outlook> {
       day,
       is_today: day == today,
       cover: roster.cover_on(db, day, now),
+      plan: planning.plan_on(db, day, now),
       sample_ids: roster.samples_on(db, day, now),
       keeper_counts: locks.map(lock => counted.keeper_count(lock)),
       mine: roster.member(db, db.shift(day).crew, user.id),

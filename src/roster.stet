@@ -6,6 +6,8 @@ import ./access
 import ./calendar { Timing }
 import ./cover { Cover }
 import ./crew { Crew, Place }
+import ./plan { Plan }
+import ./planning
 import ./state { is_sample, Notice, State }
 
 // Someone on a shift. `partner` is the name of a trainee's mentor, or of a mentor's trainee.
@@ -17,6 +19,7 @@ pub data Roster {
   members: List<Member>,
   phones: Map<Text, Text>,  // those that this user may see, by volunteer id
   cover: Cover,
+  plan: Plan?,
   sample_ids: List<Text>,  // the invented members, or none once the shift has ended
   mine: Member?,
   kept_alone: List<Lock>,  // those that would have no keeper without this user
@@ -60,6 +63,7 @@ export query shift(user: User, db: State, now: Now, day: Date?) -> Roster {
     members: crew.places.keys().filter_map(id => member(db, crew, id)),
     phones: access.phones_on(db, user, shown_day, now),
     cover: cover_on(db, shown_day, now),
+    plan: planning.plan_on(db, shown_day, now),
     sample_ids: samples_on(db, shown_day, now),
     mine: member(db, crew, user.id),
     kept_alone: kept_alone(db, user.id, shown_day, now),

@@ -25,12 +25,12 @@ fn trainee_warning(member: Member) -> Text {
   ""
 }
 
-fn place_name(shift: Roster, place: Place) -> Text {
+// Only a trainee's place needs `members`, for the mentor's name.
+pub fn place_name(place: Place, members: [Member] = []) -> Text {
   match place {
     :lead => "the lead"
     :keeper(run) => run.label().lower_ascii()
-    :trainee(id) =>
-      "training with {shift.members.first_where(it => it.id == id)?.name else "a mentor"}"
+    :trainee(id) => "training with {members.first_where(it => it.id == id)?.name else "a mentor"}"
     :waiting => "the waiting list"
   }
 }
@@ -56,7 +56,9 @@ pub view PlaceButton(shift: Roster, place: Place, children: view(), ...button) {
       (day, wanted, seen) = (shift.day, copy place, @decision.seen)
       if shift.mine is some(mine) and mine.place is not :waiting {
         is_sure = await dialog.confirm(
-          unbroken("Move from {place_name(shift, mine.place)} to {place_name(shift, wanted)}?"),
+          unbroken(
+            "Move from {place_name(mine.place, shift.members)} to {place_name(wanted, shift.members)}?"
+          ),
           detail: unbroken(cost_of_moving(shift, mine, wanted)),
           accept: if wanted is :lead { "Lead" } else { "Move" },
         )

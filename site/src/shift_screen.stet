@@ -9,6 +9,7 @@ import ./headline { Headline }
 import ./hill { Hill }
 import ./layout { Shell }
 import ./notice_board { NoticeBoard }
+import ./plan_board { PlanBoard }
 import ./strip { Strip }
 import ./your_place { YourPlace }
 
@@ -32,6 +33,7 @@ view FrontPage(day: Date? = none) at "/" in Shell {
       <DayLinks day={@shift.day}/>
     </header>
     <Hill shift={@shift}/>
+    if @shift.plan is some(plan) { <PlanBoard shift={@shift} plan={plan}/> }
     <NoticeBoard shift={@shift}/>
     <div class="columns">
       <YourPlace shift={@shift}/>

@@ -11,6 +11,7 @@ nav { display: grid; grid-auto-flow: column; grid-auto-columns: minmax(4.9rem, 1
 .you { position: absolute; top: 3.6rem; right: .3rem; padding: 0 .25rem; border: 1px solid; background: var(--highlight); font-size: .7rem; font-weight: 700 }
 .need { color: var(--muted-foreground) }
 .need b { white-space: nowrap }
+.or-moves { color: var(--plan-color); font-weight: 700 }
 .sample { justify-self: start }
 .covered .need { color: var(--covered-color); font-weight: 700 }
 .nearly .need { color: var(--gap-color) }

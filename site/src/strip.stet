@@ -4,6 +4,7 @@ import ../../share/days { long_day, short_day }
 import ../../share/flight { locks }
 import ../../src/cover { Cover }
 import ../../src/fortnight { Outlook }
+import ../../src/plan { Plan }
 
 pub view Strip(outlooks: List<Outlook>, shown_day: Date) {
   live covered = outlooks.count(it => it.cover.is_covered)
@@ -51,6 +52,7 @@ view Miniature(outlook: Outlook, is_shown: Bool) {
         else => "Needs {@cover.people_needed}"
       }
     </span>
+    if outlook.plan is some(plan) { <span class="or-moves">{alternative(plan)}</span> }
     if not outlook.sample_ids.is_empty() { <span class="sample">"Sample"</span> }
   </a>
 }
@@ -58,6 +60,11 @@ view Miniature(outlook: Outlook, is_shown: Bool) {
 // Names the place that's left on a shift that needs just one person.
 fn last_place(cover: Cover) -> Text {
   cover.wanted_runs.first().map(run => run.label().lower_ascii()) else "a lead"
+}
+
+fn alternative(plan: Plan) -> Text {
+  moves = plan.moves.size.with_noun("move", "moves")
+  if plan.newcomers.is_empty() { "or {moves}" } else { "or {plan.newcomers.size} more and {moves}" }
 }
 
 // Each step is a lock, each dot a keeper, and the flag is the lead.

@@ -1,0 +1,39 @@
+// A shift's plan: who could move where, and the places that would be left for newcomers.
+import ../../src/plan { Move, Plan }
+import ../../src/roster { Roster }
+import ./place_buttons { place_name }
+import ./unbroken { Unbroken }
+
+pub view PlanBoard(shift: Roster, plan: Plan) {
+  <section class="plan stack">
+    <h2>{promise(plan)}</h2>
+    <ol>
+      for move in plan.moves { <MoveRow shift={shift} move={move}/> }
+    </ol>
+    if not plan.newcomers.is_empty() {
+      <ul>
+        for i, place in plan.newcomers key i {
+          <li><Unbroken text="A newcomer takes {place_name(place)}"/></li>
+        }
+      </ul>
+    }
+  </section>
+}
+
+fn promise(plan: Plan) -> Text {
+  moves = plan.moves.size.with_noun("move", "moves")
+  if plan.newcomers.is_empty() { return "{moves} would complete the flight" }
+  newcomers = plan.newcomers.size.with_noun("newcomer", "newcomers")
+  "{moves} and {newcomers} would complete the flight"
+}
+
+view MoveRow(shift: Roster, move: Move) {
+  mover = shift.members.first_where(it => it.id == move.id) else return
+  company = mover.partner.map(trainee => ", with {trainee}") else ""
+
+  <li>
+    <strong>{mover.name}</strong> " "
+    if shift.sample_ids.has(move.id) { <span class="sample">"Sample"</span> " " }
+    <Unbroken text="from {place_name(mover.place)} to {place_name(move.to)}{company}"/>
+  </li>
+}
