@@ -3,6 +3,7 @@ import server/scenarios
 import ../share/flight { locks }
 import ./account { signed_in }
 import ./main { play }
+import ./planning { leaderless }
 import ./sample { load_sample }
 
 with scenarios
@@ -55,5 +56,28 @@ test "a name is laid over its own chambers" with test_tabs {
     style = tab.attribute(css("[data-run='Locks 3–5']"), "style") else ""
     expect style.contains("left: 26.83") and style.contains("width: 27.25%")
     expect tab.attribute(css(".chamber[data-lock='3']"), "transform") == "translate(374 300)"
+  })
+}
+
+test "the hill marks where each mover would go, by the move's number" with test_tabs {
+  play(() => {
+    load_sample()
+    tab = signed_in("admin").open_tab("/?day=2027-03-06")
+    marks = ["Locks 1–2", "Lock 7", "Locks 8–9"].map(run => {
+      tab.texts(css("[data-to='{run}'] b, [data-to='{run}'] .wide")).join(" ")
+    })
+
+    expect marks == ["1 Colin Tranter", "2 Edie Marsh", "3 Gwen Lister"]
+    expect tab.count(css(".mover")) == 3
+    tab.click("The day before")
+    expect tab.count(css(".mover")) == 0
+  })
+}
+
+test "a move to the lead is marked beside the flag" with test_tabs {
+  play(() => {
+    tab = leaderless().0.open()
+    expect tab.texts(css(".mark b, .mark .wide")) == ["1", "ann"]
+    expect tab.texts(css(".lead .mover b, .lead .mover .wide")) == ["2", "bo"]
   })
 }

@@ -18,6 +18,11 @@ ol { margin: 0; padding: 0; list-style: none }
 .tag.wanted { border: 1.5px dashed; background: var(--gap-tint); color: var(--gap-color) }
 button.wanted small { text-decoration: underline }
 button.wanted:hover { background: var(--gap-color); color: var(--background) }
+.mark { position: absolute; display: grid }
+.mover { display: flex; align-items: center; justify-content: center; gap: .35em; min-width: 0; margin: 0; padding-inline: .3em; border: 1.5px dashed; border-radius: 1em; background: var(--card); color: var(--plan-color); font-weight: 600; line-height: 1.15 }
+.mover b::after { content: "." }
+.mover span { overflow: hidden; text-overflow: ellipsis; white-space: nowrap }
+.lead .mover { max-width: 14em; padding: .35em .8em }
 .lead { display: flex; align-items: center; gap: .6em }
 .lead .tag { width: auto; min-width: 10em; max-width: 16em; padding-inline: 1em }
 .lock { font-family: var(--font-heading) }
@@ -40,6 +45,8 @@ button.wanted:hover { background: var(--gap-color); color: var(--background) }
   .wide { display: none }
   .lead { margin-top: 1rem }
   .slot .tag { height: 100%; padding: 0; border-width: 1px; font-size: min(2.8cqw, 1rem) }
+  .mark { min-height: 3.8cqw; margin-top: -3.6cqw; font-size: min(2.8cqw, 1rem) }
+  .mark .mover { gap: .1em; padding: 0; border-width: 1px }
   ol { padding-block: .75rem }
   li { display: grid; grid-template-columns: 7rem 1fr; align-items: center; column-gap: .75rem }
   .lock { display: flex; justify-content: start; gap: .5em; border: 1px solid; font-size: 1rem }

@@ -1,9 +1,10 @@
 // The cross-section of one shift, with names above the chambers and walking times between them.
 import icons { Icon }
 import ../../share/flight { lock_name, locks, walk_minutes, Lock, Run }
+import ../../src/plan { Move }
 import ../../src/roster { Member, Roster }
 import ./hill_shape {
-  across, down, height, lock_x, place_tags, pound_middle, tag_height, water_y, width, Tag,
+  across, down, height, lock_x, mark_height, place_marks, place_tags, pound_middle, tag_height, water_y, width, Tag,
 }
 import ./lock_dialog { LockDialog }
 import ./place_buttons { claim_label, PlaceButton }
@@ -35,10 +36,16 @@ pub fn keepers_at(shift: Roster, lock: Lock) -> Text {
 pub view Hill(shift: Roster) {
   live posts = posts_of(shift)
   live tags = place_tags(@posts.map(post => post.run))
+  live arrivals = (shift.plan?.moves else []).filter_map(move => {
+    if move.to is :keeper(run) { some((copy move, run)) } else { none }
+  })
+
+  live marks = place_marks(@arrivals.map(it => it.1))
+  live overhang = @marks.map(mark => mark.top + mark_height).max() else 0
   var chosen: Lock? = none
 
   <figure>
-    <div class="hill">
+    <div class="hill" style.margin-bottom="{across(max(@overhang, height) - height)}%">
       <LeadTag shift={shift}/>
       <div class="drawing">
         <svg viewBox="0 0 {width} {height}" aria-hidden="true">
@@ -47,6 +54,18 @@ pub view Hill(shift: Roster) {
         </svg>
         for i, tag in @tags key @posts[i].keeper?.id else tag.run.label() {
           <NameTag shift={shift} tag={tag} keeper={@posts[i].keeper}/>
+        }
+        for i, mark in @marks key i {
+          <div
+            class="mark"
+            data-to={mark.run.label()}
+            style.left="{across(mark.left())}%"
+            style.top="{down(mark.top)}%"
+            style.width="{across(mark.right() - mark.left())}%"
+            style.height="{down(mark_height)}%"
+          >
+            <Mover shift={shift} move={@arrivals[i].0}/>
+          </div>
         }
       </div>
       <ol aria-label="The locks, from the bottom of the hill">
@@ -57,6 +76,7 @@ pub view Hill(shift: Roster) {
     </div>
     <figcaption>
       "Times are walks along the towpath. The boat stops below the first lock with no keeper."
+      if shift.plan is not none { " The numbered marks show where the plan's movers would go." }
     </figcaption>
   </figure>
   if @chosen is some(chosen) {
@@ -109,6 +129,18 @@ view NameTag(shift: Roster, tag: Tag, keeper: Member?) {
   </div>
 }
 
+// A move's number in the plan, and who would make it.
+view Mover(shift: Roster, move: Move) {
+  index = (shift.plan?.moves else []).find(move) else return
+  name = shift.members.first_where(it => it.id == move.id)?.name else return
+
+  <p class="mover" title="{name} would move here">
+    <b>"{index + 1}"</b>
+    <span class="wide">{name}</span>
+    <span class="compact">{initials(name)}</span>
+  </p>
+}
+
 view LeadTag(shift: Roster) {
   <div class="lead">
     <Icon name={icons.flag}/>
@@ -132,6 +164,7 @@ view LeadTag(shift: Roster) {
         </strong>
       </p>
     }
+    for move in shift.plan?.moves else [] if move.to is :lead { <Mover shift={shift} move={move}/> }
   </div>
 }
 

@@ -5,6 +5,8 @@ pub const width = 1200
 pub const height = 470
 pub const chamber_reach = 26  // from a chamber's middle to either gate
 pub const tag_height = 52
+pub const mark_height = 30
+const mark_spacing = 48  // A phone's marks are taller.
 const tag_reach = 52
 
 // A longer walk makes a longer pound, though the shortest still has room for a boat.
@@ -46,6 +48,22 @@ pub fn place_tags(runs: [Run]) -> List<Tag> {
   }
 
   tags
+}
+
+// Gives a mark for each run that a mover would take, in the same order. They go in the earth, under
+// the locks' names.
+pub fn place_marks(runs: [Run]) -> List<Tag> {
+  var marks = List<Tag>()
+  for run in runs {
+    var top = water_y(run.first) + 90
+    for other in marks {
+      if share_a_lock(other.run, run) { top = max(top, other.top + mark_spacing) }
+    }
+
+    marks.push(Tag { run, top })
+  }
+
+  marks
 }
 
 fn share_a_lock(a: Run, b: Run) -> Bool { a.first <= b.last and b.first <= a.last }

@@ -20,3 +20,13 @@ test "names never overlap or leave the drawing, and each is over just its own lo
     }
   }
 }
+
+test "the marks for moves never overlap" (picks: List<u8>) {
+  marks = place_marks(picks.map(pick => flight.runs[Int(pick) % flight.runs.size]))
+  for i, mark in marks {
+    for other in marks[..i] {
+      are_side_by_side = mark.right() < other.left() or other.right() < mark.left()
+      expect are_side_by_side or (mark.top - other.top).abs() >= mark_spacing
+    }
+  }
+}
