@@ -11,6 +11,8 @@ import ./team { first_sign_up, volunteer, Actor }
 import ./phones
 import ./qualifying
 import ./notice
+import ./staying
+import ../share/flight { Run }
 
 // This fails if a volunteer can see or change what's another's, or use what's only for the
 // coordinator. It finds each export by itself, so whatever is meant to be shared is listed here.
@@ -34,10 +36,11 @@ test "each route keeps trainees apart" with scenarios {
     :shared("/_calls/roster/*"),
     :shared("/_calls/fortnight/*"),
     :shared_input("/_calls/places/sign_up", "trainee"),  // Any trainee may join any mentor.
-    :untested("/_calls/people/*"),                       // The test above has these four.
+    :untested("/_calls/people/*"),                       // The test above has the rest.
     :untested("/_calls/qualifying/*"),
     :untested("/_calls/sample/*"),
     :untested("/_calls/notice/*"),
+    :untested("/_calls/staying/*"),
   ])
 }
 
@@ -56,6 +59,7 @@ test "only the coordinator can tell what a volunteer's email address is" with sc
     _ = bo.send(Server.phones.change(Edit.of("", "111")))
     _ = bo.send(Server.account.rename(Edit.of("bo", "Bo")))
     bo.send(first_sign_up(:waiting))
+    _ = bo.post_call(Server.staying.set(march(6), Run { first: 1, last: 2 }, true))
   })
 }
 
@@ -82,13 +86,15 @@ fn set_up_users(name: Str) -> Customer {
 }
 
 // These calls need qualifications, so the test can't find them by itself. The two users' names
-// differ in length, which gives each a day of their own.
+// differ in length, which gives each days of their own.
 fn work_a_day(coordinator: TestClient, client: TestClient, name: Str) {
   (user, day) = (Actor { id: id_of(coordinator, name), client }, name.size + 2)
   coordinator.send(Server.qualifying.set(user.id, :lead, true))
   user.sign_up(keeping(1, 2), day)
   user.sign_up(:lead, day)
   _ = client.send(Server.notice.write(march(day), Edit.of("", "Meet at the café.")))
+  user.sign_up(keeping(1, 2), day + 2)
+  client.send(Server.staying.set(march(day + 2), Run { first: 1, last: 2 }, true))
 }
 
 // The trainee withdraws at the end, so that the test can send the same sign-up again.

@@ -14,6 +14,7 @@ pub fn lineup_on(db: State, day: Date) -> Lineup {
       id => crew.places.get(id) is some(place) and not db.is_qualified_for(id, place)
     ),
     qualified_leads: ids.filter(id => db.qualifications_of(id).is_lead),
+    staying: ids.filter(id => db.is_staying(id, day)),
   }
 }
 

@@ -21,6 +21,7 @@ pub data Roster {
   cover: Cover,
   plan: Plan?,
   sample_ids: List<Text>,  // the invented members, or none once the shift has ended
+  staying_ids: List<Text>,
   mine: Member?,
   kept_alone: List<Lock>,  // those that would have no keeper without this user
   offers: List<Place>,     // the other places that this user could take now
@@ -65,6 +66,7 @@ export query shift(user: User, db: State, now: Now, day: Date?) -> Roster {
     cover: cover_on(db, shown_day, now),
     plan: planning.plan_on(db, shown_day, now),
     sample_ids: samples_on(db, shown_day, now),
+    staying_ids: crew.places.keys().filter(id => db.is_staying(id, shown_day)),
     mine: member(db, crew, user.id),
     kept_alone: kept_alone(db, user.id, shown_day, now),
     offers: if timing is :open { offers(db, crew, user.id) } else { [] },

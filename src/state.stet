@@ -11,6 +11,7 @@ import ./crew { Crew, Place }
 import ./names
 import ./place_mail
 import ./roles { Role }
+import ./staying
 
 // A form shows the message that follows each `where`.
 pub type UserName = Text
@@ -31,6 +32,8 @@ pub fn is_sample(id: Str) -> Bool { id.starts_with(sample_prefix) }
 
 pub data Shift { crew: Crew = Crew {}, notice: Notice = "" } where crew.is_sound()
 
+pub data Stay {}
+
 pub type State {
   pub volunteers: store.Table<Text, Volunteer> = store.Table(),  // by account id
   pub shifts: store.Table<Date, Shift> = store.Table(),
@@ -39,6 +42,9 @@ pub type State {
   // Who last sent each invitation that's still to be accepted, by the invitee's account id. One
   // from a release that didn't save this has no row.
   pub senders: store.Table<Text, Text> = store.Table(),
+
+  // The keepers who are staying put, by the day and their id.
+  pub stays: store.Table<(Date, Text), Stay> = store.Table(),
 }
 
 pub State is store.Tables
@@ -62,12 +68,13 @@ pub State is saved_state.Stored {
 
   fn add_to_change(before: State, edit after: State, edit tx: saved_state.Tx) {
     place_mail.queue(before, after, edit tx)
+    staying.end_with_places(before, edit after, tx.now)
   }
 
   // This runs after every change, whichever mutation, job or sign-up made it. If a rule is broken,
   // nothing is saved.
   fn rules(before: State, after: State, edit tx: saved_state.Tx) {
-    State { volunteers, shifts, phones, senders } = after
+    State { volunteers, shifts, phones, senders, stays } = after
     is_coordinator = tx.role >= Role.coordinator.rank()
     first = calendar.next_shift(tx.now)  // of the shifts that haven't ended
 
@@ -157,6 +164,14 @@ pub State is saved_state.Stored {
       is_coordinator or only_leads_notice,
     )
     proved require kept_notices
+
+    only_own_stay = stays.all_changes(before.stays, ((day, id), _, stay) => {
+      has_moved = before.shift(day).crew.places.get(id) != after.shift(day).crew.places.get(id)
+      day >= first and (id == tx.user_id or (stay is none and has_moved))
+    })
+
+    kept_stays = tx.keeps_rule("only a keeper says whether they're staying put", only_own_stay)
+    proved require kept_stays
 
     // The last two rules pass over places that were already wrong, as they may be on a shift that
     // has reopened because the clock was set back. Otherwise nobody could change anything.
@@ -316,6 +331,8 @@ pub fn State.invitees_of(self, sender_id: Str) -> List<Text> {
 
   @senders.all().keys().filter(id => @senders.get(id) == sender_id)
 }
+
+pub fn State.is_staying(self, id: Str, day: Date) -> Bool { @stays.has((day, id)) }
 
 // A shift has no row until someone signs up for it.
 pub fn State.shift(self, day: Date) -> Shift { @shifts.get(day) else Shift {} }

@@ -135,6 +135,24 @@ test "only the lead or the coordinator writes a notice" {
   expect not is_allowed("mo", db => db.shifts.put(march(6), with_notice))
 }
 
+test "only a keeper says whether they're staying put, and only until the shift ends" {
+  expect is_allowed("mo", db => db.stays.put((march(6), "mo"), Stay {}))
+  expect not is_allowed(each("tia", "cora"), db => db.stays.put((march(6), "mo"), Stay {}))
+  expect not is_allowed("mo", db => db.stays.put((march(1), "mo"), Stay {}))
+}
+
+test "the coordinator can only end a keeper's staying put by taking them off" {
+  is_taken_off = each(true, false)
+  var before = sample_state()
+  var tx = saved_state.fake_tx("cora", march(2).start_of_day(), Role.coordinator.rank())
+  before.stays.put((march(6), "mo"), Stay {})
+  var after = copy before
+  after.stays.remove((march(6), "mo"))
+  if is_taken_off { force(edit after, "mo", none) }
+  saved_state.run_rules(before, after, edit tx)
+  expect (tx.broken_rule is none) == is_taken_off
+}
+
 // Returns the rule that's broken if Bo's account is closed, and Bo then holds a place on this day.
 fn rule_broken_by_closed_account(role: Role, day: Int, is_new_place: Bool) -> Text? {
   var tx = saved_state.fake_tx("cora", march(2).start_of_day(), role.rank())

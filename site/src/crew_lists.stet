@@ -75,6 +75,7 @@ view MemberRow(shift: Roster, member: Member) {
     <div>
       <span class="name">{member.name}</span>
       if shift.sample_ids.has(member.id) { " " <span class="sample">"Sample"</span> }
+      if shift.staying_ids.has(member.id) { " " <span class="badge">"Staying put"</span> }
       <small>{duty(member)}</small>
     </div>
     if shift.phones.get(member.id) is some(phone) {

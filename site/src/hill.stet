@@ -4,7 +4,8 @@ import ../../share/flight { lock_name, locks, walk_minutes, Lock, Run }
 import ../../src/plan { Move }
 import ../../src/roster { Member, Roster }
 import ./hill_shape {
-  across, down, height, lock_x, mark_height, place_marks, place_tags, pound_middle, tag_height, water_y, width, Tag,
+  across, down, height, lock_x, mark_height, place_marks, place_tags, pound_middle, tag_height,
+  water_y, width, Tag,
 }
 import ./lock_dialog { LockDialog }
 import ./place_buttons { claim_label, PlaceButton }

@@ -1,6 +1,7 @@
 // The column that says where this volunteer stands on a shift, and where they'd help most.
 import ../../src/roster { Member, Roster }
 import ./place_buttons { claim_label, PlaceButton, WithdrawButton }
+import ./stay_button { StayButton }
 
 // Gives "Keeping locks 3–5, with Jun Takeda".
 pub fn duty(member: Member) -> Text {
@@ -41,6 +42,9 @@ pub view YourPlace(shift: Roster) {
           <PlaceButton shift={shift} place={:lead}>"Take the lead"</PlaceButton>
         }
         if shift.mine is some(mine) {
+          if mine.place is :keeper(run) {
+            <StayButton day={shift.day} run={run} is_staying={is_staying(shift)}/>
+          }
           <WithdrawButton shift={shift} member={mine}>"Withdraw"</WithdrawButton>
         }
       </div>
@@ -57,12 +61,15 @@ fn advice(shift: Roster) -> Text {
     return "Until the coordinator qualifies you as a keeper, you work alongside a mentor."
   }
 
+  if is_staying(shift) { return "You're staying put, so no plan will move you." }
   if is_spare(shift) and not shift.cover.bare_locks.is_empty() {
     return "Someone else is keeping each of your locks too, so you could move to a gap."
   }
 
   "Choose any lock on the hill to see the runs that you could keep."
 }
+
+fn is_staying(shift: Roster) -> Bool { shift.staying_ids.any(id => id == shift.mine?.id) }
 
 fn is_spare(shift: Roster) -> Bool {
   some(:keeper(my_run)) = shift.mine?.place else return false
