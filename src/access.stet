@@ -54,6 +54,10 @@ pub fn may_write_notice(shift: Shift, id: Str, rank: Int) -> Bool {
   shift.crew.is_led_by(id) or is_coordinator(rank)
 }
 
+pub fn may_ask(shift: Shift, id: Str, rank: Int) -> Bool {
+  shift.crew.is_led_by(id) or is_coordinator(rank)
+}
+
 // ## Phone numbers
 
 // Who may see whose number on a shift's page, as NOTES.md has it.

@@ -1,6 +1,7 @@
 // When the shifts are. There's one a day, from 9 am to 5 pm by the clock at the flight.
 import time { Date }
 import tzdata
+import zone { Zone }
 
 const closing_hour = 17
 const fortnight_days = 14
@@ -29,8 +30,22 @@ pub fn timing(day: Date, now: Moment) -> Timing {
   if time.days_between(first, day) < fortnight_days { :open } else { :too_far_ahead }
 }
 
+pub fn end_of(day: Date) -> Moment {
+  closing = zone.LocalTime {
+    date: day,
+    time: time.TimeOfDay { hour: closing_hour, minute: 0, second: 0, ms: 0 },
+  }
+
+  :unique(moment) = british_time().to_moment(closing) else panic("the clocks only change at night")
+  moment
+}
+
+fn british_time() -> Zone {
+  tzdata.load("Europe/London") else panic("that zone is built in")
+}
+
 fn local_time(now: Moment) -> (Date, Int) {
-  local = (tzdata.load("Europe/London") else panic("that zone is built in")).to_local(now)
+  local = british_time().to_local(now)
   (local.date, local.time.hour)
 }
 

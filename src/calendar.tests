@@ -8,6 +8,8 @@ test "a shift ends at 5 pm, in winter and in summer" {
   expect timing(march(1), moment("2027-03-01T17:00:00Z")) is :ended
   expect timing(march(28), moment("2027-03-28T15:59:59Z")) is :open
   expect timing(march(28), moment("2027-03-28T16:00:00Z")) is :ended
+  expect end_of(march(1)) == moment("2027-03-01T17:00:00Z")
+  expect end_of(march(28)) == moment("2027-03-28T16:00:00Z")
   expect today(moment("2027-03-28T23:00:00Z")) == march(29)
 }
 

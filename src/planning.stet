@@ -15,6 +15,7 @@ pub fn lineup_on(db: State, day: Date) -> Lineup {
     ),
     qualified_leads: ids.filter(id => db.qualifications_of(id).is_lead),
     staying: ids.filter(id => db.is_staying(id, day)),
+    requests: ids.filter_map(id => db.requests.get((day, id))?.move),
   }
 }
 

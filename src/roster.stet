@@ -20,6 +20,8 @@ pub data Roster {
   phones: Map<Text, Text>,  // those that this user may see, by volunteer id
   cover: Cover,
   plan: Plan?,
+  asked_ids: List<Text>,  // those of its movers who have a request
+  may_ask: Bool,
   sample_ids: List<Text>,  // the invented members, or none once the shift has ended
   staying_ids: List<Text>,
   mine: Member?,
@@ -58,13 +60,18 @@ export query shift(user: User, db: State, now: Now, day: Date?) -> Roster {
   shown_day = day else calendar.next_shift(now)
   (saved, timing) = (db.shift(shown_day), calendar.timing(shown_day, now))
   crew = saved.crew
+  plan = planning.plan_on(db, shown_day, now)
   Roster {
     day: shown_day,
     timing,
     members: crew.places.keys().filter_map(id => member(db, crew, id)),
     phones: access.phones_on(db, user, shown_day, now),
     cover: cover_on(db, shown_day, now),
-    plan: planning.plan_on(db, shown_day, now),
+    plan,
+    asked_ids: (plan?.moves else [])
+      .map(it => copy it.id)
+      .filter(id => db.requests.has((shown_day, id))),
+    may_ask: access.may_ask(saved, user.id, user.role),
     sample_ids: samples_on(db, shown_day, now),
     staying_ids: crew.places.keys().filter(id => db.is_staying(id, shown_day)),
     mine: member(db, crew, user.id),

@@ -3,6 +3,7 @@ import server/backend
 import server/http
 import ./account
 import ./account_mail
+import ./asking
 import ./fortnight
 import ./notice
 import ./people
@@ -26,6 +27,7 @@ pub fn config() -> http.Config {
 // A file's add_routes serves its queries and mutations.
 pub fn add(edit router: backend.Router) {
   account.add_routes(edit router)
+  asking.add_routes(edit router)
   fortnight.add_routes(edit router)
   notice.add_routes(edit router)
   people.add_routes(edit router)
@@ -40,6 +42,7 @@ pub fn add(edit router: backend.Router) {
   router.background(() => account_mail.send_codes(database))
   router.background(() => account_mail.send_links(database))
   router.background(() => place_mail.send_queued())
+  router.background(() => asking.end_with_shifts())
 }
 
 // Says who sent each request.

@@ -6,10 +6,12 @@ import server/private_rows { Private }
 import server/saved_state
 import server/store
 import ../share/qualifications { Qualifications }
+import ./asking
 import ./calendar
 import ./crew { Crew, Place }
 import ./names
 import ./place_mail
+import ./plan { Move }
 import ./roles { Role }
 import ./staying
 
@@ -34,6 +36,15 @@ pub data Shift { crew: Crew = Crew {}, notice: Notice = "" } where crew.is_sound
 
 pub data Stay {}
 
+// The id tells it from an earlier request for the same move.
+pub data Request { id: Text, move: Move, asker_id: Text }
+
+pub data RequestIndexes { ends: store.Due }
+
+pub RequestIndexes is store.Indexes<(Date, Text), Request> {
+  fn add_keys(edit self, key: (Date, Text), _request: Request) { @ends.add(calendar.end_of(key.0)) }
+}
+
 pub type State {
   pub volunteers: store.Table<Text, Volunteer> = store.Table(),  // by account id
   pub shifts: store.Table<Date, Shift> = store.Table(),
@@ -45,6 +56,9 @@ pub type State {
 
   // The keepers who are staying put, by the day and their id.
   pub stays: store.Table<(Date, Text), Stay> = store.Table(),
+
+  // The open requests, by the day and the mover's id.
+  pub requests: store.Table<(Date, Text), Request, store.InMemory, RequestIndexes> = store.Table(),
 }
 
 pub State is store.Tables
@@ -69,12 +83,13 @@ pub State is saved_state.Stored {
   fn add_to_change(before: State, edit after: State, edit tx: saved_state.Tx) {
     place_mail.queue(before, after, edit tx)
     staying.end_with_places(before, edit after, tx.now)
+    asking.follow_plans(edit after, edit tx)
   }
 
   // This runs after every change, whichever mutation, job or sign-up made it. If a rule is broken,
   // nothing is saved.
   fn rules(before: State, after: State, edit tx: saved_state.Tx) {
-    State { volunteers, shifts, phones, senders, stays } = after
+    State { volunteers, shifts, phones, senders, stays, requests } = after
     is_coordinator = tx.role >= Role.coordinator.rank()
     first = calendar.next_shift(tx.now)  // of the shifts that haven't ended
 
@@ -172,6 +187,19 @@ pub State is saved_state.Stored {
 
     kept_stays = tx.keeps_rule("only a keeper says whether they're staying put", only_own_stay)
     proved require kept_stays
+
+    only_leads_ask = requests.all_changes(before.requests, ((day, id), old_request, request) => {
+      new_request = request else return true
+      may_ask = is_coordinator or before.shift(day).crew.is_led_by(tx.user_id)
+      old_request?.id == new_request.id
+        or (may_ask and new_request.asker_id == tx.user_id and not is_sample(id))
+    })
+
+    kept_requests = tx.keeps_rule(
+      "only the lead or the coordinator asks, in their own name, and never a sample",
+      only_leads_ask,
+    )
+    proved require kept_requests
 
     // The last two rules pass over places that were already wrong, as they may be on a shift that
     // has reopened because the clock was set back. Otherwise nobody could change anything.

@@ -1,5 +1,6 @@
 // These tests break each rule in `State.rules` on purpose. The mutations never do, so nothing else
 // would notice if a rule were weakened or removed.
+import ../share/flight { Run }
 import ./calendar { march }
 import ./crew { crew_of, keeping, Place }
 
@@ -151,6 +152,29 @@ test "the coordinator can only end a keeper's staying put by taking them off" {
   if is_taken_off { force(edit after, "mo", none) }
   saved_state.run_rules(before, after, edit tx)
   expect (tx.broken_rule is none) == is_taken_off
+}
+
+test "only the lead or the coordinator asks, in their own name, and never a sample" {
+  (user_id, asker_id, id, is_accepted) = each<(Text, Text, Text, Bool)>(
+    ("lee", "lee", "bo", true),
+    ("cora", "cora", "bo", true),
+    ("ann", "ann", "bo", false),
+    ("cora", "lee", "bo", false),
+    ("cora", "cora", "sample-bea", false),
+  )
+  role: Role = if user_id == "cora" { :coordinator } else { :volunteer }
+  var before = sample_state()
+  var tx = saved_state.fake_tx(user_id, march(2).start_of_day(), role.rank())
+  for (who, place) in [("lee", Place.lead), (copy id, keeping(9, 9)), ("ann", keeping(8, 9))] {
+    qualify(edit before, who, Qualifications { is_keeper: true, is_lead: true })
+    force(edit before, who, place)
+  }
+
+  var after = copy before
+  move = Move { id, from: Run { first: 9, last: 9 }, to: keeping(1, 2) }
+  after.requests.put((march(6), id), Request { id: "1", move, asker_id })
+  saved_state.run_rules(before, after, edit tx)
+  expect (tx.broken_rule is none) == is_accepted
 }
 
 // Returns the rule that's broken if Bo's account is closed, and Bo then holds a place on this day.

@@ -1,4 +1,7 @@
 // A shift's plan: who could move where, and the places that would be left for newcomers.
+import calls { Seen }
+import widgets/toasts
+import ../../src/asking
 import ../../src/plan { Move, Plan }
 import ../../src/roster { Roster }
 import ./place_buttons { place_name }
@@ -17,7 +20,35 @@ pub view PlanBoard(shift: Roster, plan: Plan) {
         }
       </ul>
     }
+    if shift.may_ask { <AskButton shift={shift} plan={plan}/> }
   </section>
+}
+
+view AskButton(shift: Roster, plan: Plan) {
+  live real_moves = plan.moves.filter(move => not shift.sample_ids.has(move.id))
+
+  if @real_moves.is_empty() {
+    <p class="muted">"There's nobody to ask, since samples can't answer."</p>
+  } else {
+    <div>
+      <button
+        class.primary={@real_moves.any(move => not shift.asked_ids.has(move.id))}
+        on.click={
+          asked = await Server.asking.ask(shift.day, Seen.of(shift.plan))
+          if asked == 0 {
+            toasts.show("They had been asked already.")
+          } else {
+            toasts.show(
+              "You've asked {asked.with_noun("keeper", "keepers")} to move.",
+              kind: :success,
+            )
+          }
+        }
+      >
+        "Ask them to move"
+      </button>
+    </div>
+  }
 }
 
 fn promise(plan: Plan) -> Text {
@@ -35,5 +66,6 @@ view MoveRow(shift: Roster, move: Move) {
     <strong>{mover.name}</strong> " "
     if shift.sample_ids.has(move.id) { <span class="sample">"Sample"</span> " " }
     <Unbroken text="from {place_name(mover.place)} to {place_name(move.to)}{company}"/>
+    if shift.asked_ids.has(move.id) { " " <span class="badge primary">"Asked"</span> }
   </li>
 }

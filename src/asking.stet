@@ -1,0 +1,53 @@
+// Asking a plan's keepers to move. A request lasts for as long as its move is in the plan.
+import calls { Seen }
+import time { Date }
+import server/backend { Tx }
+import server/jobs
+import server/saved_state
+import ./access
+import ./plan { Plan }
+import ./planning
+import ./state { database, is_sample, Request, State }
+
+// Gives the number of people who hadn't been asked already.
+export mutation ask(edit db: State, edit tx: Tx, day: Date, seen: Seen<Plan?>) -> Int {
+  // Nobody is moved by being asked.
+  claim identical(db.shifts, old db.shifts)
+
+  if not access.may_ask(access.open_shift(db, day, tx.now), tx.user_id, tx.role) {
+    fail calls.forbidden("Only this shift's lead or the coordinator can ask people to move.")
+  }
+
+  plan = planning.plan_on(db, day, tx.now)
+  seen.check_unchanged(plan, message: "Nobody was asked, because the plan has changed.")
+  moves = (plan?.moves else []).filter(move => not is_sample(move.id))
+  if moves.is_empty() { fail calls.invalid("There's nobody to ask.") }
+
+  var asked = 0
+  for move in moves {
+    if db.requests.has((day, move.id)) { continue }
+    db.requests.put((day, move.id), Request { id: tx.new_id(), move, asker_id: tx.user_id })
+    asked += 1
+  }
+
+  asked
+}
+
+// This is part of every change, so a request can't come back with a move that dropped out.
+pub fn follow_plans(edit db: State, edit tx: saved_state.Tx) {
+  var plans = Map<Date, Plan?>()
+  for (day, id) in db.requests.all().keys() {
+    if not plans.has(day) { plans[day] = planning.plan_on(db, day, tx.now) }
+    request = db.requests.get((day, id)) else continue
+    if not (plans.get(day) is some(some(plan)) and plan.moves.has(request.move)) {
+      db.requests.remove((day, id))
+    }
+  }
+}
+
+// Runs until the server stops. Without it, setting the clock back would bring requests back.
+pub fn end_with_shifts() {
+  jobs.when_due(database, db => db.requests.times(it => it.ends), end)
+}
+
+fn end(edit db: State, edit _tx: saved_state.Tx, key: (Date, Text)) { db.requests.remove(key) }
