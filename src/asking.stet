@@ -5,8 +5,10 @@ import server/backend { Tx }
 import server/jobs
 import server/saved_state
 import ./access
+import ./places
 import ./plan { Plan }
 import ./planning
+import ./roster { Member }
 import ./state { database, is_sample, Request, State }
 
 // Gives the number of people who hadn't been asked already.
@@ -31,6 +33,19 @@ export mutation ask(edit db: State, edit tx: Tx, day: Date, seen: Seen<Plan?>) -
   }
 
   asked
+}
+
+// `id` is the request's, and `seen` is the user's place, as for any other move.
+export mutation accept(edit db: State, edit tx: Tx, day: Date, id: Text, seen: Seen<Member?>) {
+  _ = access.open_shift(db, day, tx.now)
+  found = planning.request_of(db, tx.user_id, day, planning.plan_on(db, day, tx.now))
+  request = (if found?.id == id { found } else { none })
+    else fail calls.invalid("That request has ended, since the plan has changed.")
+  if request.waiting_for is some(names) {
+    fail calls.invalid("That request is waiting for {names} to move first.")
+  }
+
+  places.sign_up(edit db, edit tx, day, request.move.to, seen)
 }
 
 // This is part of every change, so a request can't come back with a move that dropped out.

@@ -122,7 +122,7 @@ pub fn Crew.obstacle(self, id: Str, place: Place) -> Obstacle? {
   }
 }
 
-fn Crew.is_full_for(self, id: Str, lock: Int) -> Bool {
+pub fn Crew.is_full_for(self, id: Str, lock: Int) -> Bool {
   claim result == (not @has_room_at(id, lock))
 
   is_there_already = @places.get(id) is some(held) and held.keeps(lock)

@@ -5,7 +5,7 @@ import ../share/flight { locks }
 import ./calendar
 import ./cover { Cover }
 import ./plan { Plan }
-import ./planning
+import ./planning { OwnRequest }
 import ./roster { Member }
 import ./state { State }
 
@@ -17,6 +17,7 @@ pub data Outlook {
   sample_ids: List<Text>,
   keeper_counts: List<Int>,  // for each lock, from the bottom up
   mine: Member?,
+  request: OwnRequest?,
 }
 
 export query outlooks(user: User, db: State, now: Now) -> List<Outlook> {
@@ -27,14 +28,16 @@ export query outlooks(user: User, db: State, now: Now) -> List<Outlook> {
   today = calendar.today(now)
   calendar.fortnight(now).map(day => {
     counted = roster.counted_crew(db, day, now)
+    plan = planning.plan_on(db, day, now)
     Outlook {
       day,
       is_today: day == today,
       cover: roster.cover_on(db, day, now),
-      plan: planning.plan_on(db, day, now),
+      plan,
       sample_ids: roster.samples_on(db, day, now),
       keeper_counts: locks.map(lock => counted.keeper_count(lock)),
       mine: roster.member(db, db.shift(day).crew, user.id),
+      request: planning.request_of(db, user.id, day, plan),
     }
   })
 }

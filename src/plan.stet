@@ -45,6 +45,18 @@ pub fn Lineup.allows(self, move: Move) -> Bool {
     and not locks.any(lock => @would_leave_bare(move, lock))
 }
 
+// The moves of a plan that this one is waiting for. For each lock in its way, that's the first
+// that would make room there, or that would take the lock over.
+pub fn Lineup.awaited_moves(self, plan: Plan, move: Move) -> List<Move> {
+  awaited = locks.filter_map(lock => {
+    if @would_leave_bare(move, lock) { return plan.moves.find_where(it => it.to.keeps(lock)) }
+    if not (move.to.keeps(lock) and @crew.is_full_for(move.id, lock)) { return none }
+    plan.moves.find_where(it => it.from.has(lock) and not it.to.keeps(lock))
+  })
+
+  plan.moves.filter(it => awaited.any(i => plan.moves[i] == it))
+}
+
 // Nobody moves twice, so the mover stays put from then on.
 fn Lineup.after(self, move: Move) -> Lineup {
   var next = self

@@ -61,6 +61,8 @@ data Stage { board: Board, movers: List<Keeper>, goal: Goal }
 
 // Adds `count` of the others to the movers, in every way.
 fn choose_movers(stage: Stage, others: [Keeper], count: Int, edit dead_ends: Set<Stage>) -> Plan? {
+  claim terminates
+
   if count == 0 { return move_all(stage, edit dead_ends) }
   if count > others.size { return none }
   with_first = Stage { ..stage, movers: stage.movers[..] + others[..1] }
@@ -72,6 +74,9 @@ const destinations: List<Place> = runs.map(run => Place.keeper(run)) + [Place.le
 
 // Many orders of moves lead to the same stage, so those that have failed are remembered.
 fn move_all(stage: Stage, edit dead_ends: Set<Stage>) -> Plan? {
+  claim terminates
+  decreases stage.movers.size
+
   Stage { board, movers, goal } = stage
   if not is_within_reach(board, movers, goal) or dead_ends.has(stage) { return none }
   if movers.is_empty() {

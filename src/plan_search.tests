@@ -191,3 +191,14 @@ test "a plan stays the same when the requests outside it end, and when it's aske
   expect best_plan(Lineup { ..lineup, requests: kept }) == plan
   expect best_plan(Lineup { ..lineup, requests: plan.moves }) == plan
 }
+
+test "a move that isn't ready waits for earlier moves, and one that's ready for none" (seed: u32) {
+  set_time_limit(5m)
+  var rng = random.new(seed)
+  lineup = random_lineup(edit rng, 12)
+  plan = best_plan(lineup) else return
+  for i, move in plan.moves {
+    awaited = lineup.awaited_moves(plan, move)
+    expect awaited.is_empty() == lineup.allows(move) and awaited.all(it => plan.moves[..i].has(it))
+  }
+}

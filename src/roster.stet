@@ -7,7 +7,7 @@ import ./calendar { Timing }
 import ./cover { Cover }
 import ./crew { Crew, Place }
 import ./plan { Plan }
-import ./planning
+import ./planning { OwnRequest }
 import ./state { is_sample, Notice, State }
 
 // Someone on a shift. `partner` is the name of a trainee's mentor, or of a mentor's trainee.
@@ -25,6 +25,7 @@ pub data Roster {
   sample_ids: List<Text>,  // the invented members, or none once the shift has ended
   staying_ids: List<Text>,
   mine: Member?,
+  request: OwnRequest?,
   kept_alone: List<Lock>,  // those that would have no keeper without this user
   offers: List<Place>,     // the other places that this user could take now
   notice: Notice,
@@ -75,6 +76,7 @@ export query shift(user: User, db: State, now: Now, day: Date?) -> Roster {
     sample_ids: samples_on(db, shown_day, now),
     staying_ids: crew.places.keys().filter(id => db.is_staying(id, shown_day)),
     mine: member(db, crew, user.id),
+    request: planning.request_of(db, user.id, shown_day, plan),
     kept_alone: kept_alone(db, user.id, shown_day, now),
     offers: if timing is :open { offers(db, crew, user.id) } else { [] },
     notice: saved.notice,

@@ -3,6 +3,7 @@ import ../../share/days { long_day }
 import ../../src/fortnight { Outlook }
 import ./headline { headline, SampleWarning }
 import ./layout { Shell }
+import ./request_notice { RequestNotice }
 import ./strip { SmallHill }
 import ./unbroken { Unbroken }
 import ./your_place { duty }
@@ -14,6 +15,9 @@ view MyShifts() at "/mine" in Shell {
 
   <title>"My shifts"</title>
   <h1>"My shifts"</h1>
+  for outlook in @outlooks {
+    <RequestNotice day={outlook.day} request={outlook.request} mine={outlook.mine}/>
+  }
   <div class="columns">
     <section class="booked">
       <h2>"You're down for"</h2>

@@ -48,6 +48,14 @@ fn cost_of_moving(shift: Roster, mine: Member, wanted: Place) -> Text {
   if wanted is :keeper(_) { gap } else { "{gap} {trainee_warning(mine)}".trim() }
 }
 
+pub fn confirm_move(from: Place, to: Place, cost: Str = "", members: [Member] = []) -> Bool {
+  await dialog.confirm(
+    unbroken("Move from {place_name(from, members)} to {place_name(to, members)}?"),
+    detail: unbroken(cost),
+    accept: if to is :lead { "Lead" } else { "Move" },
+  )
+}
+
 pub view PlaceButton(shift: Roster, place: Place, children: view(), ...button) {
   live decision = calls.deciding_on(shift.mine)
 
@@ -55,14 +63,8 @@ pub view PlaceButton(shift: Roster, place: Place, children: view(), ...button) {
     on.click={
       (day, wanted, seen) = (shift.day, copy place, @decision.seen)
       if shift.mine is some(mine) and mine.place is not :waiting {
-        is_sure = await dialog.confirm(
-          unbroken(
-            "Move from {place_name(mine.place, shift.members)} to {place_name(wanted, shift.members)}?"
-          ),
-          detail: unbroken(cost_of_moving(shift, mine, wanted)),
-          accept: if wanted is :lead { "Lead" } else { "Move" },
-        )
-        if not is_sure { return }
+        cost = cost_of_moving(shift, mine, wanted)
+        if not await confirm_move(mine.place, wanted, cost, shift.members) { return }
       }
 
       await Server.places.sign_up(day, wanted, seen)

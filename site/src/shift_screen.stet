@@ -10,6 +10,7 @@ import ./hill { Hill }
 import ./layout { Shell }
 import ./notice_board { NoticeBoard }
 import ./plan_board { PlanBoard }
+import ./request_notice { RequestNotice }
 import ./strip { Strip }
 import ./your_place { YourPlace }
 
@@ -26,6 +27,7 @@ view FrontPage(day: Date? = none) at "/" in Shell {
       </span>
     </p>
   }
+  <RequestNotice key={@shift.day} day={@shift.day} request={@shift.request} mine={@shift.mine}/>
   <Strip outlooks={@outlooks} shown_day={@shift.day}/>
   <article class="story" key={@shift.day}>
     <header>

@@ -42,7 +42,7 @@ pub view YourPlace(shift: Roster) {
           <PlaceButton shift={shift} place={:lead}>"Take the lead"</PlaceButton>
         }
         if shift.mine is some(mine) {
-          if mine.place is :keeper(run) {
+          if mine.place is :keeper(run) and shift.request is none {
             <StayButton day={shift.day} run={run} is_staying={is_staying(shift)}/>
           }
           <WithdrawButton shift={shift} member={mine}>"Withdraw"</WithdrawButton>

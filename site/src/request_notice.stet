@@ -1,0 +1,60 @@
+// A request to move, as its owner sees it.
+import calls { Seen }
+import time { Date }
+import widgets/toasts
+import ../../share/days { long_day }
+import ../../src/asking
+import ../../src/planning { OwnRequest }
+import ../../src/roster { Member }
+import ./place_buttons { confirm_move, place_name }
+import ./stay_button { StayButton }
+import ./unbroken { Unbroken }
+
+// Draw this even when there's no request. A question that a button asks goes with that button, so a
+// task asks this one. It then outlasts a request that ends, and the server can say why it's refused.
+pub view RequestNotice(day: Date, request: OwnRequest?, mine: Member?) {
+  var pressed: (OwnRequest, Seen<Member?>)? = none
+
+  task accept {
+    run while @pressed is not none
+
+    (shown, seen) = @pressed else return
+    _ = await answer(day, shown, seen) catch e { toasts.show(e.message, kind: :error, duration: 20s) }
+    @pressed = none
+  }
+
+  if request is some(open) {
+    <OpenRequest day={day} request={open} on.accept={@pressed = (open, Seen.of(mine))}/>
+  }
+}
+
+// A move that's ready costs the shift nothing, so the question has nothing to warn of.
+fn answer(day: Date, request: OwnRequest, seen: Seen<Member?>) {
+  if not await confirm_move(:keeper(request.move.from), request.move.to) { return }
+  await Server.asking.accept(day, request.id, seen)
+  toasts.show("Your place on {long_day(day)} is saved.", kind: :success)
+}
+
+view OpenRequest(day: Date, request: OwnRequest, on.accept) {
+  (from, to) = (place_name(:keeper(request.move.from)), place_name(request.move.to))
+
+  <aside class="request" aria-label="Request for {long_day(day)}">
+    <div>
+      <p>
+        <strong><Unbroken text="{request.asker} asks you to move from {from} to {to}"/></strong>
+        " on " <a href="/?day={day}">{long_day(day)}</a> "."
+      </p>
+      if request.waiting_for is some(names) { <p>"It's waiting for {names} to move."</p> }
+    </div>
+    <div class="row">
+      <button
+        class="primary"
+        disabled={request.waiting_for is not none}
+        on.click={on.accept()}
+      >
+        "Move"
+      </button>
+      <StayButton day={day} run={request.move.from}/>
+    </div>
+  </aside>
+}
