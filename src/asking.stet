@@ -8,6 +8,7 @@ import ./access
 import ./places
 import ./plan { Plan }
 import ./planning
+import ./request_mail
 import ./roster { Member }
 import ./state { database, is_sample, Request, State }
 
@@ -48,7 +49,8 @@ export mutation accept(edit db: State, edit tx: Tx, day: Date, id: Text, seen: S
   places.sign_up(edit db, edit tx, day, request.move.to, seen)
 }
 
-// This is part of every change, so a request can't come back with a move that dropped out.
+// Ends the requests whose moves have dropped out, and mails those that are ready for the first
+// time. This is part of every change, so no mutation can forget it.
 pub fn follow_plans(edit db: State, edit tx: saved_state.Tx) {
   var plans = Map<Date, Plan?>()
   for (day, id) in db.requests.all().keys() {
@@ -56,6 +58,9 @@ pub fn follow_plans(edit db: State, edit tx: saved_state.Tx) {
     request = db.requests.get((day, id)) else continue
     if not (plans.get(day) is some(some(plan)) and plan.moves.has(request.move)) {
       db.requests.remove((day, id))
+    } else if not request.was_ready and planning.lineup_on(db, day).allows(request.move) {
+      db.requests.put((day, id), Request { ..request, was_ready: true })
+      request_mail.queue(edit tx, day, request)
     }
   }
 }

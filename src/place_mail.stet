@@ -45,8 +45,6 @@ pub fn send_queued() {
 
 // The place is looked up at each try, since the news may no longer be true.
 fn send(mailer: Mailer, site_url: Href, moved: Moved) {
-  account = database.members().get(moved.volunteer_id) else return
-  if account.disabled { return }
   news = match database.state().shift(moved.day).crew.places.get(moved.volunteer_id) {
     none if moved.was_taken_off != false => "The coordinator has taken you off this shift."
     some(:waiting) if moved.was_taken_off != true =>
@@ -54,13 +52,21 @@ fn send(mailer: Mailer, site_url: Href, moved: Moved) {
     else => return
   }
 
+  subject = "Your place on {long_day(moved.day)}"
+  send_news(mailer, site_url, moved.volunteer_id, moved.day, subject, news)
+}
+
+// Mails a volunteer about a shift, with a link to it, unless their account is closed.
+pub fn send_news(mailer: Mailer, site_url: Href, id: Str, day: Date, subject: Str, news: Str) {
+  account = database.members().get(id) else return
+  if account.disabled { return }
   address = smtp.Address.parse_international(account.name)
     else fail jobs.give_up(error.other("bad address"))
-  link: Href = "{site_url}/?day={moved.day}"
+  link: Href = "{site_url}/?day={day}"
   message = smtp.Mail {
     sender: smtp.Mailbox { name: "", address: mailer.sender },
     to: [smtp.Mailbox { name: "", address }],
-    subject: "Your place on {long_day(moved.day)}",
+    subject,
     text: "{news}\n\nSee the shift at {link}\n",
   }
 

@@ -11,6 +11,7 @@ import ./phones
 import ./place_mail
 import ./places
 import ./qualifying
+import ./request_mail
 import ./reset
 import ./roster
 import ./sample
@@ -42,6 +43,7 @@ pub fn add(edit router: backend.Router) {
   router.background(() => account_mail.send_codes(database))
   router.background(() => account_mail.send_links(database))
   router.background(() => place_mail.send_queued())
+  router.background(() => request_mail.send_queued())
   router.background(() => asking.end_with_shifts())
 }
 

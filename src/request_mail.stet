@@ -1,0 +1,46 @@
+// Tells a keeper that they've been asked to move, once they could.
+import json { Json }
+import time { Date }
+import server/jobs
+import server/saved_state { Tx }
+import ../share/days { long_day }
+import ./mail_settings { Mailer }
+import ./place_mail
+import ./planning
+import ./state { database, Request }
+
+data Asked { volunteer_id: Text, day: Date, request_id: Text }
+
+Asked is Json { is_saved = true }
+
+data RequestMails {}
+
+RequestMails is jobs.Queue {
+  name = "request_mails"
+  Value = Asked
+}
+
+pub fn queue(edit tx: Tx, day: Date, request: Request) {
+  volunteer_id = request.move.id
+  RequestMails {}.add(edit tx, volunteer_id, Asked { volunteer_id, day, request_id: request.id })
+}
+
+// Sends until the server stops. account_mail logs what's wrong with the settings.
+pub fn send_queued() {
+  (mailer, site_url) = (mail_settings.mailer(), mail_settings.site_url()) catch _ { return }
+  RequestMails {}.run_calls(database, :one_peer, job => send(mailer, site_url, job.value))
+}
+
+// The request is looked up at each try, since it may have ended.
+fn send(mailer: Mailer, site_url: Href, asked: Asked) {
+  (db, day) = (database.state(), asked.day)
+  plan = planning.plan_on(db, day, Clock.now())
+  request = planning.request_of(db, asked.volunteer_id, day, plan) else return
+  if request.id != asked.request_id { return }
+
+  from = request.move.from.label().lower_ascii()
+  to = if request.move.to is :keeper(run) { run.label().lower_ascii() } else { "the lead" }
+  subject = "Could you move on {long_day(day)}?"
+  news = "{request.asker} asks you to move from {from} to {to}. Nothing changes unless you accept."
+  place_mail.send_news(mailer, site_url, asked.volunteer_id, day, subject, news)
+}
