@@ -11,8 +11,7 @@ import ./team { first_sign_up, volunteer, Actor }
 import ./phones
 import ./qualifying
 import ./notice
-import ./staying
-import ../share/flight { Run }
+import ./asking { ask_move_and_stay }
 
 // This fails if a volunteer can see or change what's another's, or use what's only for the
 // coordinator. It finds each export by itself, so whatever is meant to be shared is listed here.
@@ -41,6 +40,7 @@ test "each route keeps trainees apart" with scenarios {
     :untested("/_calls/sample/*"),
     :untested("/_calls/notice/*"),
     :untested("/_calls/staying/*"),
+    :untested("/_calls/asking/*"),
   ])
 }
 
@@ -49,17 +49,17 @@ test "each route keeps trainees apart" with scenarios {
 test "only the coordinator can tell what a volunteer's email address is" with scenarios {
   set_time_limit(5m)
   two_worlds.run(play, worlds => {
-    (admin, (bo, _)) = (signed_in("admin"), invited("bo"))
+    (admin, (bo, bo_id)) = (signed_in("admin"), invited("bo"))
     _ = worlds.secretly_either(
       owner: admin,
-      outsiders: [bo, anonymous()],
+      outsiders: [copy bo, anonymous()],
       () => admin.post_call(Server.people.invite("Ann", "ann@example.com", :volunteer)),
       () => admin.post_call(Server.people.invite("Ann", "amy@example.com", :volunteer)),
     )
     _ = bo.send(Server.phones.change(Edit.of("", "111")))
     _ = bo.send(Server.account.rename(Edit.of("bo", "Bo")))
     bo.send(first_sign_up(:waiting))
-    _ = bo.post_call(Server.staying.set(march(6), Run { first: 1, last: 2 }, true))
+    ask_move_and_stay(Actor { id: bo_id, client: bo }, "spare", 10)
   })
 }
 
@@ -71,6 +71,8 @@ fn set_up_users(name: Str) -> Customer {
   (leaver, leaver_id) = invited("left-{name}", :coordinator)
   _ = user.send(Server.phones.change(Edit.of("", "07700 90000{name.size}")))
   _ = user.send(Server.account.rename(Edit.of(name, "{name} Jones")))
+  user.send(first_sign_up(:waiting))
+  leaver.send(Actor { id: id_of(admin, name), client: user }.withdrawal())
   user.send(first_sign_up(:waiting))
   work_a_day(admin, user, name)
   leaver.send(first_sign_up(:waiting))
@@ -93,8 +95,7 @@ fn work_a_day(coordinator: TestClient, client: TestClient, name: Str) {
   user.sign_up(keeping(1, 2), day)
   user.sign_up(:lead, day)
   _ = client.send(Server.notice.write(march(day), Edit.of("", "Meet at the café.")))
-  user.sign_up(keeping(1, 2), day + 2)
-  client.send(Server.staying.set(march(day + 2), Run { first: 1, last: 2 }, true))
+  ask_move_and_stay(user, "spare-{name}", day + 2)
 }
 
 // The trainee withdraws at the end, so that the test can send the same sign-up again.

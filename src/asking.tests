@@ -1,9 +1,16 @@
+import random
 import test_tabs { css }
-import server/scenarios { move_clock, wait }
+import server/scenarios { checkpoint, move_clock, wait }
+import ../share/flight { runs, Run }
 import ./account { signed_in }
-import ./crew { keeping }
+import ./answering { accept_as }
+import ./calendar { march }
+import ./crew { keeping, Place }
 import ./main { play }
-import ./planning { keeper, shown_plan, spare_mentor, SpareMentor }
+import ./plan { Move }
+import ./planning { keeper, qualify, shown_plan, spare_mentor, SpareMentor }
+import ./request_mail { mailed }
+import ./roster { Roster }
 import ./sample { load_sample }
 import ./staying { stay }
 import ./team { saturday, volunteer, Actor }
@@ -19,6 +26,22 @@ pub fn asking_by(asker: Actor) -> calls.ExportCall<Int> {
 }
 
 pub fn ask_as(asker: Actor) -> ignorable Int { asker.client.send(asking_by(asker)) }
+
+// For the tests of access, which can't find these calls' arguments. It takes up two days.
+pub fn ask_move_and_stay(actor: Actor, spare_name: Str, day: Int) {
+  qualify(actor, :lead)
+  volunteer(spare_name, [:keeper]).sign_up(keeping(1, 1), day)
+  actor.sign_up(:lead, day)
+  _ = actor.client.send(Server.asking.ask(march(day), Seen.of(actor.roster(day).plan)))
+
+  later = day + 2
+  actor.sign_up(keeping(1, 1), later)
+  _ = signed_in("admin").send(Server.asking.ask(march(later), Seen.of(actor.roster(later).plan)))
+  shift = actor.roster(later)
+  id = shift.request?.id else panic("they've been asked")
+  actor.client.send(Server.asking.accept(shift.day, id, Seen.of(shift.mine)))
+  actor.client.send(Server.staying.set(shift.day, Run { first: 1, last: 2 }, true))
+}
 
 test "the lead or a coordinator asks, which moves nobody and asks nobody twice" with test_tabs {
   play(() => {
@@ -96,5 +119,76 @@ test "among equal plans, the one that has been asked for stays" {
     asked_for = di.roster().plan
     stay(cy, false)
     expect di.roster().plan == asked_for and di.roster().asked_ids == [copy di.id]
+  })
+}
+
+// A request, as the ticket describes it.
+data Noted { move: Move, was_ready: Bool = false }
+
+// This goes by the places that the roster lists, and not by the plan's own rules.
+fn is_ready(shift: Roster, move: Move) -> Bool {
+  others = shift.members.filter(it => it.id != move.id)
+  List.filled_by(9, i => i + 1).all(lock => {
+    company = others.count(it => it.place.keeps(lock))
+    if move.to.keeps(lock) { company < 2 } else { company > 0 or not move.from.has(lock) }
+  })
+}
+
+test "through a busy Saturday, requests, marks and mail are just as the ticket has them" (
+  seed: u32,
+) {
+  set_time_limit(5m)
+  play(() => {
+    team = List.filled_by(6, i => volunteer("keeper{i}", [:lead]))
+    (office, since) = (coordinator(), checkpoint())
+    var rng = random.new(seed), noted = List<Noted>(), staying = Set<Text>(), mails = List<Text>()
+    for _ in 0..60 {
+      (actor, before) = (team[rng.below(team.size)], office.roster())
+      held = actor.place()
+      match rng.below(10) {
+        0 => if held is not none { actor.client.send(actor.withdrawal()) }
+        1 => qualify(actor, :lead, is_held: rng.below(2) == 0)
+        2 => if held is some(:keeper(_)) {
+          stay(actor, not staying.has(actor.id))
+          if not staying.swap_remove(actor.id) { staying.add(actor.id) }
+        }
+        3 | 4 => if before.plan is some(plan) {
+          ask_as(office)
+          expect office.roster().members == before.members
+          noted += plan.moves
+            .filter(move => not noted.any(it => it.move == move))
+            .map(move => Noted { move })
+        }
+        5 | 6 => if noted.first_where(it => it.move.id == actor.id) is some(request) {
+          if is_ready(before, request.move) {
+            accept_as(actor)
+            expect actor.place() == request.move.to
+            expect office.roster().cover.bare_locks.all(it => before.cover.bare_locks.has(it))
+          } else {
+            expect accept_as(actor) fails e and e.message.contains("waiting for keeper")
+          }
+        }
+        else => {
+          place = Place.keeper(runs[rng.below(runs.size)])
+          if actor.roster().offers.has(place) { actor.sign_up(place) }
+        }
+      }
+
+      after = office.roster()
+      moves = after.plan?.moves else []
+      if actor.place() != held { _ = staying.swap_remove(actor.id) }
+      noted.retain(it => moves.has(it.move))
+      for edit it in noted {
+        if it.was_ready or not is_ready(after, it.move) { continue }
+        it.was_ready = true
+        mails.push("keeper{team.find_where(member => member.id == it.move.id) else 9}")
+      }
+
+      expect Set.of(after.staying_ids) == staying and not moves.any(it => staying.has(it.id))
+      expect after.asked_ids.sorted() == noted.map(it => copy it.move.id).sorted()
+      wait(5s)
+    }
+
+    expect mailed(since) == mails.sorted()
   })
 }

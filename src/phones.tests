@@ -2,6 +2,7 @@ import test_tabs { css }
 import server/scenarios { move_clock, wait }
 import server/two_worlds
 import ./account { signed_in }
+import ./asking { ask_move_and_stay }
 import ./crew { keeping }
 import ./main { play }
 import ./team { saturday, volunteer, Actor }
@@ -56,6 +57,7 @@ test "nothing tells a keeper another keeper's number" {
     ann.sign_up(keeping(1, 2))
     bo.sign_up(keeping(1, 2))
     _ = bo.client.send(Server.account.rename(Edit.of("bo", "Bo")))
+    ask_move_and_stay(bo, "spare", 10)
     _ = bo.roster()
   })
 }
@@ -79,6 +81,7 @@ test "once a shift has ended, nothing tells its lead or its crew the other's num
     )
     outsider.sign_up(:lead)
     _ = outsider.client.send(Server.notice.write(saturday, Edit.of("", "Meet at the café.")))
+    ask_move_and_stay(outsider, "spare", 10)
     _ = outsider.roster(day: 1)
   })
 }

@@ -5,14 +5,20 @@ import concurrency_check { Timing }
 import tasks
 import server/scenarios { anonymous, checkpoint, Reply, TestClient }
 import ./account { mailed_code, signed_in }
+import ./answering { acceptance, by_the_cafe }
+import ./asking { ask_as, asking_by }
 import ./crew { keeping, Place }
 import ./main { play }
 import ./people { invited }
 import ./places
+import ./planning { spare_mentor, SpareMentor }
 import ./qualifying
 import ./reset
 import ./team { first_sign_up, saturday, volunteer }
+import ./request_mail { mailed }
 import ./roster
+import ./staying
+import ../share/flight { Run }
 
 with scenarios
 
@@ -166,5 +172,58 @@ test "of three people who ask for one name at once, exactly one gets it" (pauses
     expect replies.count(it => it.status() == 200) == 1
       and replies.count(it => it.contains("adding an initial")) == 2
     expect signed_in("admin").send(Server.people.list()).count(it => it.name == "Cat") == 1
+  })
+}
+
+test "of two people who ask at once, just one makes the request" (pauses: [Pause; 2]) {
+  set_time_limit(5m)
+  play(() => {
+    (lee, since) = (spare_mentor().lee, checkpoint())
+    call = asking_by(lee)
+    replies = send_together([(lee.client, copy call), (signed_in("admin"), call)], pauses)
+    expect replies.map(it => copy it.body).sorted() == ["0", "1"] and mailed(since) == ["ed"]
+  })
+}
+
+test "three keepers who accept at once all move" (pauses: [Pause; 3]) {
+  set_time_limit(5m)
+  play(() => {
+    (lee, spare) = by_the_cafe()
+    ask_as(lee)
+    replies = send_together(spare.map(it => (copy it.client, acceptance(it))), pauses)
+    expect replies.all(it => it.status() == 200) and lee.roster().cover.is_covered
+  })
+}
+
+// Ann's move is an ordinary one, so she may leave lock 4 bare, but Ed's answer may not.
+test "a keeper who accepts as his neighbour leaves either goes first or is refused" (
+  pauses: [Pause; 2],
+) {
+  set_time_limit(5m)
+  play(() => {
+    SpareMentor { lee, ann, ed, .. } = spare_mentor()
+    ask_as(lee)
+    leaving = Server.places.sign_up(saturday, keeping(1, 2), Seen.of(ann.roster().mine))
+    replies = send_together([(copy ed.client, acceptance(ed)), (ann.client, leaving)], pauses)
+    expect replies[1].status() == 200
+    if replies[0].status() == 200 {
+      expect ed.place() == keeping(1, 2)
+    } else {
+      expect replies[0].contains("request has ended") and ed.place() == keeping(4, 4)
+    }
+  })
+}
+
+test "a keeper who accepts and stays put at once does just one of those" (pauses: [Pause; 2]) {
+  set_time_limit(5m)
+  play(() => {
+    SpareMentor { lee, ed, .. } = spare_mentor()
+    ask_as(lee)
+    stay_put = Server.staying.set(saturday, Run { first: 4, last: 4 }, true)
+    replies = send_together([(copy ed.client, acceptance(ed)), (copy ed.client, stay_put)], pauses)
+    has_moved = replies[0].status() == 200
+    expect has_moved != (replies[1].status() == 200)
+    expect ed.place() == (if has_moved { keeping(1, 2) } else { keeping(4, 4) })
+    expect ed.roster().staying_ids.is_empty() == has_moved
   })
 }

@@ -11,7 +11,7 @@ import ./team { volunteer }
 with scenarios
 
 // Gives a name for each request that was mailed, once all have had time to go.
-fn mailed(since: Checkpoint) -> List<Text> {
+pub fn mailed(since: Checkpoint) -> List<Text> {
   wait(15m)
   asking = since.outgoing_calls("MAIL").filter(it => it.contains("asks you to move"))
   asking.map(it => Text(it.header("to").cut('@').0)).sorted()

@@ -36,7 +36,8 @@ pub data Shift { crew: Crew = Crew {}, notice: Notice = "" } where crew.is_sound
 
 pub data Stay {}
 
-// The id tells it from an earlier request for the same move. Its mail is queued as `was_ready` is set.
+// The id tells it from an earlier request for the same move. Its mail is queued as `was_ready` is
+// set.
 pub data Request { id: Text, move: Move, asker_id: Text, was_ready: Bool = false }
 
 pub data RequestIndexes { ends: store.Due }

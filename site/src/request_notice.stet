@@ -11,7 +11,8 @@ import ./stay_button { StayButton }
 import ./unbroken { Unbroken }
 
 // Draw this even when there's no request. A question that a button asks goes with that button, so a
-// task asks this one. It then outlasts a request that ends, and the server can say why it's refused.
+// task asks this one. It then outlasts a request that ends, and the server can say why it's
+// refused.
 pub view RequestNotice(day: Date, request: OwnRequest?, mine: Member?) {
   var pressed: (OwnRequest, Seen<Member?>)? = none
 
@@ -19,7 +20,10 @@ pub view RequestNotice(day: Date, request: OwnRequest?, mine: Member?) {
     run while @pressed is not none
 
     (shown, seen) = @pressed else return
-    _ = await answer(day, shown, seen) catch e { toasts.show(e.message, kind: :error, duration: 20s) }
+    _ = await answer(day, shown, seen) catch e {
+      toasts.show(e.message, kind: :error, duration: 20s)
+    }
+
     @pressed = none
   }
 
@@ -47,11 +51,7 @@ view OpenRequest(day: Date, request: OwnRequest, on.accept) {
       if request.waiting_for is some(names) { <p>"It's waiting for {names} to move."</p> }
     </div>
     <div class="row">
-      <button
-        class="primary"
-        disabled={request.waiting_for is not none}
-        on.click={on.accept()}
-      >
+      <button class="primary" disabled={request.waiting_for is not none} on.click={on.accept()}>
         "Move"
       </button>
       <StayButton day={day} run={request.move.from}/>
