@@ -23,6 +23,7 @@ pub data Outlook {
 export query outlooks(user: User, db: State, now: Now) -> List<Outlook> {
   claim succeeds and result.map(it => it.day) == calendar.fortnight(now)
   claim succeeds and every it in result { roster.is_true_of(it.cover, db, it.day, now) }
+  claim succeeds and every it in result { it.plan == planning.plan_on(db, it.day, now) }
   claim succeeds and every it in result { roster.are_samples_on(it.sample_ids, db, it.day, now) }
 
   today = calendar.today(now)

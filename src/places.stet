@@ -19,6 +19,15 @@ export mutation sign_up(edit db: State, edit tx: Tx, day: Date, place: Place, se
       and crew_before.has_room_for(tx.user_id, place)
       and seen.value == roster.member(old db, crew_before, tx.user_id))
   claim if succeeds { db.shift(day).crew.places.get(tx.user_id) == place }
+  claim if succeeds {
+    every other: Text {
+      held = (old db).place_of(other, day)
+      other == tx.user_id
+        or db.place_of(other, day)
+          == if place is :keeper(_) { held } else { once_gone(tx.user_id, held) }
+    }
+  }
+
   claim db.shifts.differs_only_at(old db.shifts, day)
 
   shift = access.open_shift(db, day, tx.now)

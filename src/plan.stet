@@ -31,6 +31,22 @@ fn Lineup.would_leave_bare(self, move: Move, lock: Int) -> Bool {
 
 // Whether a plan could begin with this move.
 pub fn Lineup.allows(self, move: Move) -> Bool {
+  claim if result { @crew.has_room_for(move.id, move.to) }
+  claim if result {
+    every lock in 1..=9 {
+      if @is_kept(lock) and not move.to.keeps(lock) {
+        any id, place in @crew.places {
+          id != move.id and place.keeps(lock) and not @unqualified.has(id)
+        }
+      }
+    }
+  }
+
+  claim if result { @crew.places.has(move.id) and not @unqualified.has(move.id) }
+  claim if result and move.to is not :keeper(_) {
+    every _, place in @crew.places { place != Place.trainee(move.id) }
+  }
+
   may_go_there = match move.to {
     :keeper(run) => run != move.from
     :lead => @qualified_leads.has(move.id) and @crew.trainee_of(move.id) is none
@@ -67,7 +83,11 @@ fn Lineup.after(self, move: Move) -> Lineup {
 
 // Whether the moves can be made in order, and the newcomers then cover the shift.
 pub fn Lineup.is_covered_by(self, moves: [Move], newcomers: [Place]) -> Bool {
+  claim terminates
+
   first = moves.first() else return @is_completed_by(newcomers)
+
+  // allow(deep-input): nobody moves twice, and there are at most 18 keepers.
   @allows(first) and @after(first).is_covered_by(moves[1..], newcomers)
 }
 
@@ -81,4 +101,15 @@ fn Lineup.is_completed_by(self, newcomers: [Place]) -> Bool {
   has_room
     and (@is_led() or new_leads > 0)
     and locks.all(lock => @is_kept(lock) or newcomers.any(place => place.keeps(lock)))
+}
+
+pub proof fn moves_nobody_who_stays(lineup: Lineup, moves: [Move], newcomers: [Place]) {
+  require lineup.is_covered_by(moves, newcomers)
+  claim every move in moves {
+    lineup.crew.places.has(move.id) and not lineup.staying.has(move.id)
+  }
+
+  if moves.size > 0 {
+    moves_nobody_who_stays(lineup.after(moves[0]), moves[1..], newcomers)
+  }
 }

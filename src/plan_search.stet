@@ -66,6 +66,8 @@ fn choose_movers(stage: Stage, others: [Keeper], count: Int, edit dead_ends: Set
   if count == 0 { return move_all(stage, edit dead_ends) }
   if count > others.size { return none }
   with_first = Stage { ..stage, movers: stage.movers[..] + others[..1] }
+
+  // allow(deep-input): each call has one keeper fewer, and there are at most 18.
   choose_movers(with_first, others[1..], count - 1, edit dead_ends)
     else choose_movers(stage, others[1..], count, edit dead_ends)
 }
@@ -87,6 +89,8 @@ fn move_all(stage: Stage, edit dead_ends: Set<Stage>) -> Plan? {
   for i, mover in movers {
     for to in destinations {
       if not board.allows(mover, to) { continue }
+
+      // allow(deep-input): each call has one mover fewer.
       var plan = move_all(stage.after(i, to), edit dead_ends) else continue
       plan.moves.insert(0, Move { id: mover.id, from: mover.run, to })
       return plan

@@ -2,11 +2,19 @@
 import time { Date }
 import ./access
 import ./calendar
-import ./plan { Lineup, Move, Plan }
+import ./plan { Lineup, moves_nobody_who_stays, Move, Plan }
 import ./plan_search { best_plan }
 import ./state { is_sample, State }
 
 pub fn lineup_on(db: State, day: Date) -> Lineup {
+  claim identical(result.crew, db.shift(day).crew)
+  claim every id: Text {
+    is_on = db.place_of(id, day) is not none
+    result.unqualified.has(id) == db.is_unqualified(id, day)
+      and result.qualified_leads.has(id) == (is_on and db.qualifications_of(id).is_lead)
+      and result.staying.has(id) == (is_on and db.is_staying(id, day))
+  }
+
   crew = db.shift(day).crew
   ids = crew.places.keys()
   Lineup {
@@ -16,11 +24,21 @@ pub fn lineup_on(db: State, day: Date) -> Lineup {
     ),
     qualified_leads: ids.filter(id => db.qualifications_of(id).is_lead),
     staying: ids.filter(id => db.is_staying(id, day)),
-    requests: ids.filter_map(id => db.requests.get((day, id))?.move),
+    requests: ids.filter_map(id => db.requests.get((day, id))?.move(id)),
   }
 }
 
 pub fn plan_on(db: State, day: Date, now: Moment) -> Plan? {
+  claim if result is some(plan) {
+    calendar.timing(day, now) is :open
+      and lineup_on(db, day).is_covered_by(plan.moves, plan.newcomers)
+      and every move in plan.moves { not db.is_staying(move.id, day) }
+  } by {
+    if result is some(plan) {
+      moves_nobody_who_stays(lineup_on(db, day), plan.moves, plan.newcomers)
+    }
+  }
+
   if calendar.timing(day, now) is not :open { return none }
   best_plan(lineup_on(db, day))
 }
@@ -30,17 +48,24 @@ pub data OwnRequest { id: Text, asker: Text, move: Move, waiting_for: Text? }
 
 // `plan` is that day's. A request is only open while its move is in there.
 pub fn request_of(db: State, id: Str, day: Date, plan: Plan?) -> OwnRequest? {
+  claim if result is some(found) {
+    db.requests.row((day, id)) is some(saved)
+      and (found.id == saved.id and found.move == saved.move(id))
+      and (found.waiting_for is none) == lineup_on(db, day).allows(found.move)
+  }
+
   (request, current) = (try db.requests.get((day, id)), try plan)
-  if not current.moves.has(request.move) { return none }
+  move = request.move(id)
+  if not current.moves.has(move) { return none }
   lineup = lineup_on(db, day)
-  names = lineup.awaited_moves(current, request.move).map(it => {
+  names = lineup.awaited_moves(current, move).map(it => {
     "{access.name_of(db, it.id)}{if is_sample(it.id) { " (a sample)" } else { "" }}"
   })
 
   OwnRequest {
     id: request.id,
     asker: access.name_of(db, request.asker_id),
-    move: request.move,
-    waiting_for: if lineup.allows(request.move) { none } else { names.join(" and ") },
+    move,
+    waiting_for: if lineup.allows(move) { none } else { names.join(" and ") },
   }
 }

@@ -7,7 +7,7 @@ import ../share/days { long_day }
 import ./mail_settings { Mailer }
 import ./place_mail
 import ./planning
-import ./state { database, Request }
+import ./state { database }
 
 data Asked { volunteer_id: Text, day: Date, request_id: Text }
 
@@ -20,9 +20,8 @@ RequestMails is jobs.Queue {
   Value = Asked
 }
 
-pub fn queue(edit tx: Tx, day: Date, request: Request) {
-  volunteer_id = request.move.id
-  RequestMails {}.add(edit tx, volunteer_id, Asked { volunteer_id, day, request_id: request.id })
+pub fn queue(edit tx: Tx, volunteer_id: Str, day: Date, request_id: Str) {
+  RequestMails {}.add(edit tx, volunteer_id, Asked { volunteer_id, day, request_id })
 }
 
 // Sends until the server stops. account_mail logs what's wrong with the settings.

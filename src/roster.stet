@@ -37,6 +37,7 @@ pub data Roster {
 export query shift(user: User, db: State, now: Now, day: Date?) -> Roster {
   claim succeeds and result.day == (day else calendar.next_shift(now))
   claim succeeds and is_true_of(result.cover, db, result.day, now)
+  claim succeeds and result.plan == planning.plan_on(db, result.day, now)
   claim succeeds and are_samples_on(result.sample_ids, db, result.day, now)
   claim succeeds and access.are_shown_phones(result.phones, db, user, result.day, now)
   claim succeeds and result.timing == calendar.timing(result.day, now)
@@ -95,7 +96,7 @@ pub spec fn is_true_of(cover: Cover, db: State, day: Date, now: Moment) -> Bool 
     and (day < calendar.next_shift(now) or cover.is_covered == (has_lead and has_keepers))
 }
 
-spec fn has_qualified_keeper(db: State, day: Date, lock: Int) -> Bool {
+pub spec fn has_qualified_keeper(db: State, day: Date, lock: Int) -> Bool {
   any id, place in db.shift(day).crew.places {
     place is :keeper(run) and run.first <= lock <= run.last and db.qualifications_of(id).is_keeper
   }

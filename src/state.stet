@@ -5,6 +5,7 @@ import server/members
 import server/private_rows { Private }
 import server/saved_state
 import server/store
+import ../share/flight { Run }
 import ../share/qualifications { Qualifications }
 import ./asking
 import ./calendar
@@ -38,7 +39,9 @@ pub data Stay {}
 
 // The id tells it from an earlier request for the same move. Its mail is queued as `was_ready` is
 // set.
-pub data Request { id: Text, move: Move, asker_id: Text, was_ready: Bool = false }
+pub data Request { id: Text, from: Run, to: Place, asker_id: Text, was_ready: Bool = false }
+
+pub fn Request.move(self, mover_id: Str) -> Move { Move { id: mover_id, from: @from, to: @to } }
 
 pub data RequestIndexes { ends: store.Due }
 
@@ -82,9 +85,11 @@ pub State is saved_state.Stored {
   staff_role = Role.coordinator.rank()  // The lowest rank for an export that takes `Staff`.
 
   fn add_to_change(before: State, edit after: State, edit tx: saved_state.Tx) {
+    spec changed = after
     place_mail.queue(before, after, edit tx)
     staying.end_with_places(before, edit after, tx.now)
     asking.follow_plans(edit after, edit tx)
+    proof places_alike(before, changed, after, tx.user_id)
   }
 
   // This runs after every change, whichever mutation, job or sign-up made it. If a rule is broken,
@@ -182,8 +187,7 @@ pub State is saved_state.Stored {
     proved require kept_notices
 
     only_own_stay = stays.all_changes(before.stays, ((day, id), _, stay) => {
-      has_moved = before.shift(day).crew.places.get(id) != after.shift(day).crew.places.get(id)
-      day >= first and (id == tx.user_id or (stay is none and has_moved))
+      day >= first and (id == tx.user_id or (stay is none and after.has_moved(before, id, day)))
     })
 
     kept_stays = tx.keeps_rule("only a keeper says whether they're staying put", only_own_stay)
@@ -307,6 +311,24 @@ pub spec fn State.stays_qualified(self, before: State, day: Date) -> Bool {
   }
 }
 
+// Requests and staying put have no bearing on the rules about places.
+proof fn places_alike(before: State, one: State, other: State, user_id: Text) {
+  require identical(one.shifts, other.shifts) and identical(one.volunteers, other.volunteers)
+  claim every day: Date {
+    one.stays_qualified(before, day) == other.stays_qualified(before, day)
+  }
+
+  claim every day: Date {
+    one.keeps_trainees(before, day) == other.keeps_trainees(before, day)
+  }
+
+  claim every day: Date {
+    crew = before.shift(day).crew
+    one.leaves_others_alone(crew, day, user_id, true)
+      == other.leaves_others_alone(crew, day, user_id, true)
+  }
+}
+
 // It's true of a new server, each change keeps it true, and so does time's passing.
 pub proof fn starts_and_stays_qualified(db: State, first: Date, later: Date) {
   claim State {}.is_qualified_from(first)
@@ -362,6 +384,10 @@ pub fn State.invitees_of(self, sender_id: Str) -> List<Text> {
 }
 
 pub fn State.is_staying(self, id: Str, day: Date) -> Bool { @stays.has((day, id)) }
+
+pub fn State.has_moved(self, before: State, id: Str, day: Date) -> Bool {
+  @shift(day).crew.places.get(id) != before.shift(day).crew.places.get(id)
+}
 
 // A shift has no row until someone signs up for it.
 pub fn State.shift(self, day: Date) -> Shift { @shifts.get(day) else Shift {} }

@@ -1,6 +1,5 @@
 // These tests break each rule in `State.rules` on purpose. The mutations never do, so nothing else
 // would notice if a rule were weakened or removed.
-import ../share/flight { Run }
 import ./calendar { march }
 import ./crew { crew_of, keeping, Place }
 
@@ -171,8 +170,8 @@ test "only the lead or the coordinator asks, in their own name, and never a samp
   }
 
   var after = copy before
-  move = Move { id, from: Run { first: 9, last: 9 }, to: keeping(1, 2) }
-  after.requests.put((march(6), id), Request { id: "1", move, asker_id })
+  from = Run { first: 9, last: 9 }
+  after.requests.put((march(6), id), Request { id: "1", from, to: keeping(1, 2), asker_id })
   saved_state.run_rules(before, after, edit tx)
   expect (tx.broken_rule is none) == is_accepted
 }

@@ -29,10 +29,22 @@ export mutation set(edit db: State, edit tx: Tx, day: Date, run: Run, is_staying
 
 // This is part of every change, so a mark ends with its place however that's lost.
 pub fn end_with_places(before: State, edit after: State, now: Moment) {
-  for day in before.shifts.all().from(calendar.next_shift(now)).keys() {
-    (old_crew, new_crew) = (before.shift(day).crew, after.shift(day).crew)
-    for id, place in old_crew.places {
-      if new_crew.places.get(id) != place { after.stays.remove((day, id)) }
-    }
+  claim only_ends_with_places(before, old after, after, now)
+
+  first = calendar.next_shift(now)
+  for (day, id) in after.stays.all().from((first, "")).keys() {
+    invariant only_ends_with_places(before, old after, after, now)
+
+    // A proof can't follow `from` on dates, so this tests the day again.
+    if day >= first and after.has_moved(before, id, day) { after.stays.remove((day, id)) }
+  }
+}
+
+spec fn only_ends_with_places(before: State, marked: State, after: State, now: Moment) -> Bool {
+  every key: (Date, Text) {
+    identical(after.stays.row(key), marked.stays.row(key))
+      or (after.stays.row(key) is none
+        and key.0 >= calendar.next_shift(now)
+        and marked.has_moved(before, key.1, key.0))
   }
 }

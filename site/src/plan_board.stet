@@ -34,6 +34,7 @@ view AskButton(shift: Roster, plan: Plan) {
       <button
         class.primary={@real_moves.any(move => not shift.asked_ids.has(move.id))}
         on.click={
+          // allow(unchecked-edit): the plan is meant to follow the shift as they watch.
           asked = await Server.asking.ask(shift.day, Seen.of(shift.plan))
           if asked == 0 {
             toasts.show("They had been asked already.")

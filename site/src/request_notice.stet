@@ -28,6 +28,7 @@ pub view RequestNotice(day: Date, request: OwnRequest?, mine: Member?) {
   }
 
   if request is some(open) {
+    // allow(unchecked-edit): the question that follows is about the place that they have now.
     <OpenRequest day={day} request={open} on.accept={@pressed = (open, Seen.of(mine))}/>
   }
 }
