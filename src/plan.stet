@@ -19,6 +19,12 @@ pub fn Lineup.is_kept(self, lock: Int) -> Bool {
   @crew.places.any((id, place) => place.keeps(lock) and not @unqualified.has(id))
 }
 
+pub fn Lineup.qualified_count(self, lock: Int) -> Int {
+  @crew.places.count((id, place) => place.keeps(lock) and not @unqualified.has(id))
+}
+
+pub fn Lineup.lead_count(self) -> Int { @crew.places.count((_, place) => place is :lead) }
+
 pub fn Lineup.is_led(self) -> Bool {
   @crew.places.any((id, place) => place is :lead and not @unqualified.has(id))
 }
@@ -93,7 +99,7 @@ pub fn Lineup.is_covered_by(self, moves: [Move], newcomers: [Place]) -> Bool {
 
 fn Lineup.is_completed_by(self, newcomers: [Place]) -> Bool {
   new_leads = newcomers.count(place => place is :lead)
-  has_room = new_leads + @crew.places.count((_, place) => place is :lead) <= 1
+  has_room = new_leads + @lead_count() <= 1
     and locks.all(lock => {
       @crew.keeper_count(lock) + newcomers.count(place => place.keeps(lock)) <= max_keepers_per_lock
     })

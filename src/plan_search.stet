@@ -1,54 +1,55 @@
 // Finds a shift's plan. It tries the goals from the best down, and for each one chooses who moves,
 // and then where and in what order. Choosing the movers first is what makes it quick, since most
 // choices can't work wherever those people go.
-import ../share/flight {
-  can_be_worked_together, lock_count, locks, max_keepers_per_lock, runs, Lock, Run,
-}
-import ./cover
+import ../share/flight { locks, runs }
+import ./board { Board, Keeper }
 import ./crew { Place }
 import ./plan { Lineup, Move, Plan }
 
-// Gives none if no moves would let fewer newcomers cover the shift. The order of the search doesn't
-// depend on the requests, so a plan stays the same when its moves are asked for, or others end.
+// Gives none if no moves would let fewer newcomers cover the shift.
 pub fn best_plan(lineup: Lineup) -> Plan? {
   claim if result is some(plan) { lineup.is_covered_by(plan.moves, plan.newcomers) }
 
-  (board, keepers) = (Board(lineup), movable_keepers(lineup))
-  wanted_now = try board.wanted()
+  plan = try cheapest_plan(lineup)
+  if plan.moves.is_empty() { none } else { plan }
+}
+
+// This plan may have no moves. The order of the search doesn't depend on the requests, so a plan
+// stays the same when its moves are asked for, or other requests end.
+fn cheapest_plan(lineup: Lineup) -> Plan? {
+  claim if result is some(plan) { lineup.is_covered_by(plan.moves, plan.newcomers) }
+
+  board = Board(lineup)
+  (keepers, wanted_now) = (movable_keepers(lineup, board), try board.wanted())
   asked_count = keepers.count(it => it.asked is not none)
   fewest = if board.has_lead or keepers.any(it => it.may_lead) { 0 } else { 1 }
   var dead_ends = Set<Stage>()
-  for newcomers in fewest..wanted_now.size {
-    for moves in 1..=keepers.size {
+  for newcomers in fewest..=wanted_now.size {
+    for moves in 0..=keepers.size {
       for requests in reverse 0..=min(moves, asked_count) {
         start = Stage { board, movers: [], goal: Goal { newcomers, requests } }
         plan = choose_movers(start, keepers, moves, edit dead_ends) else continue
-        if not lineup.is_covered_by(plan.moves, plan.newcomers) { panic("the search broke a rule") }
-        return plan
+        is_as_sought = plan.newcomers.size == newcomers and plan.moves.size == moves
+        if is_as_sought and lineup.is_covered_by(plan.moves, plan.newcomers) { return plan }
+        panic("the search broke a rule")
       }
     }
   }
 
-  none
+  panic("the newcomers who are wanted now would do")
 }
 
 // The most newcomers that a plan may need, and the fewest requests that it may keep.
 data Goal { newcomers: Int, requests: Int }
 
-data Keeper { id: Text, run: Run, may_lead: Bool, asked: Place? }
-
-fn movable_keepers(lineup: Lineup) -> List<Keeper> {
+fn movable_keepers(lineup: Lineup, board: Board) -> List<Keeper> {
   var keepers = List<Keeper>()
   for id, place in lineup.crew.places {
     :keeper(run) = place else continue
     if lineup.unqualified.has(id) or lineup.staying.has(id) { continue }
-
-    // Nobody can relieve a keeper who shares a lock with someone unqualified.
-    is_tied = lineup.unqualified.any(other => {
-      lineup.crew.places.get(other) is some(held) and run.locks().any(lock => held.keeps(lock))
-    })
-
-    may_lead = lineup.qualified_leads.has(id) and lineup.crew.trainee_of(id) is none and not is_tied
+    may_lead = lineup.qualified_leads.has(id)
+      and lineup.crew.trainee_of(id) is none
+      and not locks.any(lock => run.has(lock) and board.is_jammed(lock))
     asked = lineup.requests.first_where(it => it.id == id and it.from == run)?.to
     keepers.push(Keeper { id, run, may_lead, asked })
   }
@@ -79,11 +80,10 @@ fn move_all(stage: Stage, edit dead_ends: Set<Stage>) -> Plan? {
   claim terminates
   decreases stage.movers.size
 
-  Stage { board, movers, goal } = stage
-  if not is_within_reach(board, movers, goal) or dead_ends.has(stage) { return none }
+  Stage { board, movers, .. } = stage
+  if not stage.is_within_reach() or dead_ends.has(stage) { return none }
   if movers.is_empty() {
-    newcomers = try board.wanted()
-    return if newcomers.size <= goal.newcomers { Plan { moves: [], newcomers } } else { none }
+    return Plan { moves: [], newcomers: board.wanted() else panic("moves fill no bare lock up") }
   }
 
   for i, mover in movers {
@@ -109,88 +109,8 @@ fn Stage.after(self, i: Int, to: Place) -> Stage {
   }
 }
 
-// The movers and the newcomers have to keep all that nobody else does. This counts locks of that
-// kind which can't share a keeper, since they're too far apart or there's no room between them.
-fn is_within_reach(board: Board, movers: [Keeper], goal: Goal) -> Bool {
-  if movers.count(it => it.asked is not none) < goal.requests { return false }
-  if not board.has_lead and goal.newcomers == 0 and not movers.any(it => it.may_lead) {
-    return false
-  }
-
-  var wanted = if board.has_lead { 0 } else { 1 }
-  var last: Lock? = none
-  for lock in locks {
-    leaving = movers.count(it => it.run.has(lock))
-    if board.keepers[lock - 1] - leaving >= max_keepers_per_lock { last = none }
-    if board.qualified[lock - 1] > leaving { continue }
-    if last is some(lower) and can_be_worked_together(lower, lock) { continue }
-    wanted += 1
-    last = lock
-  }
-
-  wanted <= movers.size + goal.newcomers
-}
-
-// A lineup in numbers, which are quick to copy. The keepers are counted from the bottom lock up.
-data Board {
-  keepers: [Int; lock_count],
-  qualified: [Int; lock_count],
-  has_lead: Bool,
-  is_lead_free: Bool,
-}
-
-fn Board.new(lineup: Lineup) -> Board {
-  var board = Board {
-    keepers: [0; lock_count],
-    qualified: [0; lock_count],
-    has_lead: lineup.is_led(),
-    is_lead_free: not lineup.crew.places.any((_, place) => place is :lead),
-  }
-
-  for lock in locks {
-    board.keepers[lock - 1] = lineup.crew.keeper_count(lock)
-    board.qualified[lock - 1] =
-      lineup.crew.places.count((id, place) => place.keeps(lock) and not lineup.unqualified.has(id))
-  }
-
-  board
-}
-
-fn Board.is_full(self, lock: Lock) -> Bool { @keepers[lock - 1] >= max_keepers_per_lock }
-
-fn Board.allows(self, mover: Keeper, to: Place) -> Bool {
-  may_go_there = if to is :keeper(run) {
-    run != mover.run
-  } else {
-    mover.may_lead and @is_lead_free
-  }
-
-  may_go_there and locks.all(lock => match (mover.run.has(lock), to.keeps(lock)) {
-    (true, false) => @qualified[lock - 1] > 1
-    (false, true) => not @is_full(lock)
-    else => true
-  })
-}
-
-fn Board.after(self, mover: Keeper, to: Place) -> Board {
-  var next = self
-  for lock in locks {
-    change = (if to.keeps(lock) { 1 } else { 0 }) - (if mover.run.has(lock) { 1 } else { 0 })
-    next.keepers[lock - 1] += change
-    next.qualified[lock - 1] += change
-  }
-
-  if to is :lead { (next.has_lead, next.is_lead_free) = (true, false) }
-  next
-}
-
-// The fewest places that newcomers could take to cover the shift. There may be no such places on a
-// reopened shift, until someone unqualified is taken off.
-fn Board.wanted(self) -> List<Place>? {
-  bare_locks = locks.filter(lock => @qualified[lock - 1] == 0)
-  if bare_locks.any(lock => @is_full(lock)) or not (@has_lead or @is_lead_free) { return none }
-  wanted_runs = cover.fewest_runs(bare_locks, locks.filter(lock => @is_full(lock)))
-  var places = wanted_runs.map(run => Place.keeper(run))
-  if not @has_lead { places.push(:lead) }
-  places
+fn Stage.is_within_reach(self) -> Bool {
+  @movers.count(it => it.asked is not none) >= @goal.requests
+    and (@board.has_lead or @goal.newcomers > 0 or @movers.any(it => it.may_lead))
+    and @board.least_places(@movers) <= @movers.size + @goal.newcomers
 }

@@ -1,4 +1,5 @@
 import random
+import ../share/flight { Run }
 import ./crew { crew_of, keeping, Crew }
 import ./plan { one_spare }
 
