@@ -2,7 +2,7 @@
 import time { Date }
 import ./access
 import ./calendar
-import ./plan { Lineup, moves_nobody_who_stays, Move, Plan }
+import ./plan { Lineup, movers_are_free, Move, Plan }
 import ./plan_search { best_plan }
 import ./state { is_sample, State }
 
@@ -35,7 +35,7 @@ pub fn plan_on(db: State, day: Date, now: Moment) -> Plan? {
       and every move in plan.moves { not db.is_staying(move.id, day) }
   } by {
     if result is some(plan) {
-      moves_nobody_who_stays(lineup_on(db, day), plan.moves, plan.newcomers)
+      movers_are_free(lineup_on(db, day), plan.moves, plan.newcomers)
     }
   }
 
