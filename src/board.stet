@@ -28,10 +28,8 @@ pub fn Board.new(lineup: Lineup) -> Board {
   }
 
   for at, lock in locks {
-    invariant board.has_lead == lineup.is_led() and board.is_lead_free == (lineup.lead_count() == 0)
     invariant every it in 1..=at { board.agrees_at(lineup, it) }
 
-    prove lock == at + 1
     board.keepers[lock - 1] = lineup.crew.keeper_count(lock)
     board.qualified[lock - 1] = lineup.qualified_count(lock)
   }
@@ -65,13 +63,11 @@ pub fn Board.after(self, mover: Keeper, to: Place) -> Board {
 
   var next = self
   for at, lock in locks {
-    invariant next.has_lead == @has_lead and next.is_lead_free == @is_lead_free
     invariant every it in 1..=at { next.has_moved_at(self, mover, to, it) }
     invariant every i in at..lock_count {
       next.keepers[i] == @keepers[i] and next.qualified[i] == @qualified[i]
     }
 
-    prove lock == at + 1
     change = (if to.keeps(lock) { 1 } else { 0 }) - (if mover.run.has(lock) { 1 } else { 0 })
     next.keepers[lock - 1] += change
     next.qualified[lock - 1] += change
@@ -112,26 +108,12 @@ pub fn Board.least_places(self, movers: [Keeper]) -> Int {
       if @would_do(movers, places) { wanted <= places.count(it => is_spent(it, last, at)) }
     }
 
-    prove lock == at + 1
-    spec earlier = last
     leaving = movers.count(it => it.run.has(lock))
     if @keepers[lock - 1] - leaving >= max_keepers_per_lock { last = none }
-    is_in_reach = last is some(lower) and can_be_worked_together(lower, lock)
-    is_counted = @qualified[lock - 1] <= leaving and not is_in_reach
-    if is_counted {
-      wanted += 1
-      last = lock
-    }
-
-    prove every places: List<Place> {
-      if @would_do(movers, places) {
-        places.count(it => is_spent(it, last, lock))
-          >= places.count(it => is_spent(it, earlier, at)) + Int(is_counted)
-      }
-    } by {
-      prove @would_do_at(movers, places, lock)
-      more_are_spent(places, earlier, last, lock)
-    }
+    if @qualified[lock - 1] > leaving { continue }
+    if last is some(lower) and can_be_worked_together(lower, lock) { continue }
+    wanted += 1
+    last = lock
   }
 
   wanted
@@ -175,19 +157,4 @@ pub spec fn Board.would_do_at(self, movers: [Keeper], places: [Place], lock: Loc
 spec fn is_spent(place: Place, last: Lock?, at: Int) -> Bool {
   :keeper(run) = place else return true
   if last is some(lock) { run.first <= lock } else { run.last <= at }
-}
-
-proof fn more_are_spent(places: [Place], earlier: Lock?, last: Lock?, lock: Lock) {
-  require every it in places {
-    not is_spent(it, earlier, lock - 1) or is_spent(it, last, lock)
-  }
-
-  spec gained = places.count(it => is_spent(it, last, lock))
-    - places.count(it => is_spent(it, earlier, lock - 1))
-  claim gained >= 0
-  claim if places.any(it => is_spent(it, last, lock) and not is_spent(it, earlier, lock - 1)) {
-    gained > 0
-  }
-
-  if places.size > 0 { more_are_spent(places[1..], earlier, last, lock) }
 }

@@ -183,7 +183,6 @@ pub proof fn shift_ends_led(lineup: Lineup, moves: [Move], newcomers: [Place]) {
   }
 
   if moves.size > 0 {
-    lead_after(lineup, moves[0])
     shift_ends_led(lineup.after(moves[0]), moves[1..], newcomers)
   }
 }

@@ -63,7 +63,6 @@ fn cheapest_plan(lineup: Lineup) -> Plan? {
       invariant are_hopeless(dead_ends) and all_cost_at_least(lineup, newcomers, moves)
 
       for requests in reverse 0..=min(moves, asked_count) {
-        invariant are_hopeless(dead_ends)
         invariant requests >= 0 or all_cost_at_least(lineup, newcomers, moves + 1)
 
         start = Stage { board, movers: [], goal: Goal { newcomers, requests } }
@@ -95,7 +94,6 @@ fn movable_keepers(lineup: Lineup, board: Board) -> List<Keeper> {
 
   var keepers = List<Keeper>()
   for id, place in lineup.crew.places {
-    invariant keepers.all_distinct(it => it.id)
     invariant every it in keepers { lineup.crew.places.has(it.id) and not _rest.has(it.id) }
     invariant every it: Text { _rest.has(it) or is_listed(keepers, lineup, board, it) }
 
@@ -123,19 +121,9 @@ fn choose_movers(stage: Stage, others: [Keeper], count: Int, edit dead_ends: Set
     every rival: Rival { not stage.could_be_met_by(rival, others, count) }
   }
 
-  prove every rival: Rival {
-    if count == 0 and stage.could_be_met_by(rival, others, count) { stage.is_met_by(rival) }
-  }
-
   if count == 0 { return move_all(stage, edit dead_ends) }
   if count > others.size { return none }
   with_first = Stage { ..stage, movers: stage.movers[..] + others[..1] }
-  prove every rival: Rival {
-    if stage.could_be_met_by(rival, others, count) {
-      with_first.could_be_met_by(rival, others[1..], count - 1)
-        or stage.could_be_met_by(rival, others[1..], count)
-    }
-  }
 
   // allow(deep-input): each call has one keeper fewer, and there are at most 18.
   choose_movers(with_first, others[1..], count - 1, edit dead_ends)
@@ -159,7 +147,6 @@ fn move_all(stage: Stage, edit dead_ends: Set<Stage>) -> Plan? {
   }
 
   for i, mover in movers {
-    invariant are_hopeless(dead_ends)
     invariant every rival: Rival {
       if stage.is_met_by(rival) {
         rival.moves.size > 0 and not movers[..i].has(rival.keepers[0])
@@ -167,7 +154,6 @@ fn move_all(stage: Stage, edit dead_ends: Set<Stage>) -> Plan? {
     }
 
     for at, to in destinations {
-      invariant are_hopeless(dead_ends)
       invariant every rival: Rival {
         if stage.is_met_by(rival) and rival.keepers[0] == mover {
           not destinations[..at].has(rival.moves[0].to)
@@ -186,12 +172,6 @@ fn move_all(stage: Stage, edit dead_ends: Set<Stage>) -> Plan? {
       var plan = move_all(stage.after(i, to), edit dead_ends) else continue
       plan.moves.insert(0, Move { id: mover.id, from: mover.run, to })
       return plan
-    }
-
-    prove every rival: Rival {
-      if stage.is_met_by(rival) { destinations.has(rival.moves[0].to) }
-    } by {
-      first_move_is_allowed(stage, rival)
     }
   }
 

@@ -62,7 +62,6 @@ proof fn first_move_is_allowed(stage: Stage, rival: Rival) {
   claim destinations.has(rival.moves[0].to)
 
   move = rival.moves[0]
-  prove rival.lineup.allows(move) and makes(rival.keepers[0], move)
   lead_after(rival.lineup, move)
   prove every lock: Lock {
     stage.board.agrees_at(rival.lineup, lock)
@@ -73,8 +72,6 @@ proof fn first_move_is_allowed(stage: Stage, rival: Rival) {
   } by {
     counts_after(rival.lineup, move, lock)
   }
-
-  if move.to is :keeper(run) { flight.is_listed(run) }
 }
 
 proof fn rest_meets_next(stage: Stage, i: Int, next: Stage, rival: Rival) {
@@ -91,11 +88,9 @@ proof fn rest_meets_next(stage: Stage, i: Int, next: Stage, rival: Rival) {
 
   claim next.is_met_by(rival.rest())
 
-  prove rival.lineup.allows(rival.moves[0]) and makes(mover, rival.moves[0])
   lead_after(rival.lineup, rival.moves[0])
   prove every lock: Lock { next.board.agrees_at(rival.rest().lineup, lock) } by {
     counts_after(rival.lineup, rival.moves[0], lock)
-    prove stage.board.agrees_at(rival.lineup, lock)
   }
 
   prove is_permutation(next.movers, rival.keepers[1..])
@@ -111,7 +106,6 @@ proof fn rival_would_do(stage: Stage, rival: Rival) {
   claim stage.board.has_lead or stage.goal.newcomers > 0 or stage.movers.any(it => it.may_lead)
 
   shift_ends_led(rival.lineup, rival.moves, rival.newcomers)
-  prove rival.keepers.map(it => it.run) == rival.moves.map(it => it.from)
   prove every lock: Lock { stage.board.would_do_at(stage.movers, places, lock) } by {
     lock_ends_kept(rival.lineup, rival.moves, rival.newcomers, lock)
     prove stage.board.agrees_at(rival.lineup, lock)
@@ -207,10 +201,7 @@ proof fn plan_is_in_range(lineup: Lineup, board: Board, keepers: [Keeper], other
 
   plan_has_makers(lineup, board, keepers, other)
   shift_ends_led(lineup, other.moves, other.newcomers)
-  spec found = makers(keepers, other.moves)
-  permutation_size(keepers.filter(it => found.has(it)), found)
   prove every lock: Lock { board.qualified[lock - 1] > 0 or board.keepers[lock - 1] < 2 } by {
     lock_ends_kept(lineup, other.moves, other.newcomers, lock)
-    prove board.agrees_at(lineup, lock)
   }
 }
