@@ -48,6 +48,6 @@ test "a headline never parts the numbers of a stretch" with test_tabs {
   play(() => {
     load_sample()
     tab = signed_in("admin").open_tab("/?day=2027-03-06")
-    expect tab.texts(css("h1 .unbroken")) == ["1–2", "7–9"]
+    expect tab.texts(css("h1 .unbroken")) == ["locks 1–2", "7–9"]
   })
 }

@@ -29,6 +29,7 @@ pub fn lineup_on(db: State, day: Date) -> Lineup {
 }
 
 pub fn plan_on(db: State, day: Date, now: Moment) -> Plan? {
+  claim if calendar.timing(day, now) is :open { result == best_plan(lineup_on(db, day)) }
   claim if result is some(plan) {
     calendar.timing(day, now) is :open
       and lineup_on(db, day).is_covered_by(plan.moves, plan.newcomers)

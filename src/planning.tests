@@ -72,7 +72,8 @@ test "the sample Saturday has a plan of three moves until it ends, and no other 
       "Edie Marsh Sample from lock 5 to lock 7",
       "Gwen Lister Sample from lock 6 to locks 8–9",
     ]
-    expect tab.texts(css(".plan .unbroken")) == ["1–2", "8–9"]
+    expect tab.texts(css(".plan .unbroken"))
+      == ["lock 4", "locks 1–2", "lock 5", "lock 7", "lock 6", "locks 8–9"]
 
     for day in 1..=4 {
       tab.visit("/?day=2027-03-0{day}")

@@ -54,7 +54,7 @@ test "a trainee waits, joins a mentor, and waits again when the mentor goes to l
     mo.reload()
     mo.click("Take the lead")
     expect mo.is_visible(
-      "Locks 1–\u{2060}2 would have no keeper. tia will move to the waiting list."
+      "Locks\u{a0}1–\u{2060}2 would have no keeper. tia will move to the waiting list."
     )
     mo.click("Lead")
     expect becomes_true(15s, () => tia.texts(css(".waiting .name")) == ["tia"])

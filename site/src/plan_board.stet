@@ -66,7 +66,7 @@ view MoveRow(shift: Roster, move: Move) {
   <li>
     <strong>{mover.name}</strong> " "
     if shift.sample_ids.has(move.id) { <span class="sample">"Sample"</span> " " }
-    <Unbroken text="from {place_name(mover.place)} to {place_name(move.to)}{company}"/>
+    <Unbroken text="from {place_name(mover.place)} to {place_name(move.to)}"/> {company}
     if shift.asked_ids.has(move.id) { " " <span class="badge primary">"Asked"</span> }
   </li>
 }

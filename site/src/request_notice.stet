@@ -10,9 +10,8 @@ import ./place_buttons { confirm_move, place_name }
 import ./stay_button { StayButton }
 import ./unbroken { Unbroken }
 
-// Draw this even when there's no request. A question that a button asks goes with that button, so a
-// task asks this one. It then outlasts a request that ends, and the server can say why it's
-// refused.
+// Draw this even when there's no request. A button's question goes with that button, so a task asks
+// this one. It then outlasts a request that ends, and the server can say why it's refused.
 pub view RequestNotice(day: Date, request: OwnRequest?, mine: Member?) {
   var pressed: (OwnRequest, Seen<Member?>)? = none
 
@@ -46,7 +45,7 @@ view OpenRequest(day: Date, request: OwnRequest, on.accept) {
   <aside class="request" aria-label="Request for {long_day(day)}">
     <div>
       <p>
-        <strong><Unbroken text="{request.asker} asks you to move from {from} to {to}"/></strong>
+        <strong>"{request.asker} asks you to move " <Unbroken text="from {from} to {to}"/></strong>
         " on " <a href="/?day={day}">{long_day(day)}</a> "."
       </p>
       if request.waiting_for is some(names) { <p>"It's waiting for {names} to move."</p> }
