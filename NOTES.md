@@ -1,7 +1,7 @@
 # Notes
 
 ## Open questions
-None.
+- Should asking someone to move let them see the asker's phone number? The ticket gives the number of “whoever asked”, but the rule below on who sees a number doesn't allow that when the asker is a coordinator who isn't leading, or a lead who has since stood down. The Account page promises the same. That rule is kept, so those requests usually have no number. To give it, both would have to change.
 
 ## Rules that always hold
 Who may see and do what:
@@ -31,6 +31,8 @@ Plans:
 - A plan, followed in order and joined by its newcomers, covers the shift, and no plan within the rules below needs fewer newcomers.
 - Accepting a request never leaves a kept lock bare or a trainee waiting.
 - Nobody is moved by being asked, and nobody who is staying put is in a plan.
+- A number on a request or in its email is its asker's, and never one that they had already changed or cleared.
+- Changing a number never makes or ends a request, and never sends an email.
 
 ## Other rules
 - There's one shift a day, from 9 am to 5 pm British time. Places can change until it ends, since people arrive late and go home early.
@@ -45,6 +47,7 @@ Plans:
 - A request stays open while its move is in the plan, even if the asker leaves. Once the move drops out or the shift ends, it ends for good, even if the shift reopens.
 - A request is ready when its move has room and would leave no kept lock bare, whatever its number. Until then it can't be accepted, and names the earlier movers who would make that room or take over those locks, even if they're samples.
 - A request's owner is emailed once, when it's first ready, unless by the time that the mail goes it has ended or their account is closed.
+- A request, ready or waiting, says “You can ring Lee on 07700 900123.” while its asker has a number that its owner may see. That's when one of the two leads a shift that hasn't ended and the other is on it, whichever day that is, or when its owner is a coordinator or the asker. Otherwise it says nothing about ringing. Its email has the sentence as it stands when the mail goes.
 - Accepting asks the usual question, which stays open if the request ends or stops being ready. The answer is then refused, with the reason.
 - Any keeper on a shift may stay put, asked or not. That lasts, on that shift only, until they take it back or their place changes, which a trainee's coming or going doesn't do. A shift that has ended keeps its marks.
 - Pairing isn't automatic. A waiting trainee is shown which mentors are free and chooses one, so being on the list gives no priority.
