@@ -73,7 +73,7 @@ pub spec fn may_see_phone(db: State, user: User, owner_id: Str, day: Date, now: 
 pub fn own_phone(db: State, user: User) -> Phone {
   claim result == (saved_phone(db, user.id) else "")
 
-  read_phone(db, user, user.id, Crew {}) else ""
+  read_phone(db, user.id, user.role, user.id, Crew {}) else ""
 }
 
 // The numbers that this user may see of a shift's people, by volunteer id.
@@ -87,13 +87,13 @@ pub fn phones_on(db: State, user: User, day: Date, now: Moment) -> Map<Text, Tex
     invariant every it: Text {
       phones.get(it)
         == if crew.places.has(it) and not _rest.has(it) {
-          read_phone(db, user, it, coming_crew)
+          read_phone(db, user.id, user.role, it, coming_crew)
         } else {
           none
         }
     }
 
-    if read_phone(db, user, id, coming_crew) is some(phone) { phones[id] = phone }
+    if read_phone(db, user.id, user.role, id, coming_crew) is some(phone) { phones[id] = phone }
   }
 
   phones
@@ -112,25 +112,33 @@ pub spec fn are_shown_phones(
   }
 }
 
+// The number of whoever has asked this volunteer to move that day. Asking gives no right to see it,
+// but any coming shift that the two share may.
+pub fn askers_phone(db: State, id: Str, rank: Int, day: Date, now: Moment) -> Phone? {
+  asker_id = (try db.requests.get((day, id))).asker_id
+  shared_day = db.coming_days(now).first_where(it => share_numbers(db.shift(it).crew, id, asker_id))
+  read_phone(db, id, rank, asker_id, shared_day.map(it => db.shift(it).crew) else Crew {})
+}
+
 spec fn saved_phone(db: State, id: Str) -> Text? {
   (try db.phones.row(id)).read(private_rows.read_as(id))
 }
 
-fn read_phone(db: State, user: User, owner_id: Str, crew: Crew) -> Phone? {
+fn read_phone(db: State, id: Str, rank: Int, owner_id: Str, crew: Crew) -> Phone? {
   claim result is none or result == saved_phone(db, owner_id)
-  claim if result is not none
-      and owner_id != user.id
-      and user.role < roles.Role.coordinator.rank() {
-    crew.places.get(user.id) is some(mine)
+  claim if result is not none and owner_id != id and rank < roles.Role.coordinator.rank() {
+    crew.places.get(id) is some(mine)
       and crew.places.get(owner_id) is some(theirs)
       and (mine is :lead or theirs is :lead)
   }
 
-  may_see = owner_id == user.id
-    or is_coordinator(user.role)
-    or (crew.is_led_by(user.id) and crew.places.has(owner_id))
-    or (crew.is_led_by(owner_id) and crew.places.has(user.id))
+  may_see = owner_id == id or is_coordinator(rank) or share_numbers(crew, id, owner_id)
   if not may_see { return none }
   stored = try db.phones.get(owner_id)
   copy try stored.read(private_rows.read_as(owner_id))
+}
+
+fn share_numbers(crew: Crew, one_id: Str, other_id: Str) -> Bool {
+  (crew.is_led_by(one_id) and crew.places.has(other_id))
+    or (crew.is_led_by(other_id) and crew.places.has(one_id))
 }

@@ -21,9 +21,9 @@ pub fn acceptance(mover: Actor) -> ExportCall<()> {
 
 pub fn accept_as(mover: Actor) { mover.client.send(acceptance(mover)) }
 
-fn requests(tab: BrowserTab) -> List<Text> { tab.texts(css(".request p")) }
+pub fn requests(tab: BrowserTab) -> List<Text> { tab.texts(css(".request p")) }
 
-const dialog_button = css("[role=alertdialog] button", text: "Move")
+pub const dialog_button = css("[role=alertdialog] button", text: "Move")
 
 test "a request outlasts a restart and its asker, and the mentor's trainee goes along"
     with test_tabs {

@@ -76,7 +76,8 @@ export mutation accept(edit db: State, edit tx: Tx, day: Date, id: Text, seen: S
   }
 
   _ = access.open_shift(db, day, tx.now)
-  found = planning.request_of(db, tx.user_id, day, planning.plan_on(db, day, tx.now))
+  plan = planning.plan_on(db, day, tx.now)
+  found = planning.request_of(db, tx.user_id, tx.role, day, tx.now, plan)
   request = (if found?.id == id { found } else { none })
     else fail calls.invalid("That request has ended, since the plan has changed.")
   if request.waiting_for is some(names) {

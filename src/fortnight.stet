@@ -38,7 +38,7 @@ export query outlooks(user: User, db: State, now: Now) -> List<Outlook> {
       sample_ids: roster.samples_on(db, day, now),
       keeper_counts: locks.map(lock => counted.keeper_count(lock)),
       mine: roster.member(db, db.shift(day).crew, user.id),
-      request: planning.request_of(db, user.id, day, plan),
+      request: planning.request_of(db, user.id, user.role, day, now, plan),
     }
   })
 }

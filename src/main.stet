@@ -18,10 +18,10 @@ import ./people
 import ./routes
 import ./state { database }
 
-// Only one function can look at a saved phone number, and its two callers claim just what they
+// Only one function can look at a saved phone number, and its three callers claim just what they
 // give.
 claim never uses private_rows.read_as except [access.read_phone]
-claim never uses access.read_phone except [access.own_phone, access.phones_on]
+claim never uses access.read_phone except [access.own_phone, access.phones_on, access.askers_phone]
 
 // Only one mutation can close an account, and only two functions remove one. Each is proved to
 // leave them no coming place.

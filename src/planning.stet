@@ -45,10 +45,18 @@ pub fn plan_on(db: State, day: Date, now: Moment) -> Plan? {
 }
 
 // An open request, as its owner sees it. `waiting_for` has people's names, until it's ready.
-pub data OwnRequest { id: Text, asker: Text, move: Move, waiting_for: Text? }
+pub data OwnRequest { id: Text, asker: Text, asker_phone: Text?, move: Move, waiting_for: Text? }
 
-// `plan` is that day's. A request is only open while its move is in there.
-pub fn request_of(db: State, id: Str, day: Date, plan: Plan?) -> OwnRequest? {
+// `id` and `rank` are its owner's, and `plan` is that day's. A request is only open while its move
+// is in there.
+pub fn request_of(
+  db: State,
+  id: Str,
+  rank: Int,
+  day: Date,
+  now: Moment,
+  plan: Plan?,
+) -> OwnRequest? {
   claim if result is some(found) {
     db.requests.row((day, id)) is some(saved)
       and (found.id == saved.id and found.move == saved.move(id))
@@ -66,6 +74,7 @@ pub fn request_of(db: State, id: Str, day: Date, plan: Plan?) -> OwnRequest? {
   OwnRequest {
     id: request.id,
     asker: access.name_of(db, request.asker_id),
+    asker_phone: access.askers_phone(db, id, rank, day, now),
     move,
     waiting_for: if lineup.allows(move) { none } else { names.join(" and ") },
   }

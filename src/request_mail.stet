@@ -32,9 +32,10 @@ pub fn send_queued() {
 
 // The request is looked up at each try, since it may have ended.
 fn send(mailer: Mailer, site_url: Href, asked: Asked) {
-  (db, day) = (database.state(), asked.day)
-  plan = planning.plan_on(db, day, Clock.now())
-  request = planning.request_of(db, asked.volunteer_id, day, plan) else return
+  (db, day, now) = (database.state(), asked.day, Clock.now())
+  rank = database.members().get(asked.volunteer_id)?.role else return
+  plan = planning.plan_on(db, day, now)
+  request = planning.request_of(db, asked.volunteer_id, rank, day, now, plan) else return
   if request.id != asked.request_id { return }
 
   from = request.move.from.label().lower_ascii()

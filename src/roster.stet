@@ -77,7 +77,7 @@ export query shift(user: User, db: State, now: Now, day: Date?) -> Roster {
     sample_ids: samples_on(db, shown_day, now),
     staying_ids: crew.places.keys().filter(id => db.is_staying(id, shown_day)),
     mine: member(db, crew, user.id),
-    request: planning.request_of(db, user.id, shown_day, plan),
+    request: planning.request_of(db, user.id, user.role, shown_day, now, plan),
     kept_alone: kept_alone(db, user.id, shown_day, now),
     offers: if timing is :open { offers(db, crew, user.id) } else { [] },
     notice: saved.notice,

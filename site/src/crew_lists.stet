@@ -1,5 +1,6 @@
 // The columns that list a shift's crew, its mentors and its waiting list.
 import ../../src/roster { Member, Roster }
+import ./phone_link { PhoneLink }
 import ./place_buttons { PlaceButton, WithdrawButton }
 import ./your_place { duty }
 
@@ -78,9 +79,7 @@ view MemberRow(shift: Roster, member: Member) {
       if shift.staying_ids.has(member.id) { " " <span class="badge">"Staying put"</span> }
       <small>{duty(member)}</small>
     </div>
-    if shift.phones.get(member.id) is some(phone) {
-      if Href.tel(phone) is some(link) { <a href={link}>{phone}</a> } else { <span>{phone}</span> }
-    }
+    if shift.phones.get(member.id) is some(phone) { <PhoneLink phone={phone}/> }
     if shift.is_coordinator and shift.timing is :open and member.id != shift.mine?.id {
       <WithdrawButton
         shift={shift}

@@ -6,6 +6,7 @@ import ../../share/days { long_day }
 import ../../src/asking
 import ../../src/planning { OwnRequest }
 import ../../src/roster { Member }
+import ./phone_link { PhoneLink }
 import ./place_buttons { confirm_move, place_name }
 import ./stay_button { StayButton }
 import ./unbroken { Unbroken }
@@ -49,6 +50,12 @@ view OpenRequest(day: Date, request: OwnRequest, on.accept) {
         " on " <a href="/?day={day}">{long_day(day)}</a> "."
       </p>
       if request.waiting_for is some(names) { <p>"It's waiting for {names} to move."</p> }
+      if request.asker_phone is some(phone) {
+        <p>
+          "You can ring {request.asker} on "
+          <span class="phone"><PhoneLink phone={phone}/></span> "."
+        </p>
+      }
     </div>
     <div class="row">
       <button class="primary" disabled={request.waiting_for is not none} on.click={on.accept()}>
