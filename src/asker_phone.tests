@@ -1,8 +1,8 @@
 // The asker's phone number, on a request and in its email.
 import calls { Edit, Seen }
 import test_tabs { css }
-import server/scenarios { kill, move_clock, start, wait }
-import ./answering { dialog_button, requests }
+import server/scenarios { checkpoint, kill, move_clock, set_peer, start, wait, Checkpoint }
+import ./answering { accept_as, dialog_button, requests }
 import ./asking { ask_as, coordinator }
 import ./calendar { march }
 import ./crew { keeping }
@@ -10,6 +10,7 @@ import ./main { play }
 import ./people
 import ./phones
 import ./planning { keeper, leader, qualify, spare_mentor, SpareMentor }
+import ./roles { Role }
 import ./staying { stay }
 import ./team { volunteer, Actor }
 import ./fortnight
@@ -146,6 +147,60 @@ test "asking again leaves the first asker's number, which goes with the request"
   })
 }
 
+// ## The email
+
+const ed_is_told: Str =
+  "lee asks you to move from lock 4 to locks 1–2. Nothing changes unless you accept."
+
+// What each request's mail to this person says above its link, once all have had time to go.
+fn news_for(name: Str, since: Checkpoint) -> List<Text> {
+  wait(15m)
+  mails = since.outgoing_calls("MAIL {name}@example.com").filter(it => it.contains("asks you"))
+  mails.map(it => Text(it.body.cut_text("See the shift").0.trim()))
+}
+
+test "the one email has the asker's number, if any, and changing that sends no other" {
+  (number, sentence) = each((lees_number, " {ring_lee}"), ("", ""))
+  play(() => {
+    since = checkpoint()
+    SpareMentor { lee, ed, .. } = asked_by_lee(number)
+    ask_as(coordinator())
+    expect news_for("ed", since) == ["{ed_is_told}{sentence}"]
+
+    (request, later) = (ed.roster().request, checkpoint())
+    for changed in [new_number, "", number] { save_number(lee, changed) }
+    wait(15m)
+    expect later.outgoing_calls("MAIL").is_empty() and ed.roster().request == request
+  })
+}
+
+test "a mail that's held up has the number as it stands when it goes" {
+  (number, changed) = each((lees_number, new_number), (lees_number, ""), ("", new_number))
+  play(() => {
+    (lee, since) = (spare_mentor().lee, checkpoint())
+    save_number(lee, number)
+    set_peer("smtp", :down)
+    ask_as(lee)
+    wait(1m)
+    save_number(lee, changed)
+    set_peer("smtp", :ok)
+    sentence = if changed == "" { "" } else { " You can ring lee on 07700 900456." }
+    expect news_for("ed", since) == ["{ed_is_told}{sentence}"]
+  })
+}
+
+test "each of two movers is mailed the number when it's their turn" {
+  play(() => {
+    since = checkpoint()
+    (ann, _) = asked_in_turn()
+    ending = "Nothing changes unless you accept. {ring_lee}"
+    expect news_for("ann", since) == ["lee asks you to move from locks 3–5 to locks 4–6. {ending}"]
+    expect news_for("bo", since).is_empty()
+    accept_as(ann)
+    expect news_for("bo", since) == ["lee asks you to move from lock 6 to locks 1–2. {ending}"]
+  })
+}
+
 // ## Who may see the number
 
 test "a coordinator who asks only gives their number while they lead" {
@@ -154,8 +209,9 @@ test "a coordinator who asks only gives their number while they lead" {
     coordinator().client.send(Server.people.set_role(kim.id, :coordinator))
     save_number(lee, lees_number)
     save_number(kim, new_number)
+    since = checkpoint()
     ask_as(kim)
-    expect number_for(ed) is none
+    expect number_for(ed) is none and news_for("ed", since) == [ed_is_told.replace("lee", "kim")]
 
     lee.client.send(lee.withdrawal())
     kim.sign_up(:lead)
@@ -179,6 +235,20 @@ test "once the asker no longer leads, only a coordinator's request has their num
     expect number_for(ed) is none
     office.send(Server.people.set_role(ed.id, :coordinator))
     expect number_for(ed) == lees_number
+  })
+}
+
+test "a mail that goes after its asker has stood down only gives a coordinator the number" {
+  (role, sentence) = each((Role.volunteer, ""), (Role.coordinator, " {ring_lee}"))
+  play(() => {
+    (SpareMentor { lee, ed, .. }, since) = (spare_mentor(), checkpoint())
+    coordinator().client.send(Server.people.set_role(ed.id, role))
+    save_number(lee, lees_number)
+    set_peer("smtp", :down)
+    ask_as(lee)
+    lee.client.send(lee.withdrawal())
+    set_peer("smtp", :ok)
+    expect news_for("ed", since) == ["{ed_is_told}{sentence}"]
   })
 }
 

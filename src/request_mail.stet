@@ -30,7 +30,7 @@ pub fn send_queued() {
   RequestMails {}.run_calls(database, :one_peer, job => send(mailer, site_url, job.value))
 }
 
-// The request is looked up at each try, since it may have ended.
+// The request is looked up at each try, since it may have ended, or its asker's number changed.
 fn send(mailer: Mailer, site_url: Href, asked: Asked) {
   (db, day, now) = (database.state(), asked.day, Clock.now())
   rank = database.members().get(asked.volunteer_id)?.role else return
@@ -41,6 +41,7 @@ fn send(mailer: Mailer, site_url: Href, asked: Asked) {
   from = request.move.from.label().lower_ascii()
   to = if request.move.to is :keeper(run) { run.label().lower_ascii() } else { "the lead" }
   subject = "Could you move on {long_day(day)}?"
-  news = "{request.asker} asks you to move from {from} to {to}. Nothing changes unless you accept."
+  ringing = request.asker_phone.map(phone => " You can ring {request.asker} on {phone}.") else ""
+  news = "{request.asker} asks you to move from {from} to {to}. Nothing changes unless you accept.{ringing}"
   place_mail.send_news(mailer, site_url, asked.volunteer_id, day, subject, news)
 }
