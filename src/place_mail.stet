@@ -53,22 +53,28 @@ fn send(mailer: Mailer, site_url: Href, moved: Moved) {
   }
 
   subject = "Your place on {long_day(moved.day)}"
-  send_news(mailer, site_url, moved.volunteer_id, moved.day, subject, news)
+  message = news_mail(mailer, site_url, moved.volunteer_id, moved.day, subject, news) else return
+  with mail.Transport = mailer.relay { jobs.require_sent(mail.try_send("", message)) }
 }
 
-// Mails a volunteer about a shift, with a link to it, unless their account is closed.
-pub fn send_news(mailer: Mailer, site_url: Href, id: Str, day: Date, subject: Str, news: Str) {
-  account = database.members().get(id) else return
-  if account.disabled { return }
+// A mail to a volunteer about a shift, with a link to it, or none if their account is closed.
+pub fn news_mail(
+  mailer: Mailer,
+  site_url: Href,
+  id: Str,
+  day: Date,
+  subject: Str,
+  news: Str,
+) -> smtp.Mail? {
+  account = try database.members().get(id)
+  if account.disabled { return none }
   address = smtp.Address.parse_international(account.name)
     else fail jobs.give_up(error.other("bad address"))
   link: Href = "{site_url}/?day={day}"
-  message = smtp.Mail {
+  smtp.Mail {
     sender: smtp.Mailbox { name: "", address: mailer.sender },
     to: [smtp.Mailbox { name: "", address }],
     subject,
     text: "{news}\n\nSee the shift at {link}\n",
   }
-
-  with mail.Transport = mailer.relay { jobs.require_sent(mail.try_send("", message)) }
 }

@@ -2,6 +2,7 @@
 import json { Json }
 import time { Date }
 import server/jobs
+import server/mail
 import server/saved_state { Tx }
 import ../share/days { long_day }
 import ./mail_settings { Mailer }
@@ -30,18 +31,29 @@ pub fn send_queued() {
   RequestMails {}.run_calls(database, :one_peer, job => send(mailer, site_url, job.value))
 }
 
-// The request is looked up at each try, since it may have ended, or its asker's number changed.
+// A relay may be slow to answer, and the asker's number may change meanwhile. So the news is looked
+// up again just before the relay takes the mail. If it's out of date, the job starts over.
 fn send(mailer: Mailer, site_url: Href, asked: Asked) {
+  news = current_news(asked) else return
+  subject = "Could you move on {long_day(asked.day)}?"
+  message =
+    place_mail.news_mail(mailer, site_url, asked.volunteer_id, asked.day, subject, news) else return
+  jobs.require_sent(
+    mail.try_send_smtp_if(mailer.relay, "", message, confirm: () => current_news(asked) == news)
+  )
+}
+
+// Gives none if the request has ended.
+fn current_news(asked: Asked) -> Text? {
   (db, day, now) = (database.state(), asked.day, Clock.now())
-  rank = database.members().get(asked.volunteer_id)?.role else return
+  rank = try database.members().get(asked.volunteer_id)?.role
   plan = planning.plan_on(db, day, now)
-  request = planning.request_of(db, asked.volunteer_id, rank, day, now, plan) else return
-  if request.id != asked.request_id { return }
+  request = try planning.request_of(db, asked.volunteer_id, rank, day, now, plan)
+  if request.id != asked.request_id { return none }
 
   from = request.move.from.label().lower_ascii()
   to = if request.move.to is :keeper(run) { run.label().lower_ascii() } else { "the lead" }
-  subject = "Could you move on {long_day(day)}?"
-  ringing = request.asker_phone.map(phone => " You can ring {request.asker} on {phone}.") else ""
-  news = "{request.asker} asks you to move from {from} to {to}. Nothing changes unless you accept.{ringing}"
-  place_mail.send_news(mailer, site_url, asked.volunteer_id, day, subject, news)
+  news = "{request.asker} asks you to move from {from} to {to}. Nothing changes unless you accept."
+  phone = request.asker_phone else return news
+  "{news} You can ring {request.asker} on {phone}."
 }
