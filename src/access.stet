@@ -115,9 +115,32 @@ pub spec fn are_shown_phones(
 // The number of whoever has asked this volunteer to move that day. Asking gives no right to see it,
 // but any coming shift that the two share may.
 pub fn askers_phone(db: State, id: Str, rank: Int, day: Date, now: Moment) -> Phone? {
+  claim is_askers_phone(result, db, id, rank, day, now)
+
   asker_id = (try db.requests.get((day, id))).asker_id
   shared_day = db.coming_days(now).first_where(it => share_numbers(db.shift(it).crew, id, asker_id))
   read_phone(db, id, rank, asker_id, shared_day.map(it => db.shift(it).crew) else Crew {})
+}
+
+// It's the number that the asker has saved now, and is none just if they have none or it's private.
+pub spec fn is_askers_phone(
+  phone: Text?,
+  db: State,
+  id: Str,
+  rank: Int,
+  day: Date,
+  now: Moment,
+) -> Bool {
+  request = db.requests.row((day, id)) else return phone is none
+  share_a_shift = any it: Date {
+    it >= calendar.next_shift(now)
+      and db.place_of(id, it) is some(mine)
+      and db.place_of(request.asker_id, it) is some(theirs)
+      and (mine is :lead or theirs is :lead)
+  }
+
+  may_see = request.asker_id == id or rank >= roles.Role.coordinator.rank() or share_a_shift
+  phone == if may_see { saved_phone(db, request.asker_id) } else { none }
 }
 
 spec fn saved_phone(db: State, id: Str) -> Text? {

@@ -4,6 +4,7 @@ import server/scenarios { checkpoint, move_clock, wait }
 import ../share/flight { runs, Run }
 import ./account { signed_in }
 import ./answering { accept_as }
+import ./asker_phone { save_number }
 import ./calendar { march }
 import ./crew { keeping, Place }
 import ./main { play }
@@ -142,9 +143,13 @@ test "through a busy Saturday, requests, marks and mail are just as the ticket h
     team = List.filled_by(6, i => volunteer("keeper{i}", [:lead]))
     (office, since) = (coordinator(), checkpoint())
     var rng = random.new(seed), noted = List<Noted>(), staying = Set<Text>(), mails = List<Text>()
-    for _ in 0..60 {
+    for step in 0..60 {
       (actor, before) = (team[rng.below(team.size)], office.roster())
       held = actor.place()
+      if step % 3 == 0 {
+        save_number(actor, if step % 2 == 0 { "07700 9000{step}" } else { "" })
+      }
+
       match rng.below(10) {
         0 => if held is not none { actor.client.send(actor.withdrawal()) }
         1 => qualify(actor, :lead, is_held: rng.below(2) == 0)

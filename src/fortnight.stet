@@ -25,6 +25,8 @@ export query outlooks(user: User, db: State, now: Now) -> List<Outlook> {
   claim succeeds and every it in result { roster.is_true_of(it.cover, db, it.day, now) }
   claim succeeds and every it in result { it.plan == planning.plan_on(db, it.day, now) }
   claim succeeds and every it in result { roster.are_samples_on(it.sample_ids, db, it.day, now) }
+  claim succeeds
+    and every it in result { roster.has_askers_phone(it.request, db, user, it.day, now) }
 
   today = calendar.today(now)
   calendar.fortnight(now).map(day => {

@@ -11,6 +11,8 @@ export query mine(user: User, db: State) -> Phone { access.own_phone(db, user) }
 
 // A blank number removes it.
 export mutation change(user: User, edit db: State, phone: Edit<Phone>) -> Phone {
+  claim identical(db, State { ..old db, phones: db.phones })
+
   number = phone.over(access.own_phone(db, user))
   if number.is_blank() {
     db.phones.remove(user.id)

@@ -63,6 +63,10 @@ pub fn request_of(
       and (found.waiting_for is none) == lineup_on(db, day).allows(found.move)
   }
 
+  claim if result is some(found) {
+    access.is_askers_phone(found.asker_phone, db, id, rank, day, now)
+  }
+
   (request, current) = (try db.requests.get((day, id)), try plan)
   move = request.move(id)
   if not current.moves.has(move) { return none }

@@ -6,6 +6,7 @@ import tasks
 import server/scenarios { anonymous, checkpoint, Reply, TestClient }
 import ./account { mailed_code, signed_in }
 import ./answering { acceptance, by_the_cafe }
+import ./asker_phone { save_number }
 import ./asking { ask_as, asking_by }
 import ./crew { keeping, Place }
 import ./main { play }
@@ -19,6 +20,7 @@ import ./request_mail { mailed }
 import ./roster
 import ./staying
 import ../share/flight { Run }
+import ./phones
 
 with scenarios
 
@@ -26,9 +28,13 @@ with scenarios
 type Pause = Int where 0 <= it <= 6
 
 fn send_together<T: Owned>(sends: [(TestClient, ExportCall<T>)], pauses: [Pause]) -> List<Reply> {
-  tasks.map_index(sends.size, i => {
+  overlap(pauses[..sends.size], it => sends[it].0.post_call(sends[it].1))
+}
+
+fn overlap(pauses: [Pause], send: concurrent fn(Int) -> Reply) -> List<Reply> {
+  tasks.map_index(pauses.size, i => {
     pace = Timing { gaps: [1ms * pauses[i]] }
-    made = concurrency_check.call(i, pace, it => sends[it].0.post_call(sends[it].1))
+    made = concurrency_check.call(i, pace, it => send(it))
     made.result else panic("nothing cancels it")
   })
 }
@@ -182,6 +188,25 @@ test "of two people who ask at once, just one makes the request" (pauses: [Pause
     call = asking_by(lee)
     replies = send_together([(lee.client, copy call), (signed_in("admin"), call)], pauses)
     expect replies.map(it => copy it.body).sorted() == ["0", "1"] and mailed(since) == ["ed"]
+  })
+}
+
+test "a number that's changed as its owner asks is on the one request, which is mailed once" (
+  pauses: [Pause; 2],
+) {
+  set_time_limit(5m)
+  play(() => {
+    (SpareMentor { lee, ed, .. }, since) = (spare_mentor(), checkpoint())
+    save_number(lee, "111")
+    (ask, change) = (asking_by(lee), Server.phones.change(Edit.of("111", "222")))
+    replies = overlap(pauses, it => if it == 0 {
+      lee.client.post_call(ask)
+    } else {
+      lee.client.post_call(change)
+    })
+
+    expect replies.all(it => it.status() == 200) and mailed(since) == ["ed"]
+    expect ed.roster().request?.asker_phone == "222"
   })
 }
 

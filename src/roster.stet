@@ -40,6 +40,7 @@ export query shift(user: User, db: State, now: Now, day: Date?) -> Roster {
   claim succeeds and result.plan == planning.plan_on(db, result.day, now)
   claim succeeds and are_samples_on(result.sample_ids, db, result.day, now)
   claim succeeds and access.are_shown_phones(result.phones, db, user, result.day, now)
+  claim succeeds and has_askers_phone(result.request, db, user, result.day, now)
   claim succeeds and result.timing == calendar.timing(result.day, now)
 
   // Everyone on the shift is listed, in the place that they have, and nobody else is.
@@ -143,6 +144,17 @@ pub spec fn are_samples_on(ids: [Text], db: State, day: Date, now: Moment) -> Bo
     ids.has(id)
       == (day >= calendar.next_shift(now) and is_sample(id) and db.place_of(id, day) is not none)
   }
+}
+
+pub spec fn has_askers_phone(
+  request: OwnRequest?,
+  db: State,
+  user: User,
+  day: Date,
+  now: Moment,
+) -> Bool {
+  open = request else return true
+  access.is_askers_phone(open.asker_phone, db, user.id, user.role, day, now)
 }
 
 fn kept_alone(db: State, id: Str, day: Date, now: Moment) -> List<Lock> {
