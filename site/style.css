@@ -29,6 +29,7 @@ h3 { font-size: 1.1rem }
 .masthead { border-bottom: 3px double; font: italic 1.15rem/1.6 var(--font-heading); text-align: center }
 .masthead .nameplate { font-size: clamp(2rem, 7vw, 3.2rem) }
 .sample { padding: 0 .25rem; background: var(--gap-tint); color: var(--gap-color); font-size: .9em; font-weight: 700 }
+.request a { color: inherit }
 
 .sign-in { width: 100%; max-width: 24rem; margin-inline: auto }
 .signed-out { visibility: hidden }

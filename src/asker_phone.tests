@@ -103,7 +103,7 @@ test "a request that's waiting has the number too" with test_tabs {
 }
 
 test "on a narrow phone, each request has its own asker's number, on one line" with test_tabs {
-  mos_number = each("+44 7700 900789", "+44 (0) 7700 - 900 - 789")
+  mos_number = each("+44 7700 900789", "+44 (0) 7700 - 900 - 789", "+44000000000007700900789")
   play(() => {
     (lee, mo) = (leader(), volunteer("mo", [:lead]))
     keepers = [
