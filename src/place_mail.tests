@@ -5,6 +5,7 @@ import ./main { play }
 import ./people
 import ./qualifying
 import ./sample { load_sample }
+import ./slow_relay { mail_after_delay, use_slow_relay }
 import ./team { volunteer, Actor }
 
 with scenarios
@@ -154,5 +155,35 @@ test "a mail that's held up outlasts a power cut" {
     start([])
     set_peer("smtp", :ok)
     expect mail_since(since) == [tia_waiting]
+  })
+}
+
+type WhileWaiting = nothing | signs_up_again | account_closes
+
+test "someone who is taken off isn't mailed if that changes while the relay is slow to greet" {
+  meanwhile = each(WhileWaiting.all)
+  play(() => {
+    (ann, coordinator) = (volunteer("ann", [:keeper]), signed_in("admin"))
+    ann.sign_up(keeping(1, 2))
+    use_slow_relay()
+    coordinator.send(ann.withdrawal())
+    mails = mail_after_delay(:greeting, () => match meanwhile {
+      :nothing => {}
+      :signs_up_again => ann.sign_up(keeping(1, 2))
+      :account_closes => coordinator.send(Server.people.set_disabled(ann.id, true))
+    })
+
+    expect mails.size == (if meanwhile is :nothing { 1 } else { 0 })
+    expect mails.all(it => it.contains("The coordinator has taken you off this shift."))
+  })
+}
+
+test "a trainee isn't mailed if she joins another mentor while the relay is slow to greet" {
+  play(() => {
+    ((mo, tia, _), max) = (saturday_crew(), volunteer("max", [:mentor]))
+    max.sign_up(keeping(7, 8))
+    use_slow_relay()
+    mo.client.send(mo.withdrawal())
+    expect mail_after_delay(:greeting, () => tia.sign_up(:trainee(max.id))).is_empty()
   })
 }
