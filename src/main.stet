@@ -10,10 +10,12 @@ import server/compression
 import server/config
 import server/earlier_pages
 import server/http
+import server/mail
 import server/members
 import server/private_rows
 import server/saved_state
 import ./access
+import ./account_mail
 import ./people
 import ./routes
 import ./state { database }
@@ -34,6 +36,9 @@ claim never uses members.remove_account except [people.withdraw, people.end_invi
 claim never uses members.set_role except [people.set_role, people.Invitation.save]
 claim never uses members.add_admin_from_env_with except [people.add_first_coordinator]
 claim never uses members.add_admin_from_env
+
+// Only mail about an account is sent without a last look at whether it's still true.
+claim never uses mail.try_send_smtp except [account_mail.send_codes, account_mail.send_links]
 
 fn main() {
   system.private_file_modes()  // so that this machine's other users can't read what it saves
