@@ -34,6 +34,9 @@ Plans:
 - A number on a request or in its email is its asker's, and never one that they had already changed or cleared.
 - Changing a number never makes or ends a request, and never sends an email.
 
+Emails:
+- An email about a shift is true, and its reader's account is open, when the relay takes it.
+
 ## Other rules
 - There's one shift a day, from 9 am to 5 pm British time. Places can change until it ends, since people arrive late and go home early.
 - Setting the server's clock back past 5 pm reopens that shift as it stood. Anyone on it who has since left or lost their qualification stays there until they're taken off or it ends again, and counts towards its cover only if they're still qualified.
@@ -46,8 +49,8 @@ Plans:
 - Asking gives a request to each mover who has none, apart from samples. It's refused if the moves or the newcomers' places aren't those that the page showed, or if every mover is a sample. A changed plan asks nobody by itself.
 - A request stays open while its move is in the plan, even if the asker leaves. Once the move drops out or the shift ends, it ends for good, even if the shift reopens.
 - A request is ready when its move has room and would leave no kept lock bare, whatever its number. Until then it can't be accepted, and names the earlier movers who would make that room or take over those locks, even if they're samples.
-- A request's owner is emailed once, when it's first ready, unless by the time that the mail goes it has ended or their account is closed.
-- A request, ready or waiting, says “You can ring Lee on 07700 900123.” while its asker has a number that its owner may see. That's when one of the two leads a shift that hasn't ended and the other is on it, whichever day that is, or when its owner is a coordinator or the asker. Otherwise it says nothing about ringing. Its email has the sentence as it stands when the mail goes.
+- A request's owner is emailed once, when it's first ready, unless by the time that the relay takes the mail it has ended or their account is closed.
+- A request, ready or waiting, says “You can ring Lee on 07700 900123.” while its asker has a number that its owner may see. That's when one of the two leads a shift that hasn't ended and the other is on it, whichever day that is, or when its owner is a coordinator or the asker. Otherwise it says nothing about ringing. Its email has the sentence as it stands when the relay takes it.
 - Accepting asks the usual question, which stays open if the request ends or stops being ready. The answer is then refused, with the reason.
 - Any keeper on a shift may stay put, asked or not. That lasts, on that shift only, until they take it back or their place changes, which a trainee's coming or going doesn't do. A shift that has ended keeps its marks.
 - Pairing isn't automatic. A waiting trainee is shown which mentors are free and chooses one, so being on the list gives no priority.
@@ -55,7 +58,7 @@ Plans:
 - A trainee who qualifies keeps the training places that they had, but can't take new ones.
 - The sample fills only the shifts that nobody has signed up for. Once it's removed, shifts that have ended show its people as “Sample volunteer”.
 - Samples count towards cover. Until a shift ends, a warning beside its headline gives their number, trainees included, on its page and in My shifts. The strip marks the day “Sample”, and the plan and the lists of crew and trainees mark each of them.
-- A volunteer is emailed when someone else takes them off a shift or leaves them waiting, unless by the time that the mail goes their account is closed or that's no longer where they stand. Nobody is emailed when a mentor comes free.
+- A volunteer is emailed when someone else takes them off a shift or leaves them waiting, unless by the time that the relay takes the mail their account is closed or that's no longer where they stand. Nobody is emailed when a mentor comes free.
 - An invitation belongs to whoever sent it last, and People shows its role. When a coordinator is demoted or closed, each of theirs that nobody has accepted ends as if withdrawn, and promoting or reopening them brings none back. One from before senders were saved stays.
 - Demoting and closing ask first, and give the name and address of each invitee who would go. If those change while the question is open, it still goes ahead, so that nobody can put off their own removal, and the page then says which ended.
 - A shift's notice stays when its lead withdraws.

@@ -18,6 +18,7 @@ import ./access
 import ./account_mail
 import ./people
 import ./routes
+import ./shift_mail
 import ./state { database }
 
 // Only one function can look at a saved phone number, and its three callers claim just what they
@@ -37,8 +38,9 @@ claim never uses members.set_role except [people.set_role, people.Invitation.sav
 claim never uses members.add_admin_from_env_with except [people.add_first_coordinator]
 claim never uses members.add_admin_from_env
 
-// Only mail about an account is sent without a last look at whether it's still true.
+// Mail that isn't about an account goes through the function that takes a last look at its news.
 claim never uses mail.try_send_smtp except [account_mail.send_codes, account_mail.send_links]
+claim never uses mail.try_send_smtp_if except [account_mail.send_codes, account_mail.send_links, shift_mail.send]
 
 fn main() {
   system.private_file_modes()  // so that this machine's other users can't read what it saves

@@ -2,12 +2,11 @@
 import json { Json }
 import time { Date }
 import server/jobs
-import server/mail
 import server/saved_state { Tx }
 import ../share/days { long_day }
 import ./mail_settings { Mailer }
-import ./place_mail
 import ./planning
+import ./shift_mail
 import ./state { database }
 
 data Asked { volunteer_id: Text, day: Date, request_id: Text }
@@ -31,15 +30,15 @@ pub fn send_queued() {
   RequestMails {}.run_calls(database, :one_peer, job => send(mailer, site_url, job.value))
 }
 
-// A relay may be slow to answer, and the asker's number may change meanwhile. So the news is looked
-// up again just before the relay takes the mail. If it's out of date, the job starts over.
 fn send(mailer: Mailer, site_url: Href, asked: Asked) {
-  news = current_news(asked) else return
   subject = "Could you move on {long_day(asked.day)}?"
-  message =
-    place_mail.news_mail(mailer, site_url, asked.volunteer_id, asked.day, subject, news) else return
-  jobs.require_sent(
-    mail.try_send_smtp_if(mailer.relay, "", message, confirm: () => current_news(asked) == news)
+  shift_mail.send(
+    mailer,
+    site_url,
+    asked.volunteer_id,
+    asked.day,
+    subject,
+    () => current_news(asked),
   )
 }
 

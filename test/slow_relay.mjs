@@ -1,7 +1,6 @@
 #!/usr/bin/env node
 // Changes an asker's number, and then clears it, while a mail relay keeps the built server waiting
-// for its greeting. It fails if the old number is still sent. A scene can't show this, since its
-// relay is only slow once it has taken the mail.
+// for its greeting. It fails if the old number is still sent.
 import assert from "node:assert";
 import { createServer } from "node:net";
 import { createInterface } from "node:readline";
