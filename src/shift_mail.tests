@@ -1,12 +1,15 @@
 // What has to hold of every mail about a shift, whichever queue sends it.
-import server/scenarios
+import calls { Seen }
+import server/scenarios { checkpoint, kill, set_peer, start, wait }
 import ./asking { ask_as, coordinator }
+import ./calendar { march }
 import ./crew { keeping, Place }
 import ./main { play }
 import ./people
+import ./places
 import ./planning { qualify, spare_mentor, SpareMentor }
 import ./slow_relay { mail_after_delay, use_slow_relay, Stage }
-import ./team { Actor }
+import ./team { volunteer, Actor }
 
 with scenarios
 
@@ -74,5 +77,38 @@ test "whatever happens while the relay is slow, it takes just the news that's tr
 
     expect told.all(kind => is_true(kind, reader))
     expect told.has(news) == is_true(news, reader)
+  })
+}
+
+// ## Outages
+
+fn wait_until(day: Int, hour: Int) { wait(march(day).start_of_day() + 1h * hour - Clock.now()) }
+
+test "mail outlasts a relay that's down for twelve days, but not the end of its shift" {
+  (back_on, back_at, count) = each((13, 9, 1), (14, 18, 0))
+  play(() => {
+    (lee, ed, tess) = (volunteer("lee", [:lead]), volunteer("ed", [:mentor]), volunteer("tess", []))
+    lee.sign_up(:lead, day: 14)
+    for (name, first, last) in [("ann", 3, 5), ("bo", 6, 6), ("cy", 7, 8), ("di", 9, 9)] {
+      volunteer(name, [:keeper]).sign_up(keeping(first, last), day: 14)
+    }
+
+    ed.sign_up(keeping(4, 4), day: 14)
+    tess.sign_up(:trainee(ed.id), day: 14)
+    since = checkpoint()
+    set_peer("smtp", :down)
+    _ = lee.client.send(Server.asking.ask(march(14), Seen.of(lee.roster(day: 14).plan)))
+    place = tess.roster(day: 14).mine else panic("she's on it")
+    coordinator().client.send(Server.places.withdraw(march(14), Seen.of(place)))
+
+    wait_until(5, 9)
+    start([])
+    wait_until(back_on, back_at)
+    set_peer("smtp", :ok, optional: true)
+    wait(1h)
+    expect since.outgoing_calls("MAIL").size == 2 * count
+    for (name, news) in [("ed", News.asked), ("tess", News.taken_off)] {
+      expect since.outgoing_calls("MAIL {name}@").count(it => it.contains(news.words)) == count
+    }
   })
 }
