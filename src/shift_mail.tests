@@ -1,6 +1,6 @@
 // What has to hold of every mail about a shift, whichever queue sends it.
 import calls { Seen }
-import server/scenarios { checkpoint, kill, set_peer, start, wait }
+import server/scenarios { checkpoint, move_clock, power_loss, set_peer, start, wait, PeerResponse }
 import ./asking { ask_as, coordinator }
 import ./calendar { march }
 import ./crew { keeping, Place }
@@ -8,7 +8,7 @@ import ./main { play }
 import ./people
 import ./places
 import ./planning { qualify, spare_mentor, SpareMentor }
-import ./slow_relay { mail_after_delay, use_slow_relay, Stage }
+import ./slow_relay { mail_after_delay, refusals, use_slow_relay, Stage }
 import ./team { volunteer, Actor }
 
 with scenarios
@@ -19,7 +19,14 @@ table News  | words: Str {
   asked     | "asks you to move"
 }
 
-// Brings the news about. Tess is its reader, unless it's a request to Ed.
+fn reader_of(news: News, crew: SpareMentor) -> (Actor, Text) {
+  if news is :asked {
+    (copy crew.ed, "ed@example.com")
+  } else {
+    (copy crew.tess, "tess@example.com")
+  }
+}
+
 fn cause(news: News, crew: SpareMentor) {
   match news {
     :taken_off => coordinator().client.send(crew.tess.withdrawal())
@@ -34,24 +41,26 @@ fn is_true(news: News, reader: Actor) -> Bool {
   (shift, everyone) = (office.roster(), office.client.send(Server.people.list()))
   place = shift.members.first_where(it => it.id == reader.id)?.place
   is_open = everyone.any(it => it.id == reader.id and it.status is :active)
-  is_open and match news {
+  is_open and shift.timing is :open and match news {
     :taken_off => place is none
     :waiting => place is some(:waiting)
     :asked => shift.asked_ids.has(reader.id)
   }
 }
 
-type Change = takes_place(u8) | withdraws | is_taken_off | gap_is_filled | is_closed
+type Change = takes_place(u8) | withdraws | is_taken_off | gap_is_filled | is_closed | shift_ends
 
 fn make(change: Change, reader: Actor, crew: SpareMentor) {
   office = coordinator().client
   shift = reader.roster() catch _ { return }  // Their account is closed.
+  if shift.timing is :ended { return }
   match change {
     :takes_place(pick) => reader.sign_up(shift.offers[Int(pick) % shift.offers.size])
     :withdraws => if shift.mine is not none { reader.client.send(reader.withdrawal()) }
     :is_taken_off => if shift.mine is not none { office.send(reader.withdrawal()) }
     :gap_is_filled => crew.ann.sign_up(keeping(1, 2))
     :is_closed => office.send(Server.people.set_disabled(reader.id, true))
+    :shift_ends => move_clock(128h)
   }
 }
 
@@ -64,7 +73,7 @@ test "whatever happens while the relay is slow, it takes just the news that's tr
   play(() => {
     crew = spare_mentor()
     qualify(crew.ann, :mentor)
-    (reader, name) = if news is :asked { (copy crew.ed, "ed") } else { (copy crew.tess, "tess") }
+    (reader, address) = reader_of(news, crew)
     use_slow_relay()
     cause(news, crew)
     mails = mail_after_delay(slow_stage, () => {
@@ -72,7 +81,7 @@ test "whatever happens while the relay is slow, it takes just the news that's tr
     })
 
     told = News.all.filter(kind => {
-      mails.any(it => it.contains("To: {name}@example.com") and it.contains(kind.words))
+      mails.any(it => it.contains("To: {address}") and it.contains(kind.words))
     })
 
     expect told.all(kind => is_true(kind, reader))
@@ -110,5 +119,49 @@ test "mail outlasts a relay that's down for twelve days, but not the end of its 
     for (name, news) in [("ed", News.asked), ("tess", News.taken_off)] {
       expect since.outgoing_calls("MAIL {name}@").count(it => it.contains(news.words)) == count
     }
+  })
+}
+
+table Outage | response: PeerResponse {
+  down       | :down
+  silent     | :stall
+  hangs_up   | :drop
+  busy       | :status(451)
+}
+
+// Saturday's shift ends 128 hours after a scene begins.
+test "however the relay fails and for however long, news is sent once if its shift is to come" (
+  news: News,
+  outage: Outage,
+  hours: u8,
+  has_power_cut: Bool,
+) {
+  set_time_limit(5m)
+  play(() => {
+    crew = spare_mentor()
+    set_peer("smtp", outage.response)
+    cause(news, crew)
+    wait(1h * Int(hours) + 1m)
+    if has_power_cut {
+      power_loss()
+      start([])
+    }
+
+    since = checkpoint()
+    set_peer("smtp", :ok, optional: true)
+    wait(1h)
+    mails = since.outgoing_calls("MAIL {reader_of(news, crew).1}")
+    expect mails.map(it => it.contains(news.words)) == if hours < 128 { [true] } else { [] }
+  })
+}
+
+test "mail that the relay refuses for good isn't tried again, and mail that it puts off is" {
+  (news, (reply, is_for_good)) =
+    (each(News.all), each(("550 5.1.1 no such user", true), ("450 4.2.0 try later", false)))
+  play(() => {
+    crew = spare_mentor()
+    use_slow_relay()
+    cause(news, crew)
+    expect refusals(reply, most: 2) == if is_for_good { 1 } else { 2 }
   })
 }

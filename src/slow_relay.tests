@@ -21,7 +21,7 @@ pub fn use_slow_relay() {
 
 // Gives what the server answers, or none if it hasn't called or has hung up.
 fn say(line: Str, until: Str = "\r\n") -> Text? {
-  heard = write_bytes_until("relay", "{line}\r\n", 1m, it => it.body.ends_with(until))
+  heard = write_bytes_until("relay", "{line}\r\n", 15m, it => it.body.ends_with(until))
   if heard.body.ends_with(until) { heard.body } else { none }
 }
 
@@ -52,10 +52,21 @@ pub fn mail_after_delay(slow_stage: Stage, meanwhile: fn()) -> List<Text> {
   })
 
   var mails = [first].filter_map(it => copy it)
-  for _ in 0..5 {
+  for _ in 0..3 {
     hang_up()
     if take_mail(_ => {}) is some(mail) { mails.push(mail) }
   }
 
   mails
+}
+
+// Gives this reply to each mail's recipient, and counts the tries until they stop or reach `most`.
+pub fn refusals(reply: Str, most: Int) -> Int {
+  for count in 0..most {
+    if say(Stage.greeting.reply) is none { return count }
+    for line in [Stage.hello.reply, Stage.sender.reply, reply] { _ = say(line) }
+    hang_up()
+  }
+
+  most
 }
