@@ -35,7 +35,8 @@ Plans:
 - Changing a number never makes or ends a request, and never sends an email.
 
 Emails:
-- An email about a shift is true, and its reader's account is open, when the relay takes it.
+- An email about a shift is true, and its reader's account is open, when the relay takes it. None goes after its shift has ended.
+- No outage of the relay, however long, loses an email that's still true before its shift ends.
 
 ## Other rules
 - There's one shift a day, from 9 am to 5 pm British time. Places can change until it ends, since people arrive late and go home early.
@@ -59,6 +60,7 @@ Emails:
 - The sample fills only the shifts that nobody has signed up for. Once it's removed, shifts that have ended show its people as “Sample volunteer”.
 - Samples count towards cover. Until a shift ends, a warning beside its headline gives their number, trainees included, on its page and in My shifts. The strip marks the day “Sample”, and the plan and the lists of crew and trainees mark each of them.
 - A volunteer is emailed when someone else takes them off a shift or leaves them waiting, unless by the time that the relay takes the mail their account is closed or that's no longer where they stand. Nobody is emailed when a mentor comes free.
+- An email that the relay refuses for good, as for an unknown address, isn't tried again.
 - An invitation belongs to whoever sent it last, and People shows its role. When a coordinator is demoted or closed, each of theirs that nobody has accepted ends as if withdrawn, and promoting or reopening them brings none back. One from before senders were saved stays.
 - Demoting and closing ask first, and give the name and address of each invitee who would go. If those change while the question is open, it still goes ahead, so that nobody can put off their own removal, and the page then says which ended.
 - A shift's notice stays when its lead withdraws.

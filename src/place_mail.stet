@@ -38,7 +38,12 @@ pub fn queue(before: State, after: State, edit tx: Tx) {
 // Sends until the server stops. account_mail logs what's wrong with the settings.
 pub fn send_queued() {
   (mailer, site_url) = (mail_settings.mailer(), mail_settings.site_url()) catch _ { return }
-  PlaceMails {}.run_calls(database, :one_peer, job => send(mailer, site_url, job.value))
+  PlaceMails {}.run_calls(
+    database,
+    :one_peer,
+    job => send(mailer, site_url, job.value),
+    options: shift_mail.options,
+  )
 }
 
 fn send(mailer: Mailer, site_url: Href, moved: Moved) {

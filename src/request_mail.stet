@@ -27,7 +27,12 @@ pub fn queue(edit tx: Tx, volunteer_id: Str, day: Date, request_id: Str) {
 // Sends until the server stops. account_mail logs what's wrong with the settings.
 pub fn send_queued() {
   (mailer, site_url) = (mail_settings.mailer(), mail_settings.site_url()) catch _ { return }
-  RequestMails {}.run_calls(database, :one_peer, job => send(mailer, site_url, job.value))
+  RequestMails {}.run_calls(
+    database,
+    :one_peer,
+    job => send(mailer, site_url, job.value),
+    options: shift_mail.options,
+  )
 }
 
 fn send(mailer: Mailer, site_url: Href, asked: Asked) {
