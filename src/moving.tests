@@ -115,6 +115,53 @@ test "a move is refused if her own place changed while the question was open" wi
   })
 }
 
+// What the page says of a refusal, as it's seen.
+fn complaints(tab: BrowserTab) -> Text {
+  tab.texts(css("#notices, [aria-label=Notifications]")).join(" ").replace("\u{2060}", "")
+}
+
+test "a move is refused if it would leave bare a lock that its question didn't name"
+    with test_tabs {
+  (is_to_lead, is_taken_off, has_heard) = (each(false, true), each(false, true), each(false, true))
+  (button, destination, answer, wanted) = if is_to_lead {
+    ("Take the lead", "the lead", "Lead", Place.lead)
+  } else {
+    ("Keeper wanted: Move to locks 7–8", "locks 7–8", "Move", keeping(7, 8))
+  }
+
+  play(() => {
+    (ann, bo) = (placed("ann", keeping(3, 5)), placed("bo", keeping(3, 4)))
+    tab = ann.open()
+    tab.click(button)
+    expect question(tab) == "Move from locks 3–5 to {destination}? Lock 5 would have no keeper."
+    (if is_taken_off { signed_in("admin") } else { copy bo.client }).send(bo.withdrawal())
+    if has_heard { wait(5s) }
+    tab.click(answer)
+    expect ann.place() == keeping(3, 5)
+    expect complaints(tab)
+      .contains("You haven't moved, because locks 3–4 would have no keeper too.")
+
+    wait(1s)
+    tab.click(button)
+    expect question(tab) == "Move from locks 3–5 to {destination}? Locks 3–5 would have no keeper."
+    tab.click(answer)
+    expect ann.place() == wanted
+  })
+}
+
+test "a move that has come to cost less goes ahead, without a second question" with test_tabs {
+  play(() => {
+    ann = placed("ann", keeping(1, 2))
+    tab = ann.open()
+    tab.click("Keeper wanted: Move to locks 7–8")
+    expect question(tab) == "Move from locks 1–2 to locks 7–8? Locks 1–2 would have no keeper."
+    _ = placed("bo", keeping(1, 2))
+    wait(5s)
+    tab.click("Move")
+    expect ann.place() == keeping(7, 8) and tab.count(css("dialog")) == 0
+  })
+}
+
 // Presses one of the page's buttons for this place. Some places have several.
 fn press_for(tab: BrowserTab, shift: Roster, place: Place, choice: Int) {
   label = match place {
