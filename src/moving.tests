@@ -264,3 +264,50 @@ test "every move asks once, and the question says just what the move then costs"
     }
   })
 }
+
+// Gives up their place if there's no pick.
+fn go_somewhere(actor: Actor, pick: u8?) {
+  shift = actor.roster()
+  if pick is some(index) {
+    actor.sign_up(shift.offers[Int(index) % shift.offers.size])
+  } else if shift.mine is not none {
+    actor.client.send(actor.withdrawal())
+  }
+}
+
+// Bo starts at one of Ann's locks. To learn what the move would cost by the time that she answers,
+// the test has her make the same move on another day, among the same crew.
+test "whoever comes or goes while a question is open, the move costs no lock that it didn't name" (
+  own: RunIndex,
+  choice: u8,
+  picks: [u8?; 2],
+  has_heard: Bool,
+) with test_tabs {
+  set_time_limit(5m)
+  play(() => {
+    (ann, last) = (placed("ann", :keeper(runs[own])), runs[own].last)
+    others = [placed("bo", keeping(last, last)), volunteer("cy", [:lead])]
+    (tab, shown) = (ann.open(), ann.roster())
+    wanted = shown.offers[Int(choice) % shown.offers.size]
+    press_for(tab, shown, wanted, Int(choice))
+    named = locks_called_bare(question(tab))
+    for i, other in others { go_somewhere(other, picks[i]) }
+    if has_heard { wait(5s) }
+
+    for it in [copy ann, copy others[0], copy others[1]] {
+      if it.place() is some(place) { it.sign_up(place, day: 7) }
+    }
+
+    before = ann.roster(day: 7)
+    has_room = before.offers.has(wanted)
+    if has_room { ann.sign_up(wanted, day: 7) }
+    unnamed = ann.roster(day: 7).cover.bare_locks
+      .filter(it => not before.cover.bare_locks.has(it) and not named.has(it))
+
+    if question(tab) == "" { return }
+    tab.click(if wanted is :lead { "Lead" } else { "Move" })
+    expect ann.place() == if has_room and unnamed.is_empty() { wanted } else { shown.mine?.place }
+    expect complaints(tab).contains("would have no keeper") == (not unnamed.is_empty())
+    expect unnamed.all(lock => complaints(tab).contains("lock {lock} would have no keeper"))
+  })
+}
