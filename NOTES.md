@@ -19,6 +19,7 @@ The roster:
 - No coming shift counts a sample volunteer without saying so.
 - Nobody has two places on one shift, so the lead keeps no lock.
 - No volunteer gives up one place for another without being told what they give up.
+- No move leaves a lock bare unless its question named that lock, however out of date the page is.
 - A shift has at most one lead, a lock at most two keepers, and a mentor at most one trainee. Two people claiming the last place can't both get it.
 - A keeper's run is at most three neighbouring locks, and at most six minutes' walk from end to end.
 - A trainee is always with a qualified mentor who is keeping locks on that shift, or else on its waiting list.
@@ -43,7 +44,8 @@ Emails:
 - Setting the server's clock back past 5 pm reopens that shift as it stood. Anyone on it who has since left or lost their qualification stays there until they're taken off or it ends again, and counts towards its cover only if they're still qualified.
 - The fortnight is the next 14 shifts that haven't ended, and only those take sign-ups.
 - Taking a second place on a shift gives up the first. If the second is refused, the first is kept.
-- Every move asks first, once. The question names both places, any locks that would lose their only qualified keeper, a lost lead and a trainee who would be left waiting, as the page then has them. A first sign-up doesn't ask, and nor does leaving the waiting list. The move is refused if the volunteer's own place or partner changes while the question is open, but not if someone else comes or goes.
+- Every move asks first, once. The question names both places, any locks that would lose their only qualified keeper, a lost lead and a trainee who would be left waiting, as the page then has them. A first sign-up doesn't ask, and nor does leaving the waiting list. The move is refused if the volunteer's own place or partner changes while the question is open.
+- A move is refused too if it has come to leave bare a lock that its question didn't name. The volunteer keeps their place, is told which locks, and can start again. One that costs the same or less goes ahead.
 - A shift that takes sign-ups shows everyone the same plan whenever moving its own keepers would let fewer newcomers cover it. The plan changes nothing in the shift's cover, headline or counts.
 - A plan's move takes a keeper to another run, or to an empty lead if they're qualified and have no trainee. Nobody moves twice, and the lead stays. Taken in order, each move has room and leaves no kept lock bare. The plan needs the fewest newcomers, then has the fewest moves, then keeps the most open requests.
 - On a reopened shift, someone who has lost their qualification takes up room, keeps no lock and isn't moved. A plan never counts on their being taken off, so there's none while they hold the lead or fill a bare lock.

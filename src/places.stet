@@ -2,6 +2,8 @@
 import calls { Seen }
 import time { Date }
 import server/backend { Tx }
+import ../share/flight { Lock }
+import ../share/lock_words { label_of, unbroken }
 import ./access
 import ./calendar
 import ./crew { once_gone, Obstacle, Place }
@@ -10,14 +12,35 @@ import ./roster { Member }
 import ./state { Shift, State }
 
 // This gives up any other place that the user has that day, so `seen` is the one that they were
-// shown. Mutations run one at a time, so the second of two claims finds the place taken.
-export mutation sign_up(edit db: State, edit tx: Tx, day: Date, place: Place, seen: Seen<Member?>) {
+// shown, and `warned_of` has the locks that they were told would have no keeper. Mutations run one
+// at a time, so the second of two claims finds the place taken.
+export mutation sign_up(
+  edit db: State,
+  edit tx: Tx,
+  day: Date,
+  place: Place,
+  seen: Seen<Member?>,
+  warned_of: List<Lock> = [],
+) {
   spec crew_before = (old db).shift(day).crew
   claim succeeds
     == (calendar.timing(day, tx.now) is :open
       and (old db).may_take(tx.user_id, place)
       and crew_before.has_room_for(tx.user_id, place)
-      and seen.value == roster.member(old db, crew_before, tx.user_id))
+      and seen.value == roster.member(old db, crew_before, tx.user_id)
+      and every lock: Lock {
+        if roster.is_only_keeper(old db, tx.user_id, day, lock) {
+          place.keeps(lock) or warned_of.has(lock)
+        }
+      })
+
+  // However out of date their page is, no lock loses its last keeper unless they were warned of it.
+  claim every lock: Lock {
+    if roster.has_qualified_keeper(old db, day, lock) and not warned_of.has(lock) {
+      roster.has_qualified_keeper(db, day, lock)
+    }
+  }
+
   claim if succeeds { db.shift(day).crew.places.get(tx.user_id) == place }
   claim if succeeds {
     every other: Text {
@@ -36,6 +59,8 @@ export mutation sign_up(edit db: State, edit tx: Tx, day: Date, place: Place, se
 
   var crew = shift.crew
   crew.take_place(tx.user_id, place) catch obstacle { fail calls.invalid(explain(obstacle)) }
+  left_bare = roster.kept_alone(db, tx.user_id, day, tx.now).filter(lock => not place.keeps(lock))
+  check_warned(left_bare, warned_of)
   db.shifts.put(day, Shift { ..shift, crew })
 }
 
@@ -57,6 +82,16 @@ export mutation withdraw(edit db: State, edit tx: Tx, day: Date, seen: Seen<Memb
   var crew = shift.crew
   crew.withdraw(id)
   db.shifts.put(day, Shift { ..shift, crew })
+}
+
+fn check_warned(left_bare: [Lock], warned_of: [Lock]) {
+  claim succeeds == every lock in left_bare { warned_of.has(lock) }
+
+  unwarned = left_bare.filter(lock => not warned_of.has(lock))
+  if unwarned.is_empty() { return }
+  named = unbroken(label_of(unwarned).lower_ascii())
+  too = if unwarned.size < left_bare.size { " too" } else { "" }
+  fail calls.invalid("You haven't moved, because {named} would have no keeper{too}.")
 }
 
 fn explain(obstacle: Obstacle) -> Text {

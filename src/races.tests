@@ -11,8 +11,7 @@ import ./asking { ask_as, asking_by }
 import ./crew { keeping, Place }
 import ./main { play }
 import ./people { invited }
-import ./places
-import ./planning { spare_mentor, SpareMentor }
+import ./planning { keeper, spare_mentor, SpareMentor }
 import ./qualifying
 import ./reset
 import ./team { first_sign_up, saturday, volunteer }
@@ -65,9 +64,7 @@ test "whoever is told that they got the last place has it, and the others keep w
     })
 
     for i, rival in rivals { rival.sign_up(had[i]) }
-    claims = rivals.map(
-      it => (copy it.client, Server.places.sign_up(saturday, wanted, Seen.of(it.roster().mine)))
-    )
+    claims = rivals.map(it => (copy it.client, it.signing_up(wanted)))
     replies = send_together(claims, pauses)
     expect replies.count(reply => reply.status() == 200) == 1
     for i, reply in replies {
@@ -220,21 +217,35 @@ test "three keepers who accept at once all move" (pauses: [Pause; 3]) {
   })
 }
 
-// Ann's move is an ordinary one, so she may leave lock 4 bare, but Ed's answer may not.
-test "a keeper who accepts as his neighbour leaves either goes first or is refused" (
+// Neither has been warned of lock 4, which they share.
+test "of a keeper who accepts and a neighbour who leaves at once, just the first moves" (
   pauses: [Pause; 2],
 ) {
   set_time_limit(5m)
   play(() => {
     SpareMentor { lee, ann, ed, .. } = spare_mentor()
     ask_as(lee)
-    leaving = Server.places.sign_up(saturday, keeping(1, 2), Seen.of(ann.roster().mine))
+    leaving = ann.signing_up(keeping(1, 2))
     replies = send_together([(copy ed.client, acceptance(ed)), (ann.client, leaving)], pauses)
-    expect replies[1].status() == 200
     if replies[0].status() == 200 {
       expect ed.place() == keeping(1, 2)
+      expect replies[1].contains("4 would have no keeper too") and ann.place() == keeping(3, 5)
     } else {
+      expect replies[1].status() == 200 and ann.place() == keeping(1, 2)
       expect replies[0].contains("request has ended") and ed.place() == keeping(4, 4)
+    }
+  })
+}
+
+test "of two keepers who leave the same locks at once, one is refused" (pauses: [Pause; 2]) {
+  set_time_limit(5m)
+  play(() => {
+    pair = [keeper("ann", 1, 2), keeper("bo", 1, 2)]
+    replies = send_together(pair.map(it => (copy it.client, it.signing_up(keeping(7, 8)))), pauses)
+    expect replies.count(it => it.status() == 200) == 1
+    for i, reply in replies {
+      expect pair[i].place() == if reply.status() == 200 { keeping(7, 8) } else { keeping(1, 2) }
+      expect reply.status() == 200 or reply.contains("2 would have no keeper.")
     }
   })
 }

@@ -157,7 +157,7 @@ pub spec fn has_askers_phone(
   access.is_askers_phone(open.asker_phone, db, user.id, user.role, day, now)
 }
 
-fn kept_alone(db: State, id: Str, day: Date, now: Moment) -> List<Lock> {
+pub fn kept_alone(db: State, id: Str, day: Date, now: Moment) -> List<Lock> {
   claim are_kept_alone(result, db, id, day, now)
 
   counted = counted_crew(db, day, now)
@@ -174,13 +174,16 @@ fn kept_alone(db: State, id: Str, day: Date, now: Moment) -> List<Lock> {
 
 // On a shift that hasn't ended, these are just the locks where they're the one qualified keeper.
 spec fn are_kept_alone(kept: [Lock], db: State, id: Str, day: Date, now: Moment) -> Bool {
-  day < calendar.next_shift(now) or every lock: Lock {
-    has_company = any other, _ in db.shift(day).crew.places {
-      other != id and is_keeping(db, other, day, lock)
-    }
+  day < calendar.next_shift(now)
+    or every lock: Lock { kept.has(lock) == is_only_keeper(db, id, day, lock) }
+}
 
-    kept.has(lock) == (is_keeping(db, id, day, lock) and not has_company)
+pub spec fn is_only_keeper(db: State, id: Str, day: Date, lock: Int) -> Bool {
+  has_company = any other, _ in db.shift(day).crew.places {
+    other != id and is_keeping(db, other, day, lock)
   }
+
+  is_keeping(db, id, day, lock) and not has_company
 }
 
 spec fn is_keeping(db: State, id: Str, day: Date, lock: Int) -> Bool {

@@ -24,9 +24,13 @@ pub fn volunteer(name: Str, qualifications: [Qualification]) -> Actor {
 
 pub fn Actor.roster(self, day: Int = 6) -> Roster { @client.send(Server.roster.shift(march(day))) }
 
-pub fn Actor.sign_up(self, place: Place, day: Int = 6) {
-  @client.send(Server.places.sign_up(march(day), place, Seen.of(@roster(day).mine)))
+// The call that would give this person a place, once they've been warned of every lock it may cost.
+pub fn Actor.signing_up(self, place: Place, day: Int = 6) -> ExportCall<()> {
+  shown = @roster(day)
+  Server.places.sign_up(march(day), place, Seen.of(shown.mine), shown.kept_alone)
 }
+
+pub fn Actor.sign_up(self, place: Place, day: Int = 6) { @client.send(@signing_up(place, day)) }
 
 // The call that would take this person off Saturday's shift.
 pub fn Actor.withdrawal(self) -> ExportCall<()> {

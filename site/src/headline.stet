@@ -1,6 +1,7 @@
 // The headline that names a shift's gap, and the lines around it.
 import ../../share/days { long_day, shift_hours }
-import ../../share/flight { lock_count, locks, Lock }
+import ../../share/flight { lock_count, locks }
+import ../../share/lock_words { label_of }
 import ../../src/cover { Cover }
 import ../../src/roster { Roster }
 import ./unbroken { Unbroken }
@@ -32,25 +33,9 @@ pub view SampleWarning(count: Int) {
 pub fn headline(cover: Cover) -> Text {
   if cover.is_covered { return "Help for boats all the way through" }
   if cover.bare_locks.is_empty() { return "Every lock kept, but nobody in charge" }
-  gap = match cover.bare_locks.size {
-    flight.lock_count => "any lock"
-    1 => "lock {stretches(cover.bare_locks)}"
-    else => "locks {stretches(cover.bare_locks)}"
-  }
-
+  is_all_bare = cover.bare_locks.size == lock_count
+  gap: Text = if is_all_bare { "any lock" } else { label_of(cover.bare_locks).lower_ascii() }
   if cover.has_lead { "No keeper at {gap}" } else { "No lead, and no keeper at {gap}" }
-}
-
-// Gives "1–2, 4 and 7–9".
-pub fn stretches(bare_locks: [Lock]) -> Text {
-  var ends = List<(Int, Int)>()
-  for lock in bare_locks {
-    if ends.last()?.1 == lock - 1 { ends[ends.size - 1].1 = lock } else { ends.push((lock, lock)) }
-  }
-
-  var names = ends.map(((first, last)) => if first == last { "{first}" } else { "{first}–{last}" })
-  final = names.pop() else return ""
-  if names.is_empty() { final } else { "{names.join(", ")} and {final}" }
 }
 
 fn standfirst(shift: Roster) -> Text {
@@ -79,5 +64,3 @@ fn prospects(cover: Cover) -> Text {
     else => "It would take {cover.people_needed} more to complete the flight."
   }
 }
-
-expect stretches([1, 2, 4, 7, 8, 9]) == "1–2, 4 and 7–9"

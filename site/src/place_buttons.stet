@@ -4,12 +4,11 @@ import calls
 import widgets/dialog
 import widgets/toasts
 import ../../share/days { long_day }
-import ../../share/flight { Run }
+import ../../share/flight { Lock, Run }
+import ../../share/lock_words { label_of, unbroken }
 import ../../src/crew { Place }
 import ../../src/places
 import ../../src/roster { Member, Roster }
-import ./headline { stretches }
-import ./unbroken { unbroken }
 
 // Gives "Claim locks 7–8", or "Move to locks 7–8" for someone who already has a place.
 pub fn claim_label(shift: Roster, run: Run) -> Text {
@@ -36,15 +35,9 @@ pub fn place_name(place: Place, members: [Member] = []) -> Text {
 }
 
 // What the shift would lose if this volunteer went from their place to the one that they want.
-fn cost_of_moving(shift: Roster, mine: Member, wanted: Place) -> Text {
+fn cost_of_moving(mine: Member, wanted: Place, left_bare: [Lock]) -> Text {
   if mine.place is :lead { return "The shift would have no lead." }
-  left_bare = shift.kept_alone.filter(lock => not (wanted is :keeper(run) and run.has(lock)))
-  gap = match left_bare.size {
-    0 => ""
-    1 => "Lock {stretches(left_bare)} would have no keeper."
-    else => "Locks {stretches(left_bare)} would have no keeper."
-  }
-
+  gap = if left_bare.is_empty() { "" } else { "{label_of(left_bare)} would have no keeper." }
   if wanted is :keeper(_) { gap } else { "{gap} {trainee_warning(mine)}".trim() }
 }
 
@@ -62,12 +55,13 @@ pub view PlaceButton(shift: Roster, place: Place, children: view(), ...button) {
   <button
     on.click={
       (day, wanted, seen) = (shift.day, copy place, @decision.seen)
+      left_bare = shift.kept_alone.filter(lock => not (wanted is :keeper(run) and run.has(lock)))
       if shift.mine is some(mine) and mine.place is not :waiting {
-        cost = cost_of_moving(shift, mine, wanted)
+        cost = cost_of_moving(mine, wanted, left_bare)
         if not await confirm_move(mine.place, wanted, cost, shift.members) { return }
       }
 
-      await Server.places.sign_up(day, wanted, seen)
+      await Server.places.sign_up(day, wanted, seen, left_bare)
       toasts.show("Your place on {long_day(day)} is saved.", kind: :success)
     }
     ...

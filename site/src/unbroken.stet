@@ -1,10 +1,5 @@
-// A line may end after a space or a dash. These keep "locks 1–2" on one line.
-
-const no_break_space = "\u{a0}"
-
-fn with_locks_joined(text: Str) -> Text {
-  text.replace("ock ", "ock{no_break_space}").replace("ocks ", "ocks{no_break_space}")
-}
+// A line may end after a space or a dash. This keeps "locks 1–2" on one line.
+import ../../share/lock_words { no_break_space, with_locks_joined }
 
 pub view Unbroken(text: Str) {
   for i, piece in with_locks_joined(text).split(' ').list() key i {
@@ -16,8 +11,3 @@ pub view Unbroken(text: Str) {
     }
   }
 }
-
-// For where there can be no markup, as in a question. The word joiner isn't drawn.
-pub fn unbroken(text: Str) -> Text { with_locks_joined(text).replace("–", "–\u{2060}") }
-
-expect unbroken("Lock 3 or locks 1–2") == "Lock\u{a0}3 or locks\u{a0}1–\u{2060}2"
