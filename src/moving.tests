@@ -115,8 +115,8 @@ test "a move is refused if her own place changed while the question was open" wi
   })
 }
 
-// What the page says of a refusal, as it's seen.
-fn complaints(tab: BrowserTab) -> Text {
+// The notices and toasts, as they're seen.
+fn messages(tab: BrowserTab) -> Text {
   tab.texts(css("#notices, [aria-label=Notifications]")).join(" ").replace("\u{2060}", "")
 }
 
@@ -138,8 +138,7 @@ test "a move is refused if it would leave bare a lock that its question didn't n
     if has_heard { wait(5s) }
     tab.click(answer)
     expect ann.place() == keeping(3, 5)
-    expect complaints(tab)
-      .contains("You haven't moved, because locks 3–4 would have no keeper too.")
+    expect messages(tab).contains("You haven't moved, because locks 3–4 would have no keeper too.")
 
     wait(1s)
     tab.click(button)
@@ -159,6 +158,50 @@ test "a move that has come to cost less goes ahead, without a second question" w
     wait(5s)
     tab.click("Move")
     expect ann.place() == keeping(7, 8) and tab.count(css("dialog")) == 0
+  })
+}
+
+test "a question stays while others come, if there's still room" with test_tabs {
+  (button, bos_place) = (
+    each("Keeper wanted: Move to locks 7–8", "Move to locks 7–8"),
+    each(keeping(8, 9), keeping(7, 7)),
+  )
+
+  play(() => {
+    ann = placed("ann", keeping(1, 2))
+    tab = ann.open()
+    tab.click(button)
+    _ = placed("bo", bos_place)
+    wait(5s)
+    expect not tab.is_visible(button)
+    expect question(tab) == "Move from locks 1–2 to locks 7–8? Locks 1–2 would have no keeper."
+    tab.click("Move")
+    expect ann.place() == keeping(7, 8)
+    expect messages(tab) == "Your place on Saturday 6 March is saved."
+  })
+}
+
+test "a question stays while others go" with test_tabs {
+  play(() => {
+    (ann, bo) = (placed("ann", keeping(1, 2)), placed("bo", keeping(3, 3)))
+    tab = ann.open()
+    tab.click("Keeper wanted: Move to locks 4–6")
+    bo.client.send(bo.withdrawal())
+    wait(5s)
+    tab.click("Move")
+    expect ann.place() == keeping(4, 6)
+  })
+}
+
+test "a question closes, and she's told, once there's no room" with test_tabs {
+  play(() => {
+    ann = placed("ann", keeping(1, 2))
+    tab = ann.open()
+    tab.click("Keeper wanted: Move to locks 7–8")
+    _ = (placed("bo", keeping(8, 8)), placed("cy", keeping(8, 8)))
+    wait(5s)
+    expect tab.count(css("dialog")) == 0 and ann.place() == keeping(1, 2)
+    expect messages(tab).contains("This page changed before you could answer")
   })
 }
 
@@ -307,7 +350,7 @@ test "whoever comes or goes while a question is open, the move costs no lock tha
     if question(tab) == "" { return }
     tab.click(if wanted is :lead { "Lead" } else { "Move" })
     expect ann.place() == if has_room and unnamed.is_empty() { wanted } else { shown.mine?.place }
-    expect complaints(tab).contains("would have no keeper") == (not unnamed.is_empty())
-    expect unnamed.all(lock => complaints(tab).contains("lock {lock} would have no keeper"))
+    expect messages(tab).contains("would have no keeper") == (not unnamed.is_empty())
+    expect unnamed.all(lock => messages(tab).contains("lock {lock} would have no keeper"))
   })
 }
