@@ -320,8 +320,9 @@ fn go_somewhere(actor: Actor, pick: u8?) {
 
 // Bo starts at one of Ann's locks. To learn what the move would cost by the time that she answers,
 // the test has her make the same move on another day, among the same crew.
-test "whoever comes or goes while a question is open, the move costs no lock that it didn't name" (
+test "whoever comes or goes, a question stays while there's room, and costs no lock that it didn't name" (
   own: RunIndex,
+  is_for_gap: Bool,
   choice: u8,
   picks: [u8?; 2],
   has_heard: Bool,
@@ -331,7 +332,9 @@ test "whoever comes or goes while a question is open, the move costs no lock tha
     (ann, last) = (placed("ann", :keeper(runs[own])), runs[own].last)
     others = [placed("bo", keeping(last, last)), volunteer("cy", [:lead])]
     (tab, shown) = (ann.open(), ann.roster())
-    wanted = shown.offers[Int(choice) % shown.offers.size]
+    gaps = shown.cover.wanted_runs.map(run => Place.keeper(run))
+    choices = if is_for_gap { gaps } else { shown.offers }
+    wanted = choices[Int(choice) % choices.size]
     press_for(tab, shown, wanted, Int(choice))
     named = locks_called_bare(question(tab))
     for i, other in others { go_somewhere(other, picks[i]) }
@@ -347,6 +350,7 @@ test "whoever comes or goes while a question is open, the move costs no lock tha
     unnamed = ann.roster(day: 7).cover.bare_locks
       .filter(it => not before.cover.bare_locks.has(it) and not named.has(it))
 
+    expect (question(tab) != "") == (has_room or not has_heard)
     if question(tab) == "" { return }
     tab.click(if wanted is :lead { "Lead" } else { "Move" })
     expect ann.place() == if has_room and unnamed.is_empty() { wanted } else { shown.mine?.place }
