@@ -44,7 +44,7 @@ Emails:
 - Setting the server's clock back past 5 pm reopens that shift as it stood. Anyone on it who has since left or lost their qualification stays there until they're taken off or it ends again, and counts towards its cover only if they're still qualified.
 - The fortnight is the next 14 shifts that haven't ended, and only those take sign-ups.
 - Taking a second place on a shift gives up the first. If the second is refused, the first is kept.
-- Every move asks first, once. The question names both places, any locks that would lose their only qualified keeper, a lost lead and a trainee who would be left waiting, as the page then has them. A first sign-up doesn't ask, and nor does leaving the waiting list. The move is refused if the volunteer's own place or partner changes while the question is open.
+- Every move asks first, once. The question names both places, any locks that would lose their only qualified keeper, a lost lead and a trainee who would be left waiting, as the page then has them. A first sign-up doesn't ask, and nor does leaving the waiting list. The question stays open, whoever else comes or goes, until the place can no longer be taken, and the page then says so. The move is refused if the volunteer's own place or partner has changed meanwhile.
 - A move is refused too if it has come to leave bare a lock that its question didn't name. The volunteer keeps their place, is told which locks, and can start again. One that costs the same or less goes ahead.
 - A shift that takes sign-ups shows everyone the same plan whenever moving its own keepers would let fewer newcomers cover it. The plan changes nothing in the shift's cover, headline or counts.
 - A plan's move takes a keeper to another run, or to an empty lead if they're qualified and have no trainee. Nobody moves twice, and the lead stays. Taken in order, each move has room and leaves no kept lock bare. The plan needs the fewest newcomers, then has the fewest moves, then keeps the most open requests.

@@ -22,6 +22,7 @@ h1 { font-size: 2rem }
 h2 { font-size: 1.4rem }
 h3 { font-size: 1.1rem }
 .shell > main { padding-top: 1.1rem }
+.flow > dialog { margin: auto }
 .shell > header { border-bottom: 3px double var(--foreground) }
 .columns > section { gap: .6rem; padding-top: .5rem; border-top: 3px solid var(--foreground) }
 .nameplate { font: 700 1.35rem/1.1 var(--font-heading) }

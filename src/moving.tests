@@ -89,7 +89,7 @@ test "a trainee is asked before changing mentor, but not before leaving the wait
   })
 }
 
-// If the new place takes away the button that was pressed, the question goes with it.
+// The refusal's words depend on whether it's the page or the server that notices.
 test "a move is refused if her own place changed while the question was open" with test_tabs {
   (from_lock, new_place) = (each(true, false), each<Place?>(keeping(3, 3), keeping(7, 7), none))
   play(() => {
@@ -104,10 +104,10 @@ test "a move is refused if her own place changed while the question was open" wi
 
     if new_place is some(place) { ann.sign_up(place) } else { ann.client.send(ann.withdrawal()) }
     wait(5s)
-    if from_lock or new_place == keeping(7, 7) {
-      expect tab.has_text(css("body"), "This page changed before you could answer")
+    tab.click("Move")
+    if not from_lock and new_place == keeping(7, 7) {
+      expect tab.has_text(css("body"), "That didn't go through, because this has changed")
     } else {
-      tab.click("Move")
       expect tab.has_text(css("body"), "That wasn't saved, because this has changed")
     }
 
@@ -144,7 +144,7 @@ test "a move is refused if it would leave bare a lock that its question didn't n
     tab.click(button)
     expect question(tab) == "Move from locks 3–5 to {destination}? Locks 3–5 would have no keeper."
     tab.click(answer)
-    expect ann.place() == wanted
+    expect ann.place() == wanted and not messages(tab).contains("You haven't moved")
   })
 }
 
@@ -177,7 +177,7 @@ test "a question stays while others come, if there's still room" with test_tabs 
     expect question(tab) == "Move from locks 1–2 to locks 7–8? Locks 1–2 would have no keeper."
     tab.click("Move")
     expect ann.place() == keeping(7, 8)
-    expect messages(tab) == "Your place on Saturday 6 March is saved."
+    expect messages(tab) == "Your place on Saturday 6 March is saved. ×"
   })
 }
 
@@ -202,6 +202,64 @@ test "a question closes, and she's told, once there's no room" with test_tabs {
     wait(5s)
     expect tab.count(css("dialog")) == 0 and ann.place() == keeping(1, 2)
     expect messages(tab).contains("This page changed before you could answer")
+  })
+}
+
+test "a question doesn't follow her to another day, or come back with its screen" with test_tabs {
+  earlier = each("/?day=2027-03-05", "/mine")
+  play(() => {
+    ann = placed("ann", keeping(1, 2))
+    tab = ann.client.open_tab(earlier)
+    tab.click(css("main a[href='/?day=2027-03-06']:not(.button)"))
+    tab.click("Keeper wanted: Move to locks 7–8")
+    tab.back()
+    expect tab.count(css("dialog")) == 0 and messages(tab) == ""
+    tab.forward()
+    expect tab.count(css("dialog")) == 0 and ann.place() == keeping(1, 2)
+    tab.click("Keeper wanted: Move to locks 7–8")
+    tab.click("Move")
+    expect ann.place() == keeping(7, 8)
+  })
+}
+
+test "a question closes when the front page moves on to the next shift" with test_tabs {
+  play(() => {
+    ann = volunteer("ann", [:keeper])
+    ann.sign_up(keeping(1, 2), day: 1)
+    tab = ann.client.open_tab("/")
+    tab.click("Keeper wanted: Move to locks 7–8")
+    move_clock(8h)
+    wait(5s)
+    expect tab.count(css("dialog")) == 0
+    expect messages(tab).contains("This page changed before you could answer")
+  })
+}
+
+test "a question from a lock's dialog or a mentor's row stays too" with test_tabs {
+  play(() => {
+    (ann, max) = (placed("ann", keeping(1, 2)), placed("max", keeping(3, 5)))
+    tess = placed("tess", :trainee(ann.id))
+    (anns_tab, tab) = (ann.open(), tess.open())
+    anns_tab.click("Lock 7, Lonely")
+    anns_tab.click("Move to locks 7–8")
+    tab.click("Join max")
+    _ = placed("bo", keeping(8, 9))
+    wait(5s)
+    anns_tab.click("Move")
+    tab.click("Move")
+    expect ann.place() == keeping(7, 8) and tess.place() == Place.trainee(max.id)
+    expect anns_tab.count(css("dialog")) + tab.count(css("dialog")) == 0
+  })
+}
+
+test "a move is saved once with no complaint, whatever the network does" with test_tabs {
+  play(() => {
+    tab = placed("ann", keeping(1, 2)).open()
+    tab.click("Keeper wanted: Move to locks 7–8")
+    tab.set_network(each(:lost_request(1), :lost_reply(1), :repeat(5s)))
+    tab.click("Move")
+    wait(45s)
+    expect tab.texts(css(".duty")) == ["Keeping locks 7–8"] and messages(tab) == ""
   })
 }
 

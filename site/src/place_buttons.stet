@@ -1,14 +1,16 @@
 // The buttons that take and give up places. Each passes on what the person was looking at, so a
 // screen that's out of date can't cost anyone a place unawares.
-import calls
+import calls { Seen }
+import time { Date }
 import widgets/dialog
 import widgets/toasts
 import ../../share/days { long_day }
 import ../../share/flight { Lock, Run }
-import ../../share/lock_words { label_of, unbroken }
+import ../../share/lock_words { label_of }
 import ../../src/crew { Place }
 import ../../src/places
 import ../../src/roster { Member, Roster }
+import ./move_question { ask_to_move }
 
 // Gives "Claim locks 7–8", or "Move to locks 7–8" for someone who already has a place.
 pub fn claim_label(shift: Roster, run: Run) -> Text {
@@ -16,7 +18,7 @@ pub fn claim_label(shift: Roster, run: Run) -> Text {
   "{verb} {run.label().lower_ascii()}"
 }
 
-fn trainee_warning(member: Member) -> Text {
+pub fn trainee_warning(member: Member) -> Text {
   if member.place is :keeper(_) and member.partner is some(trainee) {
     return "{trainee} will move to the waiting list."
   }
@@ -34,19 +36,9 @@ pub fn place_name(place: Place, members: [Member] = []) -> Text {
   }
 }
 
-// What the shift would lose if this volunteer went from their place to the one that they want.
-fn cost_of_moving(mine: Member, wanted: Place, left_bare: [Lock]) -> Text {
-  if mine.place is :lead { return "The shift would have no lead." }
-  gap = if left_bare.is_empty() { "" } else { "{label_of(left_bare)} would have no keeper." }
-  if wanted is :keeper(_) { gap } else { "{gap} {trainee_warning(mine)}".trim() }
-}
-
-pub fn confirm_move(from: Place, to: Place, cost: Str = "", members: [Member] = []) -> Bool {
-  await dialog.confirm(
-    unbroken("Move from {place_name(from, members)} to {place_name(to, members)}?"),
-    detail: unbroken(cost),
-    accept: if to is :lead { "Lead" } else { "Move" },
-  )
+pub fn take_place(day: Date, place: Place, seen: Seen<Member?>, warned_of: List<Lock> = []) {
+  await Server.places.sign_up(day, place, seen, warned_of)
+  toasts.show("Your place on {long_day(day)} is saved.", kind: :success)
 }
 
 pub view PlaceButton(shift: Roster, place: Place, children: view(), ...button) {
@@ -54,15 +46,11 @@ pub view PlaceButton(shift: Roster, place: Place, children: view(), ...button) {
 
   <button
     on.click={
-      (day, wanted, seen) = (shift.day, copy place, @decision.seen)
-      left_bare = shift.kept_alone.filter(lock => not (wanted is :keeper(run) and run.has(lock)))
       if shift.mine is some(mine) and mine.place is not :waiting {
-        cost = cost_of_moving(mine, wanted, left_bare)
-        if not await confirm_move(mine.place, wanted, cost, shift.members) { return }
+        ask_to_move(shift, mine, place, @decision.seen)
+      } else {
+        await take_place(shift.day, place, @decision.seen)
       }
-
-      await Server.places.sign_up(day, wanted, seen, left_bare)
-      toasts.show("Your place on {long_day(day)} is saved.", kind: :success)
     }
     ...
   >

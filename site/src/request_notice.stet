@@ -1,13 +1,15 @@
 // A request to move, as its owner sees it.
 import calls { Seen }
 import time { Date }
+import widgets/dialog
 import widgets/toasts
 import ../../share/days { long_day }
 import ../../src/asking
 import ../../src/planning { OwnRequest }
 import ../../src/roster { Member }
+import ./move_question { move_title, move_verb }
 import ./phone_link { PhoneLink }
-import ./place_buttons { confirm_move, place_name }
+import ./place_buttons { place_name }
 import ./stay_button { StayButton }
 import ./unbroken { Unbroken }
 
@@ -35,7 +37,8 @@ pub view RequestNotice(day: Date, request: OwnRequest?, mine: Member?) {
 
 // A move that's ready costs the shift nothing, so the question has nothing to warn of.
 fn answer(day: Date, request: OwnRequest, seen: Seen<Member?>) {
-  if not await confirm_move(:keeper(request.move.from), request.move.to) { return }
+  title = move_title(:keeper(request.move.from), request.move.to)
+  if not await dialog.confirm(title, accept: move_verb(request.move.to)) { return }
   await Server.asking.accept(day, request.id, seen)
   toasts.show("Your place on {long_day(day)} is saved.", kind: :success)
 }

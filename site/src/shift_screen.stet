@@ -8,6 +8,7 @@ import ./crew_lists { CrewList, Trainees }
 import ./headline { Headline }
 import ./hill { Hill }
 import ./layout { Shell }
+import ./move_question { MoveQuestion }
 import ./notice_board { NoticeBoard }
 import ./plan_board { PlanBoard }
 import ./request_notice { RequestNotice }
@@ -28,6 +29,7 @@ view FrontPage(day: Date? = none) at "/" in Shell {
     </p>
   }
   <RequestNotice key={@shift.day} day={@shift.day} request={@shift.request} mine={@shift.mine}/>
+  <MoveQuestion shift={@shift}/>
   <Strip outlooks={@outlooks} shown_day={@shift.day}/>
   <article class="story" key={@shift.day}>
     <header>
