@@ -39,6 +39,9 @@ Emails:
 - An email about a shift is true, and its reader's account is open, when the relay takes it. None goes after its shift has ended.
 - No outage of the relay, however long, loses an email that's still true before its shift ends.
 
+The page:
+- No lock number is cut off, from 320 pixels wide up, and a run's numbers stay on one line.
+
 ## Other rules
 - There's one shift a day, from 9 am to 5 pm British time. Places can change until it ends, since people arrive late and go home early.
 - Setting the server's clock back past 5 pm reopens that shift as it stood. Anyone on it who has since left or lost their qualification stays there until they're taken off or it ends again, and counts towards its cover only if they're still qualified.
@@ -65,6 +68,7 @@ Emails:
 - An email that the relay refuses for good, as for an unknown address, isn't tried again.
 - An invitation belongs to whoever sent it last, and People shows its role. When a coordinator is demoted or closed, each of theirs that nobody has accepted ends as if withdrawn, and promoting or reopening them brings none back. One from before senders were saved stays.
 - Demoting and closing ask first, and give the name and address of each invitee who would go. If those change while the question is open, it still goes ahead, so that nobody can put off their own removal, and the page then says which ended.
+- On a phone under 368 pixels wide, the strip has five days to a row. The header shortens a long name, which Account has in full.
 - A shift's notice stays when its lead withdraws.
 - Volunteers may correct their own names, which changes them on past shifts too.
 - A rename or an invitation is refused if the name has a line break, another control character or a direction mark, or nothing that can be seen. So is one that another open or invited account has, ignoring spaces and the case of A to Z. A character that draws nothing, such as a zero-width space, counts as a space.

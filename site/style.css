@@ -32,6 +32,15 @@ h3 { font-size: 1.1rem }
 .sample { padding: 0 .25rem; background: var(--gap-tint); color: var(--gap-color); font-size: .9em; font-weight: 700 }
 .request a { color: inherit }
 
+/* Words go on more lines rather than being cut off. The look keeps a row's small print to one. */
+hgroup, dialog, .columns { overflow-wrap: anywhere }
+.list li small { overflow: visible; white-space: normal }
+
+/* Only the header shortens a name, which Account has in full. */
+.shell > header > .row { min-width: 0 }
+.shell > header > :not(.row) { flex-shrink: 0 }
+.own-name { overflow: hidden; text-overflow: ellipsis; white-space: nowrap }
+
 .sign-in { width: 100%; max-width: 24rem; margin-inline: auto }
 .signed-out { visibility: hidden }
 .sign-in-again { width: 26rem; border: 0; background: none; box-shadow: none }

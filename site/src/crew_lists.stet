@@ -2,6 +2,7 @@
 import ../../src/roster { Member, Roster }
 import ./phone_link { PhoneLink }
 import ./place_buttons { PlaceButton, WithdrawButton }
+import ./unbroken { Unbroken }
 import ./your_place { duty }
 
 pub view CrewList(shift: Roster) {
@@ -57,7 +58,7 @@ pub view Trainees(shift: Roster) {
 
 view FreeMentorRow(shift: Roster, mentor: Member) {
   <li>
-    <div>"{mentor.name} can take a trainee" <small>{duty(mentor)}</small></div>
+    <div>"{mentor.name} can take a trainee" <small><Unbroken text={duty(mentor)}/></small></div>
     if shift.offers.has(:trainee(mentor.id)) {
       <PlaceButton
         shift={shift}
@@ -77,7 +78,7 @@ view MemberRow(shift: Roster, member: Member) {
       <span class="name">{member.name}</span>
       if shift.sample_ids.has(member.id) { " " <span class="sample">"Sample"</span> }
       if shift.staying_ids.has(member.id) { " " <span class="badge">"Staying put"</span> }
-      <small>{duty(member)}</small>
+      <small><Unbroken text={duty(member)}/></small>
     </div>
     if shift.phones.get(member.id) is some(phone) { <PhoneLink phone={phone}/> }
     if shift.is_coordinator and shift.timing is :open and member.id != shift.mine?.id {

@@ -59,7 +59,7 @@ pub view Shell(children: view()) in Layout {
         </a>
       </nav>
       <div class="row">
-        <span class="muted wide-only">{@me.name}</span>
+        <span class="own-name muted wide-only">{@me.name}</span>
         <button class="ghost small" on.click={Server.sign_out("/")}>"Sign out"</button>
       </div>
     </header>

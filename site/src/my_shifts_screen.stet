@@ -46,7 +46,7 @@ view ShiftRow(outlook: Outlook) {
     <div>
       <a href="/?day={outlook.day}"><strong>{long_day(outlook.day)}</strong></a>
       if outlook.mine is some(mine) {
-        <p class.danger={mine.place is :waiting}>{duty(mine)}</p>
+        <p class.danger={mine.place is :waiting}><Unbroken text={duty(mine)}/></p>
       }
       <small><Unbroken text={headline(outlook.cover)}/></small>
       <SampleWarning count={outlook.sample_ids.size}/>

@@ -10,7 +10,7 @@ nav { display: grid; grid-auto-flow: column; grid-auto-columns: minmax(4.9rem, 1
 .day { font-size: .8rem }
 .you { position: absolute; top: 3.6rem; right: .3rem; padding: 0 .25rem; border: 1px solid; background: var(--highlight); font-size: .7rem; font-weight: 700 }
 .need { color: var(--muted-foreground) }
-.need b { white-space: nowrap }
+.need b { display: inline-block }
 .or-moves { color: var(--plan-color); font-weight: 700 }
 .sample { justify-self: start }
 .covered .need { color: var(--covered-color); font-weight: 700 }
@@ -30,7 +30,7 @@ circle { fill: var(--foreground) }
   nav { grid-auto-flow: row; grid-template-columns: repeat(7, minmax(0, 1fr)) }
   .miniature:nth-child(n + 8) { border-top: 1px solid var(--border) }
   .miniature:nth-child(8) { border-left: 0 }
-  .you { right: auto; left: 2.6rem }
+  .you { right: auto; left: min(2.6rem, 100% - 3.6rem) }
 }
 
 @media (width < 38rem) {
@@ -40,4 +40,12 @@ circle { fill: var(--foreground) }
   .need b { display: block; letter-spacing: -.03em }
   .sample { justify-self: center }
   .you { position: static; order: 1; padding: 0; font-size: inherit }
+}
+
+/* On the narrowest phones, a seventh of the width has no room for "Covered". */
+@media (width < 23rem) {
+  nav { grid-template-columns: repeat(5, minmax(0, 1fr)) }
+  .miniature:nth-child(n + 6) { border-top: 1px solid var(--border) }
+  .miniature:nth-child(8) { border-left: 1px solid var(--border) }
+  .miniature:nth-child(5n + 1) { border-left: 0 }
 }

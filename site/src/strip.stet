@@ -5,6 +5,7 @@ import ../../share/flight { locks }
 import ../../src/cover { Cover }
 import ../../src/fortnight { Outlook }
 import ../../src/plan { Plan }
+import ./unbroken { Unbroken }
 
 pub view Strip(outlooks: List<Outlook>, shown_day: Date) {
   live covered = outlooks.count(it => it.cover.is_covered)
@@ -48,7 +49,7 @@ view Miniature(outlook: Outlook, is_shown: Bool) {
     <span class="need">
       match @cover.people_needed {
         0 => "Covered"
-        1 => { "1 more: " <b>{last_place(@cover)}</b> }
+        1 => { "1 more: " <b><LastPlace cover={@cover}/></b> }
         else => "Needs {@cover.people_needed}"
       }
     </span>
@@ -58,8 +59,15 @@ view Miniature(outlook: Outlook, is_shown: Bool) {
 }
 
 // Names the place that's left on a shift that needs just one person.
-fn last_place(cover: Cover) -> Text {
-  cover.wanted_runs.first().map(run => run.label().lower_ascii()) else "a lead"
+// A narrow day may have to put a run's numbers under "locks".
+view LastPlace(cover: Cover) {
+  if cover.wanted_runs.first() is some(run) {
+    label = run.label().lower_ascii()
+    (noun, numbers) = label.cut(' ')
+    "{noun} " <Unbroken text={numbers else ""}/>
+  } else {
+    "a lead"
+  }
 }
 
 fn alternative(plan: Plan) -> Text {

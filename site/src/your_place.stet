@@ -2,6 +2,7 @@
 import ../../src/roster { Member, Roster }
 import ./place_buttons { claim_label, PlaceButton, WithdrawButton }
 import ./stay_button { StayButton }
+import ./unbroken { Unbroken }
 
 // Gives "Keeping locks 3–5, with Jun Takeda".
 pub fn duty(member: Member) -> Text {
@@ -22,7 +23,7 @@ pub view YourPlace(shift: Roster) {
   <section class="stack your-place">
     <h2>"Your place"</h2>
     if shift.mine is some(mine) {
-      <p class="duty">{duty(mine)}</p>
+      <p class="duty"><Unbroken text={duty(mine)}/></p>
     } else {
       <p>"You aren't on this shift."</p>
     }
