@@ -77,6 +77,18 @@ test "my shifts warns of samples too, even of one" with test_tabs {
   })
 }
 
+test "a sample mentor is marked beside the button to join her, and a real one isn't"
+    with test_tabs {
+  play(() => {
+    load_sample()
+    volunteer("mo", [:mentor]).sign_up(keeping(9, 9))
+    expect volunteer("tess", []).open().texts(css(".training li")) == [
+      "Bea Okafor can take a trainee Sample Keeping locks 3–4 Join",
+      "mo can take a trainee Keeping lock 9 Join",
+    ]
+  })
+}
+
 type Day = Int where 1 <= it <= 3
 type Step = loads | removes | signs_up(Day) | takes_off(Day, u8) | day_passes | clock_goes_back
 
