@@ -89,6 +89,24 @@ test "a sample mentor is marked beside the button to join her, and a real one is
   })
 }
 
+test "on every day, each row that's about a volunteer is marked just if they're a sample"
+    with test_tabs {
+  play(() => {
+    load_sample()
+    (mo, tess) = (volunteer("mo", [:mentor]), volunteer("tess", []))
+    for day in 1..=14 {
+      if mo.roster(day).offers.last() is some(place) { mo.sign_up(place, day) }
+      (tab, members) = (tess.open(day), tess.roster(day).members)
+      for row in tab.texts(css(".columns li, .plan ol li")) {
+        about = members.first_where(it => row.starts_with(it.name)) else panic("it names nobody")
+        expect row.contains("Sample") == (about.id != mo.id)
+      }
+
+      tab.close()
+    }
+  })
+}
+
 type Day = Int where 1 <= it <= 3
 type Step = loads | removes | signs_up(Day) | takes_off(Day, u8) | day_passes | clock_goes_back
 
