@@ -63,7 +63,7 @@ The page:
 - A trainee goes along when their mentor moves to other locks, and goes to the waiting list if the mentor takes the lead.
 - A trainee who qualifies keeps the training places that they had, but can't take new ones.
 - The sample fills only the shifts that nobody has signed up for. Once it's removed, shifts that have ended show its people as “Sample volunteer”.
-- Samples count towards cover. Until a shift ends, a warning beside its headline gives their number, trainees included, on its page and in My shifts. The strip marks the day “Sample”, and the plan and the lists of crew and trainees mark each of them.
+- Samples count towards cover. Until a shift ends, a warning beside its headline gives their number, trainees included, on its page and in My shifts. The strip marks the day “Sample”, and the plan and the lists of crew, trainees and free mentors mark each of them.
 - A volunteer is emailed when someone else takes them off a shift or leaves them waiting, unless by the time that the relay takes the mail their account is closed or that's no longer where they stand. Nobody is emailed when a mentor comes free.
 - An email that the relay refuses for good, as for an unknown address, isn't tried again.
 - An invitation belongs to whoever sent it last, and People shows its role. When a coordinator is demoted or closed, each of theirs that nobody has accepted ends as if withdrawn, and promoting or reopening them brings none back. One from before senders were saved stays.

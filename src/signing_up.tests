@@ -119,7 +119,7 @@ test "only a mentor who is keeping locks and has no trainee is listed as free" w
       == ["Jun Takeda Sample Training with Alun Pryce"]
     expect tia.open(day: 5).texts(css(".training li")) == [
       "Kit Sorrell Sample Training with Marjorie Oakes",
-      "Alun Pryce can take a trainee Keeping lock 9 Join",
+      "Alun Pryce can take a trainee Sample Keeping lock 9 Join",
     ]
   })
 }

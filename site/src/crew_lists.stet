@@ -58,7 +58,11 @@ pub view Trainees(shift: Roster) {
 
 view FreeMentorRow(shift: Roster, mentor: Member) {
   <li>
-    <div>"{mentor.name} can take a trainee" <small><Unbroken text={duty(mentor)}/></small></div>
+    <div>
+      "{mentor.name} can take a trainee"
+      if shift.sample_ids.has(mentor.id) { " " <span class="sample">"Sample"</span> }
+      <small><Unbroken text={duty(mentor)}/></small>
+    </div>
     if shift.offers.has(:trainee(mentor.id)) {
       <PlaceButton
         shift={shift}
