@@ -119,3 +119,25 @@ test "a number's link rings that number, and what can't be rung has no link" wit
     expect (if tab.count(links) == 0 { none } else { tab.attribute(links, "href") }) == link
   })
 }
+
+const no_number: Str = "Enter a phone number, such as 07700 900123."
+
+test "a number with under six digits is refused, and the old one is kept" with test_tabs {
+  play(() => {
+    lee = volunteer("lee", [:lead])
+    _ = lee.client.send(Server.phones.change(Edit.of("", "07700 900123")))
+    tab = lee.client.open_tab("/account")
+    for typed in ["+", "()", "12 345"] {
+      tab.type("Phone number", typed)
+      tab.click("Save number")
+      expect lee.client.send(Server.phones.mine()) == "07700 900123"
+      expect tab.texts(css(".field-error")) == [no_number]
+    }
+
+    for typed in ["900123", "+44 (0)7700 900-123", ""] {
+      tab.type("Phone number", typed)
+      tab.click("Save number")
+      expect lee.client.send(Server.phones.mine()) == typed and not tab.is_visible(no_number)
+    }
+  })
+}
