@@ -70,6 +70,7 @@ The page:
 - Demoting and closing ask first, and give the name and address of each invitee who would go. If those change while the question is open, it still goes ahead, so that nobody can put off their own removal, and the page then says which ended.
 - On a phone under 368 pixels wide, the strip has five days to a row. The header shortens a long name, which Account has in full.
 - A shift's notice stays when its lead withdraws.
+- A new phone number needs at least six digits, and a blank clears it. A shorter one that's already saved stays until its owner changes it.
 - Volunteers may correct their own names, which changes them on past shifts too.
 - A rename or an invitation is refused if the name has a line break, another control character or a direction mark, or nothing that can be seen. So is one that another open or invited account has, ignoring spaces and the case of A to Z. A character that draws nothing, such as a zero-width space, counts as a space.
 - Closed accounts and samples reserve no names. Anyone may keep the exact name that they have, and reopening an account or adding a coordinator at the start is never refused over one, so two people can still share a name.

@@ -56,7 +56,7 @@ test "only the coordinator can tell what a volunteer's email address is" with sc
       () => admin.post_call(Server.people.invite("Ann", "ann@example.com", :volunteer)),
       () => admin.post_call(Server.people.invite("Ann", "amy@example.com", :volunteer)),
     )
-    _ = bo.send(Server.phones.change(Edit.of("", "111")))
+    _ = bo.send(Server.phones.change(Edit.of("", "111111")))
     _ = bo.send(Server.account.rename(Edit.of("bo", "Bo")))
     bo.send(first_sign_up(:waiting))
     ask_move_and_stay(Actor { id: bo_id, client: bo }, "spare", 10)

@@ -70,7 +70,7 @@ test "an open page follows the asker's number as it's added, changed and cleared
     SpareMentor { lee, ed, .. } = asked_by_lee(number: "")
     (tab, request) = (ed.client.open_tab(path), ed.roster().request)
     expect requests(tab) == [ed_is_asked]
-    for (number, links) in [(new_number, 1), ("---", 0), ("+44 (0)7700 900-123", 1)] {
+    for (number, links) in [(new_number, 1), ("900+123", 0), ("+44 (0)7700 900-123", 1)] {
       save_number(lee, number)
       wait(5s)
       expect requests(tab) == [Text(ed_is_asked), "You can ring lee on {number}."]

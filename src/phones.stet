@@ -7,11 +7,15 @@ import ./state { State }
 
 pub type Phone = state.Phone
 
+// This isn't part of the type, since a shorter number that's already saved has to be read.
+const min_digits = 6
+
 export query mine(user: User, db: State) -> Phone { access.own_phone(db, user) }
 
 // A blank number removes it.
 export mutation change(user: User, edit db: State, phone: Edit<Phone>) -> Phone {
   claim identical(db, State { ..old db, phones: db.phones })
+  claim if succeeds { access.own_phone(db, user) == result }
 
   // Whatever is typed, nobody is left with a new number that's too short to ring.
   claim if access.own_phone(db, user) != access.own_phone(old db, user) {
@@ -19,10 +23,15 @@ export mutation change(user: User, edit db: State, phone: Edit<Phone>) -> Phone 
     saved == "" or saved.bytes.count(byte => byte is '0'..='9') >= 6
   }
 
-  number = phone.over(access.own_phone(db, user))
+  earlier = access.own_phone(db, user)
+  number = phone.over(earlier)
   if number.is_blank() {
     db.phones.remove(user.id)
     return ""
+  }
+
+  if number != earlier and number.bytes.count(byte => byte is '0'..='9') < min_digits {
+    fail calls.invalid("Enter a phone number, such as 07700 900123.", field: "phone")
   }
 
   db.phones.put(user.id, Private(user.id, number))

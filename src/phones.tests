@@ -17,16 +17,16 @@ test "numbers pass only between the lead and the crew, until the shift ends" {
   play(() => {
     (lee, ann, bo) =
       (volunteer("lee", [:lead]), volunteer("ann", [:keeper]), volunteer("bo", [:keeper]))
-    _ = lee.client.send(Server.phones.change(Edit.of("", "111")))
-    _ = ann.client.send(Server.phones.change(Edit.of("", "222")))
+    _ = lee.client.send(Server.phones.change(Edit.of("", "111111")))
+    _ = ann.client.send(Server.phones.change(Edit.of("", "222222")))
     lee.sign_up(:lead, day: 1)
     ann.sign_up(keeping(1, 2), day: 1)
     expect numbers_seen_by(bo).is_empty()
     bo.sign_up(keeping(3, 5), day: 1)
-    expect numbers_seen_by(bo) == ["111"] and numbers_seen_by(lee) == ["111", "222"]
+    expect numbers_seen_by(bo) == ["111111"] and numbers_seen_by(lee) == ["111111", "222222"]
     expect signed_in("admin").send(Server.roster.shift(none)).phones.size == 2
     wait(8h)
-    expect numbers_seen_by(bo).is_empty() and numbers_seen_by(lee) == ["111"]
+    expect numbers_seen_by(bo).is_empty() and numbers_seen_by(lee) == ["111111"]
   })
 }
 
@@ -34,14 +34,14 @@ test "numbers stop passing when the lead stands down, and don't pass to another 
   play(() => {
     (lee, lou, ann) =
       (volunteer("lee", [:lead]), volunteer("lou", [:lead]), volunteer("ann", [:keeper]))
-    _ = lee.client.send(Server.phones.change(Edit.of("", "111")))
-    _ = ann.client.send(Server.phones.change(Edit.of("", "222")))
+    _ = lee.client.send(Server.phones.change(Edit.of("", "111111")))
+    _ = ann.client.send(Server.phones.change(Edit.of("", "222222")))
     lee.sign_up(:lead, day: 1)
     lou.sign_up(:lead, day: 2)
     ann.sign_up(keeping(1, 2), day: 1)
-    expect numbers_seen_by(ann) == ["111", "222"] and numbers_seen_by(lou).is_empty()
+    expect numbers_seen_by(ann) == ["111111", "222222"] and numbers_seen_by(lou).is_empty()
     lee.sign_up(keeping(3, 5), day: 1)
-    expect numbers_seen_by(ann) == ["222"] and numbers_seen_by(lee) == ["111"]
+    expect numbers_seen_by(ann) == ["222222"] and numbers_seen_by(lee) == ["111111"]
   })
 }
 
@@ -107,7 +107,7 @@ test "a number's link rings that number, and what can't be rung has no link" wit
   (typed, link) = each<(Text, Text?)>(
     ("+44 (0)7700 900-123", "tel:+447700900123"),
     ("07700 900123", "tel:07700900123"),
-    ("---", none),
+    ("900+123", none),
   )
   play(() => {
     ann = volunteer("ann", [:keeper])
@@ -131,7 +131,7 @@ test "a number with under six digits is refused, and the old one is kept" with t
       tab.type("Phone number", typed)
       tab.click("Save number")
       expect lee.client.send(Server.phones.mine()) == "07700 900123"
-      expect tab.texts(css(".field-error")) == [no_number]
+      expect tab.texts(css(".form-error")) == [no_number]
     }
 
     for typed in ["900123", "+44 (0)7700 900-123", ""] {
@@ -140,4 +140,8 @@ test "a number with under six digits is refused, and the old one is kept" with t
       expect lee.client.send(Server.phones.mine()) == typed and not tab.is_visible(no_number)
     }
   })
+}
+
+test "a short number that an earlier release saved is still a Phone" {
+  expect Phone.of(each("+", "()", "12 345")) is not none
 }

@@ -194,8 +194,8 @@ test "a number that's changed as its owner asks is on the one request, which is 
   set_time_limit(5m)
   play(() => {
     (SpareMentor { lee, ed, .. }, since) = (spare_mentor(), checkpoint())
-    save_number(lee, "111")
-    (ask, change) = (asking_by(lee), Server.phones.change(Edit.of("111", "222")))
+    save_number(lee, "111111")
+    (ask, change) = (asking_by(lee), Server.phones.change(Edit.of("111111", "222222")))
     replies = overlap(pauses, it => if it == 0 {
       lee.client.post_call(ask)
     } else {
@@ -203,7 +203,7 @@ test "a number that's changed as its owner asks is on the one request, which is 
     })
 
     expect replies.all(it => it.status() == 200) and mailed(since) == ["ed"]
-    expect ed.roster().request?.asker_phone == "222"
+    expect ed.roster().request?.asker_phone == "222222"
   })
 }
 
