@@ -1,7 +1,7 @@
 # Notes
 
 ## Open questions
-- Should asking someone to move let them see the asker's phone number? The ticket gives the number of “whoever asked”, but the rule below on who sees a number doesn't allow that when the asker is a coordinator who isn't leading, or a lead who has since stood down. The Account page promises the same. That rule is kept, so those requests usually have no number. To give it, both would have to change.
+None.
 
 ## Rules that always hold
 Who may see and do what:
@@ -10,7 +10,7 @@ Who may see and do what:
 - Every volunteer sees every shift, with the names of the people on it.
 - A keeper may claim locks, a lead may take charge of a shift, and a mentor may be joined by a trainee. Mentors and leads are keepers too. Anyone who isn't a keeper is a trainee.
 - Only the coordinator grants or removes a qualification, invites people, closes accounts and sees email addresses. They may qualify themselves, and make other coordinators.
-- A phone number is seen only by its owner, by the coordinator, and between the lead and the crew of a shift that hasn't ended. The waiting list counts as crew.
+- A phone number is seen only by its owner, by the coordinator, and between the lead and the crew of a shift that hasn't ended. The waiting list counts as crew. Asking someone to move doesn't share one.
 - Only a shift's lead or the coordinator writes its notice, or asks its keepers to move.
 - Only a keeper can say that they're staying put, or take it back.
 
@@ -51,7 +51,7 @@ The page:
 - A move is refused too if it has come to leave bare a lock that its question didn't name. The volunteer keeps their place, is told which locks, and can start again. One that costs the same or less goes ahead.
 - A shift that takes sign-ups shows everyone the same plan whenever moving its own keepers would let fewer newcomers cover it. The plan changes nothing in the shift's cover, headline or counts.
 - A plan's move takes a keeper to another run, or to an empty lead if they're qualified and have no trainee. Nobody moves twice, and the lead stays. Taken in order, each move has room and leaves no kept lock bare. The plan needs the fewest newcomers, then has the fewest moves, then keeps the most open requests.
-- On a reopened shift, someone who has lost their qualification takes up room, keeps no lock and isn't moved. A plan never counts on their being taken off, so there's none while they hold the lead or fill a bare lock.
+- In a reopened shift's plan, someone who has lost their qualification takes up room, keeps no lock and isn't moved. A plan never counts on their being taken off, so there's none while they hold the lead or fill a bare lock. It may move someone whose account is closed.
 - Asking gives a request to each mover who has none, apart from samples. It's refused if the moves or the newcomers' places aren't those that the page showed, or if every mover is a sample. A changed plan asks nobody by itself.
 - A request stays open while its move is in the plan, even if the asker leaves. Once the move drops out or the shift ends, it ends for good, even if the shift reopens.
 - A request is ready when its move has room and would leave no kept lock bare, whatever its number. Until then it can't be accepted, and names the earlier movers who would make that room or take over those locks, even if they're samples.
@@ -72,5 +72,5 @@ The page:
 - A shift's notice stays when its lead withdraws.
 - A new phone number needs at least six digits, and a blank clears it. A shorter one that's already saved stays until its owner changes it.
 - Volunteers may correct their own names, which changes them on past shifts too.
-- A rename or an invitation is refused if the name has a line break, another control character or a direction mark, or nothing that can be seen. So is one that another open or invited account has, ignoring spaces and the case of A to Z. A character that draws nothing, such as a zero-width space, counts as a space.
+- A rename or an invitation is refused if the name has a line break, another control character or a direction mark, or nothing but spaces. So is one that another open or invited account has, ignoring spaces and the case of A to Z. Most characters that draw nothing, such as a zero-width space, count as spaces, but README.md gives the exception.
 - Closed accounts and samples reserve no names. Anyone may keep the exact name that they have, and reopening an account or adding a coordinator at the start is never refused over one, so two people can still share a name.

@@ -1,5 +1,7 @@
 # Reviews
 
+Each finding below has since been fixed, or the owner has kept it as built. README.md and NOTES.md say what holds today.
+
 ## 9 January 2027, at 8ef7fe6
 
 I found three bugs. None loses a place, gives a wrong cover or shows a phone number to the wrong person.
