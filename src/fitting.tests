@@ -109,7 +109,9 @@ test "whoever is where, no screen cuts off a lock number or scrolls sideways" wi
     }
 
     (ann, office) = (copy crew[0], coordinator())
-    rename(trainee_of(ann), "M".repeat(name_size))
+
+    // "Jock" mustn't be kept with the next word, as "lock" is.
+    rename(trainee_of(ann), "Jock {"M".repeat(name_size)}".first_bytes(100))
     office.client.send(Server.people.set_role(ann.id, :coordinator))
     if ann.roster().plan is not none { _ = office.client.send(asking_by(office)) }
     load_sample()

@@ -2,8 +2,7 @@
 import ../../src/roster { Member, Roster }
 import ./phone_link { PhoneLink }
 import ./place_buttons { PlaceButton, WithdrawButton }
-import ./unbroken { Unbroken }
-import ./your_place { duty }
+import ./your_place { Duty }
 
 pub view CrewList(shift: Roster) {
   live crew = shift.members
@@ -61,7 +60,7 @@ view FreeMentorRow(shift: Roster, mentor: Member) {
     <div>
       "{mentor.name} can take a trainee"
       if shift.sample_ids.has(mentor.id) { " " <span class="sample">"Sample"</span> }
-      <small><Unbroken text={duty(mentor)}/></small>
+      <small><Duty member={mentor}/></small>
     </div>
     if shift.offers.has(:trainee(mentor.id)) {
       <PlaceButton
@@ -82,7 +81,7 @@ view MemberRow(shift: Roster, member: Member) {
       <span class="name">{member.name}</span>
       if shift.sample_ids.has(member.id) { " " <span class="sample">"Sample"</span> }
       if shift.staying_ids.has(member.id) { " " <span class="badge">"Staying put"</span> }
-      <small><Unbroken text={duty(member)}/></small>
+      <small><Duty member={member}/></small>
     </div>
     if shift.phones.get(member.id) is some(phone) { <PhoneLink phone={phone}/> }
     if shift.is_coordinator and shift.timing is :open and member.id != shift.mine?.id {

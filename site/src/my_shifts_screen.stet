@@ -6,7 +6,7 @@ import ./layout { Shell }
 import ./request_notice { RequestNotice }
 import ./strip { SmallHill }
 import ./unbroken { Unbroken }
-import ./your_place { duty }
+import ./your_place { Duty }
 
 view MyShifts() at "/mine" in Shell {
   live outlooks = await Server.fortnight.outlooks()
@@ -46,7 +46,7 @@ view ShiftRow(outlook: Outlook) {
     <div>
       <a href="/?day={outlook.day}"><strong>{long_day(outlook.day)}</strong></a>
       if outlook.mine is some(mine) {
-        <p class.danger={mine.place is :waiting}><Unbroken text={duty(mine)}/></p>
+        <p class.danger={mine.place is :waiting}><Duty member={mine}/></p>
       }
       <small><Unbroken text={headline(outlook.cover)}/></small>
       <SampleWarning count={outlook.sample_ids.size}/>

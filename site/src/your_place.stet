@@ -4,13 +4,13 @@ import ./place_buttons { claim_label, PlaceButton, WithdrawButton }
 import ./stay_button { StayButton }
 import ./unbroken { Unbroken }
 
-// Gives "Keeping locks 3–5, with Jun Takeda".
-pub fn duty(member: Member) -> Text {
+// Says "Keeping locks 3–5, with Jun Takeda". A name may be broken anywhere, unlike a run.
+pub view Duty(member: Member) {
   match member.place {
     :lead => "Leading the shift"
     :keeper(run) => {
-      company = member.partner.map(trainee => ", with {trainee}") else ""
-      "Keeping {run.label().lower_ascii()}{company}"
+      <Unbroken text="Keeping {run.label().lower_ascii()}"/>
+      if member.partner is some(trainee) { ", with {trainee}" }
     }
     :trainee(_) => "Training with {member.partner else "a mentor"}"
     :waiting => "Waiting for a mentor"
@@ -23,7 +23,7 @@ pub view YourPlace(shift: Roster) {
   <section class="stack your-place">
     <h2>"Your place"</h2>
     if shift.mine is some(mine) {
-      <p class="duty"><Unbroken text={duty(mine)}/></p>
+      <p class="duty"><Duty member={mine}/></p>
     } else {
       <p>"You aren't on this shift."</p>
     }
