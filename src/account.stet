@@ -1,10 +1,8 @@
-// Joining, signing in, and a user's own account.
+// Signing in, and a user's own account.
 import calls { Edit }
 import server/backend { Password, Session, Tx, User }
-import ../share/joining { anyone_may_join }
 import ../share/qualifications { Qualifications }
 import ./access
-import ./account_mail
 import ./names
 import ./state { database, State, Volunteer }
 
@@ -28,12 +26,11 @@ export mutation rename(user: User, edit db: State, edit tx: Tx, name: Edit<UserN
   new_name
 }
 
-// The page calls this twice: the first call mails a code, and the second brings it. Without that, a
-// stranger could take someone's address, and be given their records by staff who go by it. The
-// function that's passed last runs in the transaction that adds the user. It can refuse them or
-// save rows.
+// The roster says where named people will be standing, so it isn't for strangers, and the only way
+// in is `people.invite`. No screen calls this. It's here to tell a direct caller why they can't
+// join.
 export mutation join(
-  edit session: Session,
+  edit _session: Session,
   name: UserName,
   email: Text,
   password: Password,
@@ -41,11 +38,8 @@ export mutation join(
 ) by anyone {
   safe to repeat
 
-  if not anyone_may_join { fail calls.forbidden("You need an invitation to join.") }
-  account_mail.check_can_send()
-  backend.sign_up_with_code(edit session, email, password, code, database, (draft, user) => {
-    draft.state.volunteers.insert(user.id, Volunteer { name })
-  })
+  _ = (name, email, password, code)
+  fail calls.forbidden("You need an invitation to join.")
 }
 
 export mutation sign_in(edit session: Session, email: Text, password: Password) by anyone {

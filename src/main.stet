@@ -39,13 +39,8 @@ claim never uses members.add_admin_from_env_with except [people.add_first_coordi
 claim never uses members.add_admin_from_env
 
 // Mail that isn't about an account goes through the function that takes a last look at its news.
-claim never uses mail.try_send_smtp except [account_mail.send_codes, account_mail.send_links]
-
-claim never uses mail.try_send_smtp_if except [
-  account_mail.send_codes,
-  account_mail.send_links,
-  shift_mail.send,
-]
+claim never uses mail.try_send_smtp except [account_mail.send_links]
+claim never uses mail.try_send_smtp_if except [account_mail.send_links, shift_mail.send]
 
 fn main() {
   system.private_file_modes()  // so that this machine's other users can't read what it saves

@@ -40,7 +40,6 @@ pub fn add(edit router: backend.Router) {
   sample.add_routes(edit router)
   staying.add_routes(edit router)
   backend.add_sign_out(edit router, database)
-  router.background(() => account_mail.send_codes(database))
   router.background(() => account_mail.send_links(database))
   router.background(() => place_mail.send_queued())
   router.background(() => request_mail.send_queued())
