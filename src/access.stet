@@ -3,7 +3,7 @@
 import calls
 import time { Date }
 import server/backend { Tx, User }
-import server/private_rows { Private }
+import server/private_rows
 import ./calendar
 import ./crew { Crew, Place }
 import ./roles

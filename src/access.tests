@@ -2,16 +2,16 @@ import calls { Edit }
 import server/access_test { Customer }
 import server/scenarios { anonymous, TestClient }
 import server/two_worlds
-import ./account { joined, signed_in }
-import ./calendar { march }
-import ./crew { keeping }
+import ./account
+import ./fixtures { keeping, march }
 import ./main { play }
-import ./people { id_of, invited }
-import ./team { first_sign_up, volunteer, Actor }
+import ./notice
+import ./people
 import ./phones
 import ./qualifying
-import ./notice
-import ./asking { ask_move_and_stay }
+import ./team {
+  ask_move_and_stay, first_sign_up, id_of, invited, joined, signed_in, volunteer, Actor,
+}
 
 // This fails if a volunteer can see or change what's another's, or use what's only for the
 // coordinator. It finds each export by itself, so whatever is meant to be shared is listed here.

@@ -1,29 +1,16 @@
 // What the owner of a request sees, and what comes of their answer.
-import calls { ExportCall, Seen }
-import test_tabs { css, BrowserTab }
+import test_tabs { css }
 import server/scenarios { kill, move_clock, start, wait }
-import ./asking { ask_as, coordinator }
-import ./crew { keeping, Place }
+import ./crew { Place }
+import ./fixtures { keeping }
 import ./main { play }
-import ./moving { question }
 import ./people
-import ./planning { in_strip, keeper, leader, leaderless, shown_plan, spare_mentor, SpareMentor }
-import ./team { saturday, Actor }
-
-with scenarios
-
-// The call that this person's page would make now.
-pub fn acceptance(mover: Actor) -> ExportCall<()> {
-  shift = mover.roster()
-  id = shift.request?.id else panic("they have no request")
-  Server.asking.accept(saturday, id, Seen.of(shift.mine))
+import ./team {
+  accept_as, acceptance, ask_as, by_the_cafe, coordinator, dialog_button, in_strip, keeper,
+  leaderless, question, requests, shown_plan, spare_mentor, SpareMentor,
 }
 
-pub fn accept_as(mover: Actor) { mover.client.send(acceptance(mover)) }
-
-pub fn requests(tab: BrowserTab) -> List<Text> { tab.texts(css(".request p")) }
-
-pub const dialog_button = css("[role=alertdialog] button", text: "Move")
+with scenarios
 
 test "a request outlasts a restart and its asker, and the mentor's trainee goes along"
     with test_tabs {
@@ -144,14 +131,6 @@ test "an answer counts only for its owner's own request, on a shift that hasn't 
     expect ed.client.send(late) fails e and e.message.contains("shift has ended")
     expect ed.place() == keeping(4, 4)
   })
-}
-
-// Real volunteers stand as on the sample Saturday. Gives the lead, and the three who are spare.
-pub fn by_the_cafe() -> (Actor, List<Actor>) {
-  (lee, _, colin, edie) =
-    (leader(), keeper("bea", 3, 4), keeper("colin", 4, 4), keeper("edie", 5, 5))
-  (_, gwen) = (keeper("farid", 5, 6), keeper("gwen", 6, 6))
-  (lee, [colin, edie, gwen])
 }
 
 test "three keepers accept in any order, and nobody's request changes on the way" {

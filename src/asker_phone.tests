@@ -1,19 +1,17 @@
 // The asker's phone number, on a request and in its email.
-import calls { Edit, Seen }
+import calls { Seen }
 import test_tabs { css }
 import server/scenarios { checkpoint, kill, move_clock, set_peer, start, wait, Checkpoint }
-import ./answering { accept_as, dialog_button, requests }
-import ./asking { ask_as, coordinator }
-import ./calendar { march }
-import ./crew { keeping }
+import ./asking
+import ./fixtures { keeping, march }
+import ./fortnight
 import ./main { play }
 import ./people
-import ./phones
-import ./planning { keeper, leader, qualify, spare_mentor, SpareMentor }
 import ./roles { Role }
-import ./staying { stay }
-import ./team { volunteer, Actor }
-import ./fortnight
+import ./team {
+  accept_as, ask_as, coordinator, dialog_button, keeper, leader, qualify, requests, save_number,
+  spare_mentor, stay, volunteer, Actor, SpareMentor,
+}
 
 with scenarios
 
@@ -22,11 +20,6 @@ const new_number: Str = "07700 900456"
 const ed_is_asked: Str = "lee asks you to move from lock 4 to locks 1–2 on Saturday 6 March."
 const ring_lee: Str = "You can ring lee on 07700 900123."
 const dialling_link = css(".request .phone a")
-
-pub fn save_number(actor: Actor, number: Str) {
-  saved = actor.client.send(Server.phones.mine())
-  _ = actor.client.send(Server.phones.change(Edit.of(saved, number)))
-}
 
 // Lee has asked Ed to move.
 fn asked_by_lee(number: Str = lees_number) -> SpareMentor {

@@ -1,48 +1,19 @@
 import random
-import test_tabs { css }
+import test_tabs
 import server/scenarios { checkpoint, move_clock, wait }
-import ../share/flight { runs, Run }
-import ./account { signed_in }
-import ./answering { accept_as }
-import ./asker_phone { save_number }
-import ./calendar { march }
-import ./crew { keeping, Place }
+import ../share/flight { runs }
+import ./crew { Place }
+import ./fixtures { keeping, saturday }
 import ./main { play }
-import ./plan { Move }
-import ./planning { keeper, qualify, shown_plan, spare_mentor, SpareMentor }
-import ./request_mail { mailed }
-import ./roster { Roster }
-import ./sample { load_sample }
-import ./staying { stay }
-import ./team { saturday, volunteer, Actor }
 import ./places
+import ./plan { Move }
+import ./roster { Roster }
+import ./team {
+  accept_as, ask_as, asking_by, coordinator, keeper, load_sample, mailed, qualify, save_number,
+  shown_plan, spare_mentor, stay, volunteer, SpareMentor,
+}
 
 with scenarios
-
-pub fn coordinator() -> Actor { Actor { id: "", client: signed_in("admin") } }
-
-// The call that this person's page would make now.
-pub fn asking_by(asker: Actor) -> calls.ExportCall<Int> {
-  Server.asking.ask(saturday, Seen.of(asker.roster().plan))
-}
-
-pub fn ask_as(asker: Actor) -> ignorable Int { asker.client.send(asking_by(asker)) }
-
-// For the tests of access, which can't find these calls' arguments. It takes up two days.
-pub fn ask_move_and_stay(actor: Actor, spare_name: Str, day: Int) {
-  qualify(actor, :lead)
-  volunteer(spare_name, [:keeper]).sign_up(keeping(1, 1), day)
-  actor.sign_up(:lead, day)
-  _ = actor.client.send(Server.asking.ask(march(day), Seen.of(actor.roster(day).plan)))
-
-  later = day + 2
-  actor.sign_up(keeping(1, 1), later)
-  _ = signed_in("admin").send(Server.asking.ask(march(later), Seen.of(actor.roster(later).plan)))
-  shift = actor.roster(later)
-  id = shift.request?.id else panic("they've been asked")
-  actor.client.send(Server.asking.accept(shift.day, id, Seen.of(shift.mine)))
-  actor.client.send(Server.staying.set(shift.day, Run { first: 1, last: 2 }, true))
-}
 
 test "the lead or a coordinator asks, which moves nobody and asks nobody twice" with test_tabs {
   play(() => {

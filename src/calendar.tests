@@ -1,5 +1,4 @@
-// A scene starts on Monday 1 March 2027, at 9 am.
-pub fn march(day: Int) -> Date { Date.of(2027, 3, day) else panic("no such day") }
+import ./fixtures { march }
 
 fn moment(text: Str) -> Moment { time.parse(text) else panic("not a time") }
 

@@ -1,4 +1,5 @@
-import ./crew { crew_of, keeping, Place }
+import ./crew
+import ./fixtures { crew_of, keeping }
 
 fn full_crew() -> Crew {
   crew_of([

@@ -1,6 +1,4 @@
-pub fn keeping(first: Lock, last: Lock) -> Place { :keeper(Run { first, last }) }
-
-pub fn crew_of(places: [(Text, Place)]) -> Crew { Crew { places: Map.of(places, it => copy it) } }
+import ./fixtures { crew_of, keeping }
 
 fn saturday() -> Crew {
   crew_of([

@@ -2,16 +2,14 @@
 import calls { Edit }
 import test_tabs { css, BrowserTab }
 import server/scenarios
-import ./asker_phone { save_number }
-import ./asking { asking_by, coordinator }
-import ./crew { keeping, Place }
-import ./main { play }
-import ./people
-import ./planning { keeper, qualify, trainee_of }
-import ./sample { load_sample }
-import ./team { volunteer, Actor }
 import ../share/flight { lock_name, runs }
 import ./account
+import ./crew { Place }
+import ./main { play }
+import ./people
+import ./team {
+  asking_by, coordinator, keeper, load_sample, save_number, trainee_of, volunteer, Actor,
+}
 
 with scenarios
 

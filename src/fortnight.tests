@@ -1,10 +1,8 @@
 import test_tabs { css }
 import server/scenarios { becomes_true, wait }
-import ./account { signed_in }
-import ./crew { keeping }
+import ./fixtures { keeping }
 import ./main { play }
-import ./sample { load_sample }
-import ./team { volunteer }
+import ./team { load_sample, signed_in, volunteer }
 
 with scenarios
 

@@ -1,8 +1,7 @@
 import test_tabs { css }
 import server/scenarios { wait }
-import ./account { signed_in }
 import ./main { play }
-import ./sample { load_sample }
+import ./team { load_sample, signed_in }
 
 with scenarios
 

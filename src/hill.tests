@@ -1,10 +1,8 @@
 import test_tabs { css, BrowserTab }
 import server/scenarios
 import ../share/flight { locks }
-import ./account { signed_in }
 import ./main { play }
-import ./planning { leaderless }
-import ./sample { load_sample }
+import ./team { leaderless, load_sample, signed_in }
 
 with scenarios
 

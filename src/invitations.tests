@@ -1,11 +1,12 @@
 // What becomes of a coordinator's invitations when they're demoted or their account is closed.
 import test_tabs { css, BrowserTab }
 import server/scenarios { anonymous, checkpoint, kill, start, wait, TestClient }
-import ./account { mailed_code, signed_in }
+import ./account
 import ./main { play }
-import ./people { id_of, invited }
+import ./people
 import ./reset
 import ./roles { Role }
+import ./team { id_of, invited, mailed_code, signed_in }
 
 with scenarios
 

@@ -2,21 +2,14 @@
 import test_tabs { css, BrowserTab }
 import server/scenarios { move_clock, wait }
 import ../share/flight { lock_name, locks, runs }
-import ./account { signed_in }
-import ./crew { keeping, Place }
+import ./crew { Place }
+import ./fixtures { keeping }
 import ./main { play }
 import ./qualifying
 import ./roster { Roster }
-import ./team { volunteer, Actor }
+import ./team { question, signed_in, volunteer, Actor }
 
 with scenarios
-
-// Gives the question as it's seen. Each dash in it has to be joined to the number that follows.
-pub fn question(tab: BrowserTab) -> Text {
-  text = tab.texts(css("[role=alertdialog] h2, [role=alertdialog] p")).join(" ")
-  expect not text.replace("–\u{2060}", "").contains("–")
-  text.trim().replace("\u{2060}", "")
-}
 
 fn placed(name: Str, place: Place) -> Actor {
   actor = volunteer(name, if place is :keeper(_) | :lead { [:mentor, :lead] } else { [] })

@@ -1,14 +1,14 @@
 import calls { Edit }
 import test_tabs { css }
 import server/scenarios { anonymous, checkpoint, kill, start, TestClient }
-import ./account { mailed_code, signed_in }
-import ./crew { keeping }
+import ./account
+import ./fixtures { keeping }
 import ./main { play }
 import ./people
 import ./qualifying
 import ./reset
-import ./sample { load_sample }
-import ./team { volunteer, Actor }
+import ./sample
+import ./team { id_of, load_sample, mailed_code, signed_in, volunteer, Actor }
 
 with scenarios
 
@@ -94,7 +94,7 @@ test "a closed account reserves no name, and two people who then share one can c
     anonymous().send(Server.reset.set_password(mailed_code("new", again), "a-password"))
 
     for address in ["cat", "new"] {
-      cat = Actor { id: people.id_of(coordinator, address), client: signed_in(address) }
+      cat = Actor { id: id_of(coordinator, address), client: signed_in(address) }
       coordinator.send(Server.qualifying.set(cat.id, :keeper, true))
       cat.sign_up(keeping(1, 2))
       rename(cat.client, "Cat Lee")
@@ -168,7 +168,7 @@ test "a new name is refused exactly when another open or invited account has it"
   play(() => {
     invite("cy", "cy")
     coordinator = signed_in("admin")
-    ids = [volunteer("ann", []).id, volunteer("bo", []).id, people.id_of(coordinator, "cy")]
+    ids = [volunteer("ann", []).id, volunteer("bo", []).id, id_of(coordinator, "cy")]
     if has_sample { load_sample() }
     var held = Map<Who, Typed>(), closed = Set<Who>()
     for step in steps {

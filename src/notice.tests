@@ -1,10 +1,8 @@
 import test_tabs
 import server/scenarios { wait }
-import ./account { signed_in }
-import ./calendar { march }
-import ./crew { keeping }
+import ./fixtures { keeping, march, saturday }
 import ./main { play }
-import ./team { saturday, volunteer }
+import ./team { signed_in, volunteer }
 
 with scenarios
 

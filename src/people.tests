@@ -1,28 +1,13 @@
 import calls { Seen }
 import test_tabs { open_tab }
-import server/scenarios { TestClient, anonymous, checkpoint, move_clock, wait }
-import ./account { mailed_code, signed_in }
-import ./crew { keeping }
+import server/scenarios { anonymous, checkpoint, move_clock, wait }
+import ./fixtures { keeping }
 import ./main { play }
 import ./people
 import ./places
-import ./reset
-import ./roles { Role }
-import ./team { volunteer, Actor }
 import ./qualifying
-
-// Returns someone whom the coordinator has invited, and their account's id.
-pub fn invited(name: Str, role: Role = :volunteer) -> (TestClient, Text) {
-  (admin, since) = (signed_in("admin"), checkpoint())
-  admin.send(Server.people.invite(name, "{name}@example.com", role))
-  anonymous().send(Server.reset.set_password(mailed_code(name, since), "a-password"))
-  (signed_in(name), id_of(admin, name))
-}
-
-pub fn id_of(staff: TestClient, name: Str) -> Text {
-  everyone = staff.send(Server.people.list())
-  copy (everyone.first_where(it => it.email == "{name}@example.com") else panic("not listed")).id
-}
+import ./reset
+import ./team { id_of, invited, mailed_code, signed_in, volunteer, Actor }
 
 test "a coordinator invites another, demotes them, and disables them" with scenarios, test_tabs {
   play(() => {

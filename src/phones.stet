@@ -1,6 +1,6 @@
 // A volunteer's own phone number. access.stet says who else may see it.
 import calls { Edit }
-import server/backend { Tx, User }
+import server/backend { User }
 import server/private_rows { Private }
 import ./access
 import ./state { State }

@@ -1,13 +1,12 @@
 import test_tabs { css }
 import server/scenarios { move_clock, wait }
 import server/two_worlds
-import ./account { signed_in }
-import ./asking { ask_move_and_stay }
-import ./crew { keeping }
+import ./account
+import ./fixtures { keeping, saturday }
 import ./main { play }
-import ./team { saturday, volunteer, Actor }
 import ./notice
 import ./roster
+import ./team { ask_move_and_stay, signed_in, volunteer, Actor }
 
 with scenarios
 

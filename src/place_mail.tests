@@ -1,12 +1,11 @@
 import server/scenarios { checkpoint, last_as_reply, power_loss, set_peer, start, wait, Checkpoint }
-import ./account { signed_in }
-import ./crew { keeping }
+import ./fixtures { keeping }
 import ./main { play }
 import ./people
 import ./qualifying
-import ./sample { load_sample }
+import ./sample
 import ./slow_relay { mail_after_delay, use_slow_relay }
-import ./team { volunteer, Actor }
+import ./team { load_sample, signed_in, volunteer, Actor }
 
 with scenarios
 

@@ -2,10 +2,9 @@
 import json
 import tasks
 import server/scenarios { anonymous, kill, start, wait }
-import ./account { signed_in }
-import ./crew { keeping }
+import ./fixtures { keeping, saturday }
 import ./main { play }
-import ./team { first_sign_up, saturday, volunteer }
+import ./team { first_sign_up, signed_in, volunteer }
 
 with scenarios
 

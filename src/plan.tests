@@ -1,19 +1,4 @@
-import ./crew { crew_of, keeping }
-
-// Nobody keeps locks 1–2, and Ed, who has a trainee, could be spared from lock 4.
-pub fn one_spare() -> Lineup {
-  Lineup {
-    crew: crew_of([
-      ("lee", :lead),
-      ("ann", keeping(3, 5)),
-      ("bo", keeping(6, 6)),
-      ("cy", keeping(7, 8)),
-      ("di", keeping(9, 9)),
-      ("ed", keeping(4, 4)),
-      ("tess", :trainee("ed")),
-    ]),
-  }
-}
+import ./fixtures { keeping, one_spare }
 
 fn Lineup.move(self, id: Str, to: Place) -> Move {
   some(:keeper(from)) = @crew.places.get(id) else panic("they aren't a keeper")

@@ -1,7 +1,6 @@
 import random
-import ../share/flight { Run }
-import ./crew { crew_of, keeping, Crew }
-import ./plan { one_spare }
+import ./crew { Crew }
+import ./fixtures { crew_of, keeping, one_spare }
 
 fn in_words(plan: Plan?) -> List<Text> {
   found = plan else return []

@@ -1,63 +1,14 @@
-// The plans that the page shows, and the crews that the tests of requests use too.
-import test_tabs { css, BrowserTab }
+// The plans that the page shows.
+import test_tabs { css }
 import server/scenarios { move_clock, wait }
-import ../share/flight { Lock }
-import ../share/qualifications { Qualification }
-import ./account { signed_in }
-import ./crew { keeping, Place }
+import ./fixtures { keeping }
 import ./main { play }
-import ./qualifying
-import ./sample { load_sample }
-import ./team { volunteer, Actor }
+import ./team {
+  in_strip, keeper, leader, leaderless, load_sample, qualify, shown_plan, signed_in, spare_mentor,
+  trainee_of, volunteer, SpareMentor,
+}
 
 with scenarios
-
-pub fn leader() -> Actor {
-  lee = volunteer("lee", [:lead])
-  lee.sign_up(:lead)
-  lee
-}
-
-pub fn keeper(name: Str, first: Lock, last: Lock) -> Actor {
-  actor = volunteer(name, [:keeper])
-  actor.sign_up(keeping(first, last))
-  actor
-}
-
-pub fn qualify(actor: Actor, qualification: Qualification, is_held: Bool = true) {
-  signed_in("admin").send(Server.qualifying.set(actor.id, qualification, is_held))
-}
-
-pub fn trainee_of(mentor: Actor) -> Actor {
-  qualify(mentor, :mentor)
-  tess = volunteer("tess", [])
-  tess.sign_up(:trainee(mentor.id))
-  tess
-}
-
-pub data SpareMentor { lee: Actor, ann: Actor, ed: Actor, tess: Actor }
-
-// Nobody keeps locks 1–2, and Ed could be spared from lock 4.
-pub fn spare_mentor() -> SpareMentor {
-  (lee, ann) = (leader(), keeper("ann", 3, 5))
-  _ = (keeper("bo", 6, 6), keeper("cy", 7, 8), keeper("di", 9, 9))
-  ed = keeper("ed", 4, 4)
-  SpareMentor { lee, ann, tess: trainee_of(ed), ed }
-}
-
-// Every lock is kept, and Bo could lead if Ann took over his.
-pub fn leaderless() -> (Actor, Actor) {
-  (ann, bo) = (keeper("ann", 1, 1), keeper("bo", 2, 2))
-  _ = (keeper("cy", 3, 5), keeper("di", 6, 6), keeper("ed", 7, 8), keeper("flo", 9, 9))
-  qualify(bo, :lead)
-  (ann, bo)
-}
-
-pub fn shown_plan(tab: BrowserTab) -> List<Text> { tab.texts(css(".plan h2, .plan li")) }
-
-pub fn in_strip(tab: BrowserTab) -> List<Text> {
-  tab.texts(css("[aria-current=date] .need, [aria-current=date] .or-moves"))
-}
 
 test "the sample Saturday has a plan of three moves until it ends, and no other day has one"
     with test_tabs {

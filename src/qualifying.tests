@@ -1,9 +1,8 @@
 import test_tabs { css }
 import server/scenarios { wait }
-import ./account { signed_in }
-import ./crew { keeping }
+import ./fixtures { keeping }
 import ./main { play }
-import ./team { volunteer }
+import ./team { signed_in, volunteer }
 
 with scenarios
 

@@ -1,25 +1,24 @@
 // Calls that overlap. Each generated input spaces them differently, and runs the server's tasks in
 // another order.
-import calls { Edit, ExportCall, Seen }
+import calls { Edit, ExportCall }
 import concurrency_check { Timing }
 import tasks
 import server/scenarios { anonymous, checkpoint, Reply, TestClient }
-import ./account { mailed_code, signed_in }
-import ./answering { acceptance, by_the_cafe }
-import ./asker_phone { save_number }
-import ./asking { ask_as, asking_by }
-import ./crew { keeping, Place }
+import ../share/flight { Run }
+import ./account
+import ./crew { Place }
+import ./fixtures { keeping, saturday }
 import ./main { play }
-import ./people { invited }
-import ./planning { keeper, spare_mentor, SpareMentor }
+import ./people
+import ./phones
 import ./qualifying
 import ./reset
-import ./team { first_sign_up, saturday, volunteer }
-import ./request_mail { mailed }
 import ./roster
 import ./staying
-import ../share/flight { Run }
-import ./phones
+import ./team {
+  acceptance, ask_as, asking_by, by_the_cafe, first_sign_up, invited, keeper, mailed, mailed_code,
+  save_number, signed_in, spare_mentor, volunteer, SpareMentor,
+}
 
 with scenarios
 

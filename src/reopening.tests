@@ -3,17 +3,16 @@
 import calls { Edit, Seen }
 import server/scenarios { move_clock, TestClient }
 import ../share/qualifications { Qualification }
-import ./account { signed_in }
-import ./calendar { march }
-import ./crew { keeping, Place }
+import ./account
+import ./crew { Place }
+import ./fixtures { keeping, march }
 import ./fortnight
 import ./main { play }
 import ./people
 import ./places
 import ./qualifying
-import ./sample { load_sample }
-import ./team { volunteer, Actor }
 import ./roster
+import ./team { load_sample, signed_in, volunteer, Actor }
 
 with scenarios
 

@@ -1,21 +1,12 @@
-import server/scenarios {
-  checkpoint, last_as_reply, move_clock, power_loss, set_peer, start, wait, Checkpoint,
-}
-import ./answering { accept_as, by_the_cafe }
-import ./asking { ask_as, coordinator }
-import ./crew { keeping }
+import server/scenarios { checkpoint, last_as_reply, move_clock, power_loss, set_peer, start }
+import ./fixtures { keeping }
 import ./main { play }
-import ./planning { leaderless, spare_mentor, SpareMentor }
-import ./team { volunteer }
+import ./team {
+  accept_as, ask_as, by_the_cafe, coordinator, leaderless, mailed, spare_mentor, volunteer,
+  SpareMentor,
+}
 
 with scenarios
-
-// Gives a name for each request that was mailed, once all have had time to go.
-pub fn mailed(since: Checkpoint) -> List<Text> {
-  wait(15m)
-  asking = since.outgoing_calls("MAIL").filter(it => it.contains("asks you to move"))
-  asking.map(it => Text(it.header("to").cut('@').0)).sorted()
-}
 
 test "a request is mailed once, however often they're asked, and its link just opens the shift" {
   play(() => {

@@ -1,7 +1,7 @@
 // What every volunteer can read of the roster.
 import time { Date }
 import server/backend { Now, User }
-import ../share/flight { runs, Lock, Run }
+import ../share/flight { runs, Lock }
 import ./access
 import ./calendar { Timing }
 import ./cover { Cover }

@@ -2,11 +2,10 @@
 import random
 import server/scenarios
 import ../share/qualifications { Qualification }
-import ./account { signed_in }
 import ./main { play }
 import ./people { Person }
 import ./qualifying
-import ./team { volunteer, Actor }
+import ./team { signed_in, volunteer, Actor }
 
 // This goes by the coordinator's list, and doesn't assume that whoever has a place is qualified.
 fn is_workable(members: [Member], everyone: [Person]) -> Bool {

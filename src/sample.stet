@@ -4,7 +4,7 @@ import calls
 import time { Date }
 import server/backend { Staff, Tx }
 import ../share/flight { Lock, Run }
-import ../share/qualifications { Qualification, Qualifications }
+import ../share/qualifications { Qualifications }
 import ./access
 import ./calendar
 import ./crew { Crew, Place }

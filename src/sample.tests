@@ -1,17 +1,14 @@
 import calls { Seen }
 import test_tabs { css, BrowserTab }
 import server/scenarios { move_clock }
-import ./account { signed_in }
-import ./crew { keeping }
+import ./fixtures { keeping }
 import ./fortnight
 import ./main { play }
 import ./places
 import ./roster
-import ./team { volunteer, Actor }
+import ./team { load_sample, signed_in, volunteer, Actor }
 
 with scenarios
-
-pub fn load_sample() { signed_in("admin").send(Server.sample.load()) }
 
 test "the sample comes and goes without costing a real volunteer their place" {
   play(() => {

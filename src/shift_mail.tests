@@ -1,15 +1,13 @@
 // What has to hold of every mail about a shift, whichever queue sends it.
 import calls { Seen }
 import server/scenarios { checkpoint, move_clock, power_loss, set_peer, start, wait, PeerResponse }
-import ./asking { ask_as, coordinator }
-import ./calendar { march }
-import ./crew { keeping, Place }
+import ./asking
+import ./fixtures { keeping, march }
 import ./main { play }
 import ./people
 import ./places
-import ./planning { qualify, spare_mentor, SpareMentor }
 import ./slow_relay { mail_after_delay, refusals, use_slow_relay, Stage }
-import ./team { volunteer, Actor }
+import ./team { ask_as, coordinator, qualify, spare_mentor, volunteer, Actor, SpareMentor }
 
 with scenarios
 

@@ -2,12 +2,10 @@
 import test_tabs { css }
 import server/scenarios { becomes_true, move_clock, wait }
 import ../share/flight { lock_name, runs }
-import ./account { signed_in }
-import ./calendar { march }
-import ./crew { keeping, Place }
+import ./crew { Place }
+import ./fixtures { keeping, march }
 import ./main { play }
-import ./sample { load_sample }
-import ./team { volunteer }
+import ./team { load_sample, signed_in, volunteer }
 
 with scenarios
 

@@ -1,7 +1,7 @@
 // These tests break each rule in `State.rules` on purpose. The mutations never do, so nothing else
 // would notice if a rule were weakened or removed.
-import ./calendar { march }
-import ./crew { crew_of, keeping, Place }
+import ./crew { Place }
+import ./fixtures { crew_of, keeping, march }
 
 fn qualify(edit db: State, id: Str, qualifications: Qualifications) {
   db.volunteers.put(id, Volunteer { name: "Someone", qualifications })

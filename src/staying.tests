@@ -1,17 +1,10 @@
 import test_tabs { css, BrowserTab }
 import server/scenarios { kill, move_clock, start, wait }
-import ./account { signed_in }
-import ./crew { keeping }
+import ./fixtures { keeping, saturday }
 import ./main { play }
-import ./planning { keeper, leader, qualify, shown_plan, spare_mentor, trainee_of, SpareMentor }
-import ./team { saturday, Actor }
+import ./team { keeper, leader, qualify, shown_plan, signed_in, stay, trainee_of }
 
 with scenarios
-
-pub fn stay(actor: Actor, is_staying: Bool = true) {
-  some(:keeper(run)) = actor.place() else panic("they aren't a keeper")
-  actor.client.send(Server.staying.set(saturday, run, is_staying))
-}
 
 fn marked(tab: BrowserTab) -> List<Text> {
   tab.texts(css(".crew li")).filter(it => it.contains("Staying put")).map(it => Text(it.cut(' ').0))

@@ -1,19 +1,68 @@
-// Volunteers for the scenes, and what they most often do.
-import calls { ExportCall, Seen }
-import test_tabs { BrowserTab }
-import server/scenarios { TestClient }
+// The helpers that scenes share: people, what they do, ready-made crews, and what a page or an
+// email says.
+import calls { Edit, ExportCall, Seen }
+import test_tabs { css, BrowserTab }
+import server/scenarios {
+  anonymous, as_user, becomes_true, checkpoint, last_as_reply, wait, Checkpoint, TestClient,
+}
+import ../share/flight { Lock, Run }
 import ../share/qualifications { Qualification }
-import ./account { signed_in }
-import ./calendar { march }
+import ./account
+import ./asking
 import ./crew { Place }
-import ./people { invited }
+import ./fixtures { keeping, march, saturday }
+import ./people
+import ./phones
 import ./places
 import ./qualifying
+import ./reset
+import ./roles { Role }
 import ./roster { Member, Roster }
+import ./sample
+import ./staying
 
-pub const saturday = march(6)
+// ## People
 
 pub data Actor { id: Text, client: TestClient }
+
+// `Server.FILE.NAME(…)` makes the call that the page would. A client's `send` sends it and returns
+// the result, or fails as it would on the page. `post_call` returns the whole reply.
+pub fn joined(name: Str) -> TestClient { invited(name).0 }
+
+// Returns the code that ends the link in the newest mail to them.
+pub fn mailed_code(name: Str, since: Checkpoint) -> Text {
+  to_them: Text = "MAIL {name.lower_ascii()}@example.com"
+  expect becomes_true(20s, () => not since.outgoing_calls(to_them).is_empty())
+  line = copy last_as_reply(since.outgoing_calls(to_them)).body.lines()[0]
+  Text(line.cut('#').1 else panic("it has no link"))
+}
+
+// The settings in `play` add an admin, who is `signed_in("admin")`.
+pub fn signed_in(name: Str) -> TestClient {
+  signing_in = Server.account.sign_in("{name}@example.com", "a-password")
+  as_user(name).with_login(anonymous().post_call(signing_in))
+}
+
+pub fn sign_in_by_form(tab: BrowserTab, name: Str, password: Str) {
+  tab.type("Email", "{name}@example.com")
+  tab.type("Password", password)
+  tab.click("Sign in")
+}
+
+// Returns someone whom the coordinator has invited, and their account's id.
+pub fn invited(name: Str, role: Role = :volunteer) -> (TestClient, Text) {
+  (admin, since) = (signed_in("admin"), checkpoint())
+  admin.send(Server.people.invite(name, "{name}@example.com", role))
+  anonymous().send(Server.reset.set_password(mailed_code(name, since), "a-password"))
+  (signed_in(name), id_of(admin, name))
+}
+
+pub fn id_of(staff: TestClient, name: Str) -> Text {
+  everyone = staff.send(Server.people.list())
+  copy (everyone.first_where(it => it.email == "{name}@example.com") else panic("not listed")).id
+}
+
+pub fn coordinator() -> Actor { Actor { id: "", client: signed_in("admin") } }
 
 // Invites someone, who is a trainee unless they're given qualifications.
 pub fn volunteer(name: Str, qualifications: [Qualification]) -> Actor {
@@ -21,6 +70,19 @@ pub fn volunteer(name: Str, qualifications: [Qualification]) -> Actor {
   for it in qualifications { coordinator.send(Server.qualifying.set(id, it, true)) }
   Actor { id, client }
 }
+
+pub fn qualify(actor: Actor, qualification: Qualification, is_held: Bool = true) {
+  signed_in("admin").send(Server.qualifying.set(actor.id, qualification, is_held))
+}
+
+pub fn save_number(actor: Actor, number: Str) {
+  saved = actor.client.send(Server.phones.mine())
+  _ = actor.client.send(Server.phones.change(Edit.of(saved, number)))
+}
+
+pub fn load_sample() { signed_in("admin").send(Server.sample.load()) }
+
+// ## Places
 
 pub fn Actor.roster(self, day: Int = 6) -> Roster { @client.send(Server.roster.shift(march(day))) }
 
@@ -46,3 +108,115 @@ pub fn first_sign_up(place: Place) -> ExportCall<()> {
 pub fn Actor.place(self, day: Int = 6) -> Place? { @roster(day).mine?.place }
 
 pub fn Actor.open(self, day: Int = 6) -> BrowserTab { @client.open_tab("/?day={march(day)}") }
+
+// ## Requests
+
+// The call that this person's page would make now.
+pub fn asking_by(asker: Actor) -> calls.ExportCall<Int> {
+  Server.asking.ask(saturday, Seen.of(asker.roster().plan))
+}
+
+pub fn ask_as(asker: Actor) -> ignorable Int { asker.client.send(asking_by(asker)) }
+
+// The call that this person's page would make now.
+pub fn acceptance(mover: Actor) -> ExportCall<()> {
+  shift = mover.roster()
+  id = shift.request?.id else panic("they have no request")
+  Server.asking.accept(saturday, id, Seen.of(shift.mine))
+}
+
+pub fn accept_as(mover: Actor) { mover.client.send(acceptance(mover)) }
+
+pub fn stay(actor: Actor, is_staying: Bool = true) {
+  some(:keeper(run)) = actor.place() else panic("they aren't a keeper")
+  actor.client.send(Server.staying.set(saturday, run, is_staying))
+}
+
+// For the tests of access, which can't find these calls' arguments. It takes up two days.
+pub fn ask_move_and_stay(actor: Actor, spare_name: Str, day: Int) {
+  qualify(actor, :lead)
+  volunteer(spare_name, [:keeper]).sign_up(keeping(1, 1), day)
+  actor.sign_up(:lead, day)
+  _ = actor.client.send(Server.asking.ask(march(day), Seen.of(actor.roster(day).plan)))
+
+  later = day + 2
+  actor.sign_up(keeping(1, 1), later)
+  _ = signed_in("admin").send(Server.asking.ask(march(later), Seen.of(actor.roster(later).plan)))
+  shift = actor.roster(later)
+  id = shift.request?.id else panic("they've been asked")
+  actor.client.send(Server.asking.accept(shift.day, id, Seen.of(shift.mine)))
+  actor.client.send(Server.staying.set(shift.day, Run { first: 1, last: 2 }, true))
+}
+
+// ## Saturday's crews
+
+pub fn leader() -> Actor {
+  lee = volunteer("lee", [:lead])
+  lee.sign_up(:lead)
+  lee
+}
+
+pub fn keeper(name: Str, first: Lock, last: Lock) -> Actor {
+  actor = volunteer(name, [:keeper])
+  actor.sign_up(keeping(first, last))
+  actor
+}
+
+pub fn trainee_of(mentor: Actor) -> Actor {
+  qualify(mentor, :mentor)
+  tess = volunteer("tess", [])
+  tess.sign_up(:trainee(mentor.id))
+  tess
+}
+
+pub data SpareMentor { lee: Actor, ann: Actor, ed: Actor, tess: Actor }
+
+// Nobody keeps locks 1–2, and Ed could be spared from lock 4.
+pub fn spare_mentor() -> SpareMentor {
+  (lee, ann) = (leader(), keeper("ann", 3, 5))
+  _ = (keeper("bo", 6, 6), keeper("cy", 7, 8), keeper("di", 9, 9))
+  ed = keeper("ed", 4, 4)
+  SpareMentor { lee, ann, tess: trainee_of(ed), ed }
+}
+
+// Every lock is kept, and Bo could lead if Ann took over his.
+pub fn leaderless() -> (Actor, Actor) {
+  (ann, bo) = (keeper("ann", 1, 1), keeper("bo", 2, 2))
+  _ = (keeper("cy", 3, 5), keeper("di", 6, 6), keeper("ed", 7, 8), keeper("flo", 9, 9))
+  qualify(bo, :lead)
+  (ann, bo)
+}
+
+// Real volunteers stand as on the sample Saturday. Gives the lead, and the three who are spare.
+pub fn by_the_cafe() -> (Actor, List<Actor>) {
+  (lee, _, colin, edie) =
+    (leader(), keeper("bea", 3, 4), keeper("colin", 4, 4), keeper("edie", 5, 5))
+  (_, gwen) = (keeper("farid", 5, 6), keeper("gwen", 6, 6))
+  (lee, [colin, edie, gwen])
+}
+
+// ## Reading pages and mail
+
+// Gives the question as it's seen. Each dash in it has to be joined to the number that follows.
+pub fn question(tab: BrowserTab) -> Text {
+  text = tab.texts(css("[role=alertdialog] h2, [role=alertdialog] p")).join(" ")
+  expect not text.replace("–\u{2060}", "").contains("–")
+  text.trim().replace("\u{2060}", "")
+}
+
+pub fn requests(tab: BrowserTab) -> List<Text> { tab.texts(css(".request p")) }
+
+pub const dialog_button = css("[role=alertdialog] button", text: "Move")
+
+pub fn shown_plan(tab: BrowserTab) -> List<Text> { tab.texts(css(".plan h2, .plan li")) }
+
+pub fn in_strip(tab: BrowserTab) -> List<Text> {
+  tab.texts(css("[aria-current=date] .need, [aria-current=date] .or-moves"))
+}
+
+// Gives a name for each request that was mailed, once all have had time to go.
+pub fn mailed(since: Checkpoint) -> List<Text> {
+  wait(15m)
+  asking = since.outgoing_calls("MAIL").filter(it => it.contains("asks you to move"))
+  asking.map(it => Text(it.header("to").cut('@').0)).sorted()
+}

@@ -6,7 +6,6 @@ import widgets/dialog
 import widgets/toasts
 import ../../share/days { long_day }
 import ../../share/flight { Lock, Run }
-import ../../share/lock_words { label_of }
 import ../../src/crew { Place }
 import ../../src/places
 import ../../src/roster { Member, Roster }
