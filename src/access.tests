@@ -1,16 +1,14 @@
 import calls { Edit }
 import server/access_test { Customer }
-import server/scenarios { anonymous, TestClient }
+import server/scenarios { anonymous }
 import server/two_worlds
-import ./account
 import ./fixtures { keeping, march }
 import ./main { play }
 import ./notice
 import ./people
-import ./phones
-import ./qualifying
 import ./team {
-  ask_move_and_stay, first_sign_up, id_of, invited, joined, signed_in, volunteer, Actor,
+  ask_move_and_stay, first_sign_up, id_of, invited, qualify, rename, save_number, signed_in,
+  volunteer, Actor,
 }
 
 // This fails if a volunteer can see or change what's another's, or use what's only for the
@@ -49,60 +47,60 @@ test "each route keeps trainees apart" with scenarios {
 test "only the coordinator can tell what a volunteer's email address is" with scenarios {
   set_time_limit(5m)
   two_worlds.run(play, worlds => {
-    (admin, (bo, bo_id)) = (signed_in("admin"), invited("bo"))
+    (admin, bo) = (signed_in("admin"), invited("bo"))
     _ = worlds.secretly_either(
       owner: admin,
-      outsiders: [copy bo, anonymous()],
+      outsiders: [copy bo.client, anonymous()],
       () => admin.post_call(Server.people.invite("Ann", "ann@example.com", :volunteer)),
       () => admin.post_call(Server.people.invite("Ann", "amy@example.com", :volunteer)),
     )
-    _ = bo.send(Server.phones.change(Edit.of("", "111111")))
-    _ = bo.send(Server.account.rename(Edit.of("bo", "Bo")))
-    bo.send(first_sign_up(:waiting))
-    ask_move_and_stay(Actor { id: bo_id, client: bo }, "spare", 10)
+    save_number(bo, "111111")
+    rename(bo, "Bo")
+    bo.client.send(first_sign_up(:waiting))
+    ask_move_and_stay(bo, "spare", 10)
   })
 }
 
 // This is called for each of two users, on one server. If the test can't make an export work, it
 // prints a line to add here, and a release waits for that.
 fn set_up_users(name: Str) -> Customer {
-  (user, signed_out, admin) = (joined(name), joined("old-{name}"), signed_in("admin"))
+  (user, signed_out, admin) = (invited(name), invited("old-{name}").client, signed_in("admin"))
   expect signed_out.post("/_calls/sign_out", "").status() == 204
-  (leaver, leaver_id) = invited("left-{name}", :coordinator)
-  _ = user.send(Server.phones.change(Edit.of("", "07700 90000{name.size}")))
-  _ = user.send(Server.account.rename(Edit.of(name, "{name} Jones")))
-  user.send(first_sign_up(:waiting))
-  leaver.send(Actor { id: id_of(admin, name), client: user }.withdrawal())
-  user.send(first_sign_up(:waiting))
-  work_a_day(admin, user, name)
-  leaver.send(first_sign_up(:waiting))
+  leaver = invited("left-{name}", :coordinator)
+  save_number(user, "07700 90000{name.size}")
+  rename(user, "{name} Jones")
+  user.client.send(first_sign_up(:waiting))
+  leaver.client.send(user.withdrawal())
+  user.client.send(first_sign_up(:waiting))
+  work_a_day(user, name)
+  leaver.client.send(first_sign_up(:waiting))
   admin.send(Server.people.invite("Mistake", "mistake-{name}@example.com", :volunteer))
   admin.send(Server.people.withdraw(id_of(admin, "mistake-{name}")))
   Customer {
-    people: [user],
+    people: [user.client],
     staff: [copy admin],  // They may see every user's data.
     staff_only: ["/_calls/people/*", "/_calls/qualifying/*", "/_calls/sample/*"],
     refused: [(signed_out, "/_calls/account/me")],
-    leavers: [(leaver, admin.new_call(Server.people.set_disabled(leaver_id, true)))],
+    leavers: [(leaver.client, admin.new_call(Server.people.set_disabled(leaver.id, true)))],
   }
 }
 
 // These calls need qualifications, so the test can't find them by itself. The two users' names
 // differ in length, which gives each days of their own.
-fn work_a_day(coordinator: TestClient, client: TestClient, name: Str) {
-  (user, day) = (Actor { id: id_of(coordinator, name), client }, name.size + 2)
-  coordinator.send(Server.qualifying.set(user.id, :lead, true))
+fn work_a_day(user: Actor, name: Str) {
+  day = name.size + 2
+  qualify(user, :lead)
   user.sign_up(keeping(1, 2), day)
   user.sign_up(:lead, day)
-  _ = client.send(Server.notice.write(march(day), Edit.of("", "Meet at the café.")))
+  _ = user.client.send(Server.notice.write(march(day), Edit.of("", "Meet at the café.")))
   ask_move_and_stay(user, "spare-{name}", day + 2)
 }
 
 // The trainee withdraws at the end, so that the test can send the same sign-up again.
 fn set_up_trainee(name: Str) -> Customer {
   (mentor, trainee) = (volunteer("mentor-{name}", [:mentor]), volunteer(name, []))
-  _ = trainee.client.send(Server.phones.change(Edit.of("", "07700 90000{name.size}")))
-  _ = trainee.client.send(Server.account.rename(Edit.of(name, "{name} Jones")))
+  save_number(trainee, "07700 90000{name.size}")
+  rename(trainee, "{name} Jones")
   mentor.sign_up(keeping(3, 5))
   trainee.sign_up(:trainee(mentor.id))
   trainee.client.send(trainee.withdrawal())

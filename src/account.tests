@@ -1,11 +1,11 @@
 import test_tabs { css, open_tab }
 import server/scenarios { anonymous }
 import ./main { play }
-import ./team { joined, sign_in_by_form, signed_in }
+import ./team { invited, sign_in_by_form, signed_in }
 
 test "signing in takes the right password, which its owner can change" with scenarios, test_tabs {
   play(() => {
-    (_, tab) = (joined("ann"), open_tab("/"))
+    (_, tab) = (invited("ann"), open_tab("/"))
     sign_in_by_form(tab, "ann", "a-wrong-one")
     expect tab.is_visible("Those details don't match an account.")
     sign_in_by_form(tab, "ann", "a-password")

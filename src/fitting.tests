@@ -1,22 +1,15 @@
 // That the page's words fit, from a narrow phone up. These run in Chromium.
-import calls { Edit }
 import test_tabs { css, BrowserTab }
 import server/scenarios
 import ../share/flight { lock_name, runs }
-import ./account
 import ./crew { Place }
 import ./main { play }
 import ./people
 import ./team {
-  asking_by, coordinator, keeper, load_sample, save_number, trainee_of, volunteer, Actor,
+  asking_by, coordinator, keeper, load_sample, rename, save_number, trainee_of, volunteer,
 }
 
 with scenarios
-
-fn rename(actor: Actor, name: Str) {
-  saved = actor.client.send(Server.account.me()).name
-  _ = actor.client.send(Server.account.rename(Edit.of(saved, name)))
-}
 
 // Whether this part of the page, and everything in it, is wide enough for what it holds.
 fn fits(tab: BrowserTab, part: Str) -> Bool {

@@ -1,6 +1,6 @@
 // Days, places and crews for any test. The helpers that need a server are in team.tests.
 import time { Date }
-import ../share/flight { Lock, Run }
+import ../share/flight { runs, Lock, Run }
 import ./crew { Crew, Place }
 import ./plan { Lineup }
 
@@ -8,6 +8,9 @@ import ./plan { Lineup }
 pub fn march(day: Int) -> Date { Date.of(2027, 3, day) else panic("no such day") }
 
 pub const saturday = march(6)
+
+// A test takes one of these to be given any of the flight's runs.
+pub type RunIndex = Int where 0 <= it < runs.size
 
 pub fn keeping(first: Lock, last: Lock) -> Place { :keeper(Run { first, last }) }
 

@@ -1,21 +1,14 @@
 // What becomes of a coordinator's invitations when they're demoted or their account is closed.
 import test_tabs { css, BrowserTab }
-import server/scenarios { anonymous, checkpoint, kill, start, wait, TestClient }
+import server/scenarios { anonymous, checkpoint, kill, start, wait }
 import ./account
 import ./main { play }
 import ./people
 import ./reset
 import ./roles { Role }
-import ./team { id_of, invited, mailed_code, signed_in }
+import ./team { id_of, invite, invited, signed_in }
 
 with scenarios
-
-// Returns the code in the invitation's link.
-fn invite(sender: TestClient, name: Str, role: Role = :volunteer) -> Text {
-  since = checkpoint()
-  sender.send(Server.people.invite(name, "{name.lower_ascii()}@example.com", role))
-  mailed_code(name, since)
-}
 
 fn link_works(code: Str) -> Bool {
   anonymous().post_call(Server.reset.set_password(code, "a-password")).status() == 200
@@ -34,7 +27,7 @@ fn listed(office: BrowserTab) -> List<Text> { office.texts(css("tbody strong")) 
 test "a coordinator whose account is closed can't come back by their own invitation"
     with test_tabs {
   play(() => {
-    (bob, _) = invited("bob", :coordinator)
+    bob = invited("bob", :coordinator).client
     (robins_code, sams_code) = (invite(bob, "Robin", :coordinator), invite(bob, "Sam"))
     office = signed_in("admin").open_tab("/people")
     office.click("Account of bob")
@@ -67,7 +60,7 @@ test "People shows each invitee's role" with test_tabs {
 test "demoting a coordinator ends just the invitations that are still theirs" with test_tabs {
   restarts = each(false, true)
   play(() => {
-    ((bob, _), coordinator) = (invited("bob", :coordinator), signed_in("admin"))
+    (bob, coordinator) = (invited("bob", :coordinator).client, signed_in("admin"))
     (robins_code, _) = (invite(bob, "Robin"), invite(bob, "Sam"))
     expect link_works(invite(bob, "Tess"))
     sams_code = invite(coordinator, "Sam")
@@ -94,13 +87,13 @@ test "cancelling ends nothing, and the page says if invitations changed while it
   (choice, answer) = each(("Make a volunteer", "Demote them"), ("Close account", "Close it"))
   accepts = each(true, false)
   play(() => {
-    (bob, _) = invited("bob", :coordinator)
+    bob = invited("bob", :coordinator).client
     (robins_code, office) = (invite(bob, "Robin"), signed_in("admin").open_tab("/people"))
     for step in ["Account of bob", choice, "Cancel", "Account of bob", choice] {
       office.click(step)
     }
 
-    if accepts { expect link_works(robins_code) } else { _ = invite(bob, "Sam") }
+    if accepts { expect link_works(robins_code) } else { invite(bob, "Sam") }
     office.click(answer)
     ended = if accepts { "none" } else { "Robin (robin@example.com), Sam (sam@example.com)" }
     expect office.is_visible("Their invitations changed while you were deciding. Ended: {ended}.")
@@ -111,11 +104,11 @@ test "cancelling ends nothing, and the page says if invitations changed while it
 
 test "an invitee whose own account was closed goes with their sender too" {
   play(() => {
-    ((bob, bob_id), owner) = (invited("bob", :coordinator), signed_in("admin"))
-    _ = invite(bob, "robin", :coordinator)
+    (bob, owner) = (invited("bob", :coordinator), signed_in("admin"))
+    invite(bob.client, "robin", :coordinator)
     robin_id = id_of(owner, "robin")
-    bob.send(Server.people.set_disabled(robin_id, true))
-    owner.send(Server.people.set_disabled(bob_id, true))
+    bob.client.send(Server.people.set_disabled(robin_id, true))
+    owner.send(Server.people.set_disabled(bob.id, true))
     expect owner.send(Server.people.list()).map(it => copy it.name) == ["Coordinator", "bob"]
   })
 }
@@ -138,7 +131,7 @@ test "a link works exactly while it's the latest, and its sender has stayed a co
 ) {
   set_time_limit(5m)
   play(() => {
-    (owner, ids) = (signed_in("admin"), Sender.all.map(it => invited(it.name, :coordinator).1))
+    (owner, ids) = (signed_in("admin"), Sender.all.map(it => invited(it.name, :coordinator).id))
     var sent = List<Sent>(), gone = Set<Sender>(), joined = Set<Invitee>()
     for step in steps {
       match step {

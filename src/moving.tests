@@ -3,19 +3,12 @@ import test_tabs { css, BrowserTab }
 import server/scenarios { move_clock, wait }
 import ../share/flight { lock_name, locks, runs }
 import ./crew { Place }
-import ./fixtures { keeping }
+import ./fixtures { keeping, RunIndex }
 import ./main { play }
-import ./qualifying
 import ./roster { Roster }
-import ./team { question, signed_in, volunteer, Actor }
+import ./team { placed, qualify, question, signed_in, volunteer, Actor }
 
 with scenarios
-
-fn placed(name: Str, place: Place) -> Actor {
-  actor = volunteer(name, if place is :keeper(_) | :lead { [:mentor, :lead] } else { [] })
-  actor.sign_up(place)
-  actor
-}
 
 test "on a phone, a keeper is asked before the + moves her, and a newcomer isn't" with test_tabs {
   play(() => {
@@ -53,7 +46,7 @@ test "the question names only the locks that would lose their only keeper" with 
 test "one question covers the lead, the locks and the trainee" with test_tabs {
   play(() => {
     (lee, mo) = (placed("lee", :lead), placed("mo", keeping(1, 2)))
-    (tess, lees_tab) = (placed("tess", :trainee(mo.id)), lee.open())
+    (tess, lees_tab) = (placed("tess", :trainee(mo.id), []), lee.open())
     lees_tab.click("Keeper wanted: Move to lock 9")
     expect question(lees_tab) == "Move from the lead to lock 9? The shift would have no lead."
     lees_tab.click("Move")
@@ -71,7 +64,7 @@ test "a trainee is asked before changing mentor, but not before leaving the wait
     with test_tabs {
   play(() => {
     (mo, max) = (placed("mo", keeping(1, 2)), placed("max", keeping(3, 5)))
-    tess = placed("tess", :waiting)
+    tess = placed("tess", :waiting, [])
     tab = tess.open()
     tab.click("Join mo")
     expect tess.place() == Place.trainee(mo.id)
@@ -231,7 +224,7 @@ test "a question closes when the front page moves on to the next shift" with tes
 test "a question from a lock's dialog or a mentor's row stays too" with test_tabs {
   play(() => {
     (ann, max) = (placed("ann", keeping(1, 2)), placed("max", keeping(3, 5)))
-    tess = placed("tess", :trainee(ann.id))
+    tess = placed("tess", :trainee(ann.id), [])
     (anns_tab, tab) = (ann.open(), tess.open())
     anns_tab.click("Lock 7, Lonely")
     anns_tab.click("Move to locks 7–8")
@@ -301,8 +294,6 @@ fn locks_called_bare(text: Str) -> List<Int> {
   })) else []
 }
 
-type RunIndex = Int where 0 <= it < runs.size
-
 // The judge is what the move then does. On a reopened shift, Bo has lost his qualification.
 test "every move asks once, and the question says just what the move then costs" (
   others: [RunIndex; 2],
@@ -318,7 +309,7 @@ test "every move asks once, and the question says just what the move then costs"
       other.sign_up(:keeper(runs[others[i]]), day: 1)
       if is_reopened and name == "bo" {
         move_clock(8h)
-        signed_in("admin").send(Server.qualifying.set(other.id, :keeper, false))
+        qualify(other, :keeper, is_held: false)
         move_clock(-8h)
       }
     }

@@ -1,6 +1,5 @@
-import calls { Edit }
 import test_tabs { css }
-import server/scenarios { anonymous, checkpoint, kill, start, TestClient }
+import server/scenarios { anonymous, kill, start }
 import ./account
 import ./fixtures { keeping }
 import ./main { play }
@@ -8,21 +7,13 @@ import ./people
 import ./qualifying
 import ./reset
 import ./sample
-import ./team { id_of, load_sample, mailed_code, signed_in, volunteer, Actor }
+import ./team { id_of, invite, load_sample, rename, signed_in, volunteer, Actor }
 
 with scenarios
 
-fn rename(client: TestClient, name: Str) {
-  _ = client.send(Server.account.rename(Edit.of(client.send(Server.account.me()).name, name)))
-}
-
-fn invite(name: Str, address: Str) {
-  signed_in("admin").send(Server.people.invite(name, "{address}@example.com", :volunteer))
-}
-
 fn cat_lee() -> Actor {
   cat = volunteer("cat", [])
-  rename(cat.client, "Cat Lee")
+  rename(cat, "Cat Lee")
   cat
 }
 
@@ -30,18 +21,19 @@ test "nobody is given the name of an open account, however it's spaced or capita
   name = each("Cat Lee", " cat  LEE ", "CatLee", "Cat\u{a0}Lee", "Cat\u{200b}Lee")
   play(() => {
     (cat, ann) = (cat_lee(), volunteer("ann", []))
-    expect rename(ann.client, name) fails e and e.message.contains("adding an initial")
-    expect invite(name, "new") fails e and e.message.contains("adding an initial")
+    expect rename(ann, name) fails e and e.message.contains("adding an initial")
+    expect invite(signed_in("admin"), name, mailbox: "new") fails e
+      and e.message.contains("adding an initial")
     expect signed_in("admin").send(Server.people.list()).size == 3
-    rename(cat.client, "CAT LEE")
+    rename(cat, "CAT LEE")
   })
 }
 
 test "a name has to be visible, and on one line" {
   name = each("\u{200e}", "Ann\nLee", "Ann\tLee", "Ann\u{202e}Lee", "\u{ad}", "\u{3164}")
   play(() => {
-    expect rename(volunteer("ann", []).client, name) fails e and e.kind is :invalid
-    expect invite(name, "new") fails e and e.kind is :invalid
+    expect rename(volunteer("ann", []), name) fails e and e.kind is :invalid
+    expect invite(signed_in("admin"), name, mailbox: "new") fails e and e.kind is :invalid
   })
 }
 
@@ -58,7 +50,7 @@ test "initials, accents and other alphabets are welcome" {
       "Cât Lee",
       "\u{421}at Lee",
     ] {
-      rename(ann.client, name)
+      rename(ann, name)
       expect ann.client.send(Server.account.me()).name == name
     }
   })
@@ -66,8 +58,8 @@ test "initials, accents and other alphabets are welcome" {
 
 test "both forms say why a name is refused, and an invitation can be sent again" with test_tabs {
   play(() => {
-    invite("Sam", "sam")
-    invite("Sam", "sam")
+    invite(signed_in("admin"), "Sam")
+    invite(signed_in("admin"), "Sam")
     refusal = "Someone else already has that name. Try adding an initial."
     tab = signed_in("admin").open_tab("/account")
     tab.type("Name", "sam")
@@ -84,20 +76,18 @@ test "both forms say why a name is refused, and an invitation can be sent again"
 
 test "a closed account reserves no name, and two people who then share one can carry on" {
   play(() => {
-    (old_cat, coordinator, since) = (cat_lee(), signed_in("admin"), checkpoint())
+    (old_cat, coordinator) = (cat_lee(), signed_in("admin"))
     coordinator.send(Server.people.set_disabled(old_cat.id, true))
-    invite("Cat Lee", "new")
+    invite(coordinator, "Cat Lee", mailbox: "new")
     coordinator.send(Server.people.set_disabled(old_cat.id, false))
-    _ = mailed_code("new", since)
-    again = checkpoint()
-    invite("Cat Lee", "new")
-    anonymous().send(Server.reset.set_password(mailed_code("new", again), "a-password"))
+    code = invite(coordinator, "Cat Lee", mailbox: "new")
+    anonymous().send(Server.reset.set_password(code, "a-password"))
 
     for address in ["cat", "new"] {
       cat = Actor { id: id_of(coordinator, address), client: signed_in(address) }
       coordinator.send(Server.qualifying.set(cat.id, :keeper, true))
       cat.sign_up(keeping(1, 2))
-      rename(cat.client, "Cat Lee")
+      rename(cat, "Cat Lee")
       expect cat.roster().mine?.name == "Cat Lee"
     }
   })
@@ -106,7 +96,7 @@ test "a closed account reserves no name, and two people who then share one can c
 test "samples reserve no names, and neither they nor a new coordinator is refused over one" {
   play(() => {
     load_sample()
-    invite("Dev Patel", "dev")
+    invite(signed_in("admin"), "Dev Patel", mailbox: "dev")
     signed_in("admin").send(Server.sample.remove())
     load_sample()
     kill()
@@ -149,8 +139,8 @@ test "every line break, control character and direction mark is refused, whereve
       for code in low..=high {
         mark = Char.of(code) else panic("it's a character")
         name = ["{mark}Ann", "A{mark}nn", "Ann{mark}"][Int(code) % 3]
-        expect rename(ann.client, name) fails e and e.kind is :invalid
-        expect invite(name, "new") fails e and e.kind is :invalid
+        expect rename(ann, name) fails e and e.kind is :invalid
+        expect invite(signed_in("admin"), name, mailbox: "new") fails e and e.kind is :invalid
       }
     }
   })
@@ -166,8 +156,8 @@ test "a new name is refused exactly when another open or invited account has it"
 ) {
   set_time_limit(5m)
   play(() => {
-    invite("cy", "cy")
     coordinator = signed_in("admin")
+    invite(coordinator, "cy")
     ids = [volunteer("ann", []).id, volunteer("bo", []).id, id_of(coordinator, "cy")]
     if has_sample { load_sample() }
     var held = Map<Who, Typed>(), closed = Set<Who>()
@@ -183,9 +173,10 @@ test "a new name is refused exactly when another open or invited account has it"
               (other, it) => other != who and not closed.has(other) and it.stem == typed.stem
             )
           if is_taken {
-            expect give_name(who, typed.text()) fails e and e.message.contains("adding an initial")
+            expect give_name(who, ids[Int(who)], typed.text()) fails e
+              and e.message.contains("adding an initial")
           } else {
-            give_name(who, typed.text())
+            give_name(who, ids[Int(who)], typed.text())
             held[who] = typed
           }
         }
@@ -199,6 +190,10 @@ test "a new name is refused exactly when another open or invited account has it"
   })
 }
 
-fn give_name(who: Who, name: Str) {
-  if who is :cy { invite(name, "cy") } else { rename(signed_in(who.name), name) }
+fn give_name(who: Who, id: Str, name: Str) {
+  if who is :cy {
+    invite(signed_in("admin"), name, mailbox: "cy")
+  } else {
+    rename(Actor { id, client: signed_in(who.name) }, name)
+  }
 }

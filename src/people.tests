@@ -7,7 +7,7 @@ import ./people
 import ./places
 import ./qualifying
 import ./reset
-import ./team { id_of, invited, mailed_code, signed_in, volunteer, Actor }
+import ./team { coordinator, id_of, invited, mailed_code, signed_in, volunteer, Actor }
 
 test "a coordinator invites another, demotes them, and disables them" with scenarios, test_tabs {
   play(() => {
@@ -61,20 +61,22 @@ test "withdrawing an invitation is refused once it's accepted, and frees no plac
 
 test "a volunteer can't invite anyone, give a role or close an account" with scenarios {
   play(() => {
-    ((ann, ann_id), (_, bo_id)) = (invited("ann"), invited("bo"))
+    (ann, bo) = (invited("ann"), invited("bo"))
     inviting = Server.people.invite("cy", "cy@example.com", :volunteer)
-    expect ann.send(inviting) fails e and e.kind is :forbidden
-    expect ann.send(Server.people.set_role(ann_id, :coordinator)) fails e and e.kind is :forbidden
-    expect ann.send(Server.people.set_disabled(bo_id, true)) fails e and e.kind is :forbidden
+    expect ann.client.send(inviting) fails e and e.kind is :forbidden
+    expect ann.client.send(Server.people.set_role(ann.id, :coordinator)) fails e
+      and e.kind is :forbidden
+    expect ann.client.send(Server.people.set_disabled(bo.id, true)) fails e and e.kind is :forbidden
   })
 }
 
 test "a coordinator can disable another, even the first, but not themselves" with scenarios {
   play(() => {
-    ((ann, ann_id), first) = (invited("ann", :coordinator), signed_in("admin"))
-    ann.send(Server.people.set_disabled(id_of(ann, "admin"), true))
-    expect first.send(Server.people.list()) fails e and e.kind is :signed_out
-    expect ann.send(Server.people.set_disabled(ann_id, true)) fails e and e.kind is :forbidden
+    (ann, first) = (invited("ann", :coordinator), coordinator())
+    ann.client.send(Server.people.set_disabled(first.id, true))
+    expect first.client.send(Server.people.list()) fails e and e.kind is :signed_out
+    expect ann.client.send(Server.people.set_disabled(ann.id, true)) fails e
+      and e.kind is :forbidden
   })
 }
 

@@ -1,12 +1,11 @@
 import test_tabs { css }
 import server/scenarios { move_clock, wait }
 import server/two_worlds
-import ./account
 import ./fixtures { keeping, saturday }
 import ./main { play }
 import ./notice
 import ./roster
-import ./team { ask_move_and_stay, signed_in, volunteer, Actor }
+import ./team { ask_move_and_stay, rename, save_number, signed_in, volunteer, Actor }
 
 with scenarios
 
@@ -16,8 +15,8 @@ test "numbers pass only between the lead and the crew, until the shift ends" {
   play(() => {
     (lee, ann, bo) =
       (volunteer("lee", [:lead]), volunteer("ann", [:keeper]), volunteer("bo", [:keeper]))
-    _ = lee.client.send(Server.phones.change(Edit.of("", "111111")))
-    _ = ann.client.send(Server.phones.change(Edit.of("", "222222")))
+    save_number(lee, "111111")
+    save_number(ann, "222222")
     lee.sign_up(:lead, day: 1)
     ann.sign_up(keeping(1, 2), day: 1)
     expect numbers_seen_by(bo).is_empty()
@@ -33,8 +32,8 @@ test "numbers stop passing when the lead stands down, and don't pass to another 
   play(() => {
     (lee, lou, ann) =
       (volunteer("lee", [:lead]), volunteer("lou", [:lead]), volunteer("ann", [:keeper]))
-    _ = lee.client.send(Server.phones.change(Edit.of("", "111111")))
-    _ = ann.client.send(Server.phones.change(Edit.of("", "222222")))
+    save_number(lee, "111111")
+    save_number(ann, "222222")
     lee.sign_up(:lead, day: 1)
     lou.sign_up(:lead, day: 2)
     ann.sign_up(keeping(1, 2), day: 1)
@@ -55,7 +54,7 @@ test "nothing tells a keeper another keeper's number" {
     )
     ann.sign_up(keeping(1, 2))
     bo.sign_up(keeping(1, 2))
-    _ = bo.client.send(Server.account.rename(Edit.of("bo", "Bo")))
+    rename(bo, "Bo")
     ask_move_and_stay(bo, "spare", 10)
     _ = bo.roster()
   })
@@ -75,9 +74,7 @@ test "once a shift has ended, nothing tells its lead or its crew the other's num
       outsiders: [copy outsider.client],
       () => owner.client.post_call(Server.phones.change(Edit.of("", "07700 900123"))),
     )
-    _ = outsider.client.send(
-      Server.account.rename(Edit.of(if is_leads_number { "ann" } else { "lee" }, "Someone"))
-    )
+    rename(outsider, "Someone")
     outsider.sign_up(:lead)
     _ = outsider.client.send(Server.notice.write(saturday, Edit.of("", "Meet at the café.")))
     ask_move_and_stay(outsider, "spare", 10)
@@ -110,7 +107,7 @@ test "a number's link rings that number, and what can't be rung has no link" wit
   )
   play(() => {
     ann = volunteer("ann", [:keeper])
-    _ = ann.client.send(Server.phones.change(Edit.of("", typed)))
+    save_number(ann, typed)
     ann.sign_up(keeping(1, 2))
     tab = ann.open()
     expect tab.texts(css(".crew li")) == ["ann Keeping locks 1–2 {typed}"]
@@ -124,7 +121,7 @@ const no_number: Str = "Enter a phone number, such as 07700 900123."
 test "a number with under six digits is refused, and the old one is kept" with test_tabs {
   play(() => {
     lee = volunteer("lee", [:lead])
-    _ = lee.client.send(Server.phones.change(Edit.of("", "07700 900123")))
+    save_number(lee, "07700 900123")
     tab = lee.client.open_tab("/account")
     for typed in ["+", "()", "12 345"] {
       tab.type("Phone number", typed)

@@ -16,7 +16,7 @@ import ./reset
 import ./roster
 import ./staying
 import ./team {
-  acceptance, ask_as, asking_by, by_the_cafe, first_sign_up, invited, keeper, mailed, mailed_code,
+  acceptance, ask_as, asking_by, by_the_cafe, first_sign_up, invite, invited, keeper, mailed,
   save_number, signed_in, spare_mentor, volunteer, SpareMentor,
 }
 
@@ -137,19 +137,19 @@ test "an invitation that's sent or accepted as its sender is removed is never le
   set_time_limit(5m)
   is_closing = each(true, false)
   play(() => {
-    ((bob, bob_id), owner, since) = (invited("bob", :coordinator), signed_in("admin"), checkpoint())
-    bob.send(Server.people.invite("robin", "robin@example.com", :coordinator))
+    (bob, owner) = (invited("bob", :coordinator), signed_in("admin"))
+    robins_code = invite(bob.client, "robin", :coordinator)
     removing = if is_closing {
-      Server.people.set_disabled(bob_id, true)
+      Server.people.set_disabled(bob.id, true)
     } else {
-      Server.people.set_role(bob_id, :volunteer)
+      Server.people.set_role(bob.id, :volunteer)
     }
 
     replies = send_together(
       [
         (copy owner, removing),
-        (anonymous(), Server.reset.set_password(mailed_code("robin", since), "a-password")),
-        (bob, Server.people.invite("sam", "sam@example.com", :coordinator)),
+        (anonymous(), Server.reset.set_password(robins_code, "a-password")),
+        (bob.client, Server.people.invite("sam", "sam@example.com", :coordinator)),
       ],
       pauses,
     )

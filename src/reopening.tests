@@ -1,6 +1,6 @@
 // Shifts that end, and then reopen because the server's clock is set back. By then, some of their
 // people may have left or lost a qualification.
-import calls { Edit, Seen }
+import calls { Seen }
 import server/scenarios { move_clock, TestClient }
 import ../share/qualifications { Qualification }
 import ./account
@@ -12,7 +12,7 @@ import ./people
 import ./places
 import ./qualifying
 import ./roster
-import ./team { load_sample, signed_in, volunteer, Actor }
+import ./team { load_sample, rename, signed_in, volunteer, Actor }
 
 with scenarios
 
@@ -37,7 +37,7 @@ test "the roster still takes changes when a shift reopens with two people who ha
     today = cy.roster(day: 1)
     expect today.timing is :open and today.members.size == 2
 
-    _ = cy.client.send(Server.account.rename(Edit.of("cy", "Cy")))
+    rename(cy, "Cy")
     cy.sign_up(keeping(3, 5), day: 1)
     for member in today.members {
       signed_in("admin").send(Server.places.withdraw(today.day, Seen.of(member)))
@@ -111,8 +111,7 @@ fn apply_change(coordinator: TestClient, actor: Actor, change: Change) {
     :loses(loss) => apply_loss(coordinator, actor.id, loss)
     :is_qualified => coordinator.send(Server.qualifying.set(actor.id, :mentor, true))
     :is_renamed => if can_sign_in {
-      name = actor.client.send(Server.account.me()).name
-      _ = actor.client.send(Server.account.rename(Edit.of(name, "{name} Jones")))
+      rename(actor, "{actor.client.send(Server.account.me()).name} Jones")
     }
     :is_taken_off(day) => {
       shift = coordinator.send(Server.roster.shift(march(day)))

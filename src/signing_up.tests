@@ -3,7 +3,7 @@ import test_tabs { css }
 import server/scenarios { becomes_true, move_clock, wait }
 import ../share/flight { lock_name, runs }
 import ./crew { Place }
-import ./fixtures { keeping, march }
+import ./fixtures { keeping, march, RunIndex }
 import ./main { play }
 import ./team { load_sample, signed_in, volunteer }
 
@@ -144,8 +144,6 @@ test "a shift that has ended doesn't say that a mentor can take a trainee" with 
     expect tab.is_visible("Nobody is down to train on this shift.")
   })
 }
-
-type RunIndex = Int where 0 <= it < runs.size
 
 // Newcomers are the judges, since the server is proved to offer them just the places with room.
 test "the page doesn't misreport where a newcomer would be given a place" (

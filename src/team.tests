@@ -25,19 +25,8 @@ import ./staying
 
 pub data Actor { id: Text, client: TestClient }
 
-// `Server.FILE.NAME(…)` makes the call that the page would. A client's `send` sends it and returns
-// the result, or fails as it would on the page. `post_call` returns the whole reply.
-pub fn joined(name: Str) -> TestClient { invited(name).0 }
-
-// Returns the code that ends the link in the newest mail to them.
-pub fn mailed_code(name: Str, since: Checkpoint) -> Text {
-  to_them: Text = "MAIL {name.lower_ascii()}@example.com"
-  expect becomes_true(20s, () => not since.outgoing_calls(to_them).is_empty())
-  line = copy last_as_reply(since.outgoing_calls(to_them)).body.lines()[0]
-  Text(line.cut('#').1 else panic("it has no link"))
-}
-
-// The settings in `play` add an admin, who is `signed_in("admin")`.
+// The settings in `play` add a coordinator, who is `signed_in("admin")`. A client's `send` makes a
+// call as the page would, and returns the result or fails. `post_call` returns the whole reply.
 pub fn signed_in(name: Str) -> TestClient {
   signing_in = Server.account.sign_in("{name}@example.com", "a-password")
   as_user(name).with_login(anonymous().post_call(signing_in))
@@ -49,30 +38,50 @@ pub fn sign_in_by_form(tab: BrowserTab, name: Str, password: Str) {
   tab.click("Sign in")
 }
 
-// Returns someone whom the coordinator has invited, and their account's id.
-pub fn invited(name: Str, role: Role = :volunteer) -> (TestClient, Text) {
-  (admin, since) = (signed_in("admin"), checkpoint())
-  admin.send(Server.people.invite(name, "{name}@example.com", role))
-  anonymous().send(Server.reset.set_password(mailed_code(name, since), "a-password"))
-  (signed_in(name), id_of(admin, name))
-}
-
 pub fn id_of(staff: TestClient, name: Str) -> Text {
   everyone = staff.send(Server.people.list())
   copy (everyone.first_where(it => it.email == "{name}@example.com") else panic("not listed")).id
 }
 
-pub fn coordinator() -> Actor { Actor { id: "", client: signed_in("admin") } }
+pub fn coordinator() -> Actor {
+  client = signed_in("admin")
+  Actor { id: id_of(client, "admin"), client }
+}
 
-// Invites someone, who is a trainee unless they're given qualifications.
+// Returns the code in the invitation's link. Their address begins with `mailbox`, or else their
+// name.
+pub fn invite(
+  sender: TestClient,
+  name: Str,
+  role: Role = :volunteer,
+  mailbox: Str? = none,
+) -> ignorable Text {
+  (to, since) = ((mailbox else name).lower_ascii(), checkpoint())
+  sender.send(Server.people.invite(name, "{to}@example.com", role))
+  mailed_code(to, since)
+}
+
+// Someone who has accepted the coordinator's invitation, and signed in.
+pub fn invited(name: Str, role: Role = :volunteer) -> Actor {
+  admin = signed_in("admin")
+  anonymous().send(Server.reset.set_password(invite(admin, name, role), "a-password"))
+  Actor { id: id_of(admin, name), client: signed_in(name) }
+}
+
+// They're a trainee unless they're given qualifications.
 pub fn volunteer(name: Str, qualifications: [Qualification]) -> Actor {
-  ((client, id), coordinator) = (invited(name), signed_in("admin"))
-  for it in qualifications { coordinator.send(Server.qualifying.set(id, it, true)) }
-  Actor { id, client }
+  actor = invited(name)
+  for it in qualifications { qualify(actor, it) }
+  actor
 }
 
 pub fn qualify(actor: Actor, qualification: Qualification, is_held: Bool = true) {
   signed_in("admin").send(Server.qualifying.set(actor.id, qualification, is_held))
+}
+
+pub fn rename(actor: Actor, name: Str) {
+  saved = actor.client.send(Server.account.me()).name
+  _ = actor.client.send(Server.account.rename(Edit.of(saved, name)))
 }
 
 pub fn save_number(actor: Actor, number: Str) {
@@ -150,23 +159,27 @@ pub fn ask_move_and_stay(actor: Actor, spare_name: Str, day: Int) {
 
 // ## Saturday's crews
 
-pub fn leader() -> Actor {
-  lee = volunteer("lee", [:lead])
-  lee.sign_up(:lead)
-  lee
+// A new volunteer with this place on Saturday. Unless it's said otherwise, they have every
+// qualification.
+pub fn placed(
+  name: Str,
+  place: Place,
+  qualifications: [Qualification] = [:mentor, :lead],
+) -> Actor {
+  actor = volunteer(name, qualifications)
+  actor.sign_up(place)
+  actor
 }
 
+pub fn leader() -> Actor { placed("lee", :lead, [:lead]) }
+
 pub fn keeper(name: Str, first: Lock, last: Lock) -> Actor {
-  actor = volunteer(name, [:keeper])
-  actor.sign_up(keeping(first, last))
-  actor
+  placed(name, keeping(first, last), [:keeper])
 }
 
 pub fn trainee_of(mentor: Actor) -> Actor {
   qualify(mentor, :mentor)
-  tess = volunteer("tess", [])
-  tess.sign_up(:trainee(mentor.id))
-  tess
+  placed("tess", :trainee(mentor.id), [])
 }
 
 pub data SpareMentor { lee: Actor, ann: Actor, ed: Actor, tess: Actor }
@@ -212,6 +225,14 @@ pub fn shown_plan(tab: BrowserTab) -> List<Text> { tab.texts(css(".plan h2, .pla
 
 pub fn in_strip(tab: BrowserTab) -> List<Text> {
   tab.texts(css("[aria-current=date] .need, [aria-current=date] .or-moves"))
+}
+
+// Returns the code that ends the link in the newest mail to them.
+pub fn mailed_code(name: Str, since: Checkpoint) -> Text {
+  to_them: Text = "MAIL {name}@example.com"
+  expect becomes_true(20s, () => not since.outgoing_calls(to_them).is_empty())
+  line = copy last_as_reply(since.outgoing_calls(to_them)).body.lines()[0]
+  Text(line.cut('#').1 else panic("it has no link"))
 }
 
 // Gives a name for each request that was mailed, once all have had time to go.
