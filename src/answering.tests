@@ -2,13 +2,10 @@
 import test_tabs { css }
 import server/scenarios { kill, move_clock, start, wait }
 import ./crew { Place }
-import ./fixtures { keeping }
+import ./fixtures { keeping, until_saturday_ends }
 import ./main { play }
 import ./people
-import ./team {
-  accept_as, acceptance, ask_as, by_the_cafe, coordinator, dialog_button, in_strip, keeper,
-  leaderless, question, requests, shown_plan, spare_mentor, SpareMentor,
-}
+import ./team { accept_as, acceptance, ask_as, by_the_cafe, coordinator, dialog_button, in_strip, keeper, leaderless, question, requests, shown_plan, spare_mentor, SpareMentor }
 
 with scenarios
 
@@ -126,7 +123,7 @@ test "an answer counts only for its owner's own request, on a shift that hasn't 
     expect ed.client.send(earlier) fails e and e.message.contains("request has ended")
 
     late = acceptance(ed)
-    move_clock(128h)
+    move_clock(until_saturday_ends)
     expect ed.roster().request is none
     expect ed.client.send(late) fails e and e.message.contains("shift has ended")
     expect ed.place() == keeping(4, 4)

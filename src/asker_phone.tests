@@ -3,15 +3,12 @@ import calls { Seen }
 import test_tabs { css }
 import server/scenarios { checkpoint, kill, move_clock, set_peer, start, wait, Checkpoint }
 import ./asking
-import ./fixtures { keeping, march }
+import ./fixtures { keeping, march, until_monday_ends }
 import ./fortnight
 import ./main { play }
 import ./people
 import ./roles { Role }
-import ./team {
-  accept_as, ask_as, coordinator, dialog_button, keeper, leader, qualify, requests, save_number,
-  spare_mentor, stay, volunteer, Actor, SpareMentor,
-}
+import ./team { accept_as, ask_as, coordinator, dialog_button, keeper, leader, qualify, requests, save_number, spare_mentor, stay, volunteer, Actor, SpareMentor }
 
 with scenarios
 
@@ -258,7 +255,7 @@ test "being lead and crew on another shift gives the number, until that shift en
     qualify(lead, :lead)
     lead.sign_up(:lead, day: 1)
     expect number_for(ed) == lees_number
-    move_clock(8h)
+    move_clock(until_monday_ends)
     expect number_for(ed) is none
   })
 }

@@ -3,15 +3,12 @@ import test_tabs
 import server/scenarios { checkpoint, move_clock, wait }
 import ../share/flight { runs }
 import ./crew { Place }
-import ./fixtures { keeping, saturday }
+import ./fixtures { keeping, saturday, until_saturday_ends }
 import ./main { play }
 import ./places
 import ./plan { Move }
 import ./roster { Roster }
-import ./team {
-  accept_as, ask_as, asking_by, coordinator, keeper, load_sample, mailed, qualify, save_number,
-  shown_plan, spare_mentor, stay, volunteer, SpareMentor,
-}
+import ./team { accept_as, ask_as, asking_by, coordinator, keeper, load_sample, mailed, qualify, save_number, shown_plan, spare_mentor, stay, volunteer, SpareMentor }
 
 with scenarios
 
@@ -71,7 +68,7 @@ test "a request that has ended doesn't come back with its move" {
       }
       :staying_put => for is_staying in [true, false] { stay(ed, is_staying) }
       :shift_ends => {
-        move_clock(128h)
+        move_clock(until_saturday_ends)
         wait(5s)
         move_clock(-1h)
       }
@@ -94,7 +91,7 @@ test "among equal plans, the one that has been asked for stays" {
   })
 }
 
-// A request, as the ticket describes it.
+// A request, as NOTES.md describes it.
 data Noted { move: Move, was_ready: Bool = false }
 
 // This goes by the places that the roster lists, and not by the plan's own rules.
@@ -106,7 +103,7 @@ fn is_ready(shift: Roster, move: Move) -> Bool {
   })
 }
 
-test "through a busy Saturday, requests, marks and mail are just as the ticket has them" (
+test "through a busy Saturday, requests, marks and mail are just as NOTES.md has them" (
   seed: u32,
 ) {
   set_time_limit(5m)

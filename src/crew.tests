@@ -1,5 +1,6 @@
 import ./fixtures { crew_of, keeping }
 
+
 fn saturday() -> Crew {
   crew_of([
     ("lee", :lead),

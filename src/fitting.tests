@@ -5,9 +5,7 @@ import ../share/flight { lock_name, runs }
 import ./crew { Place }
 import ./main { play }
 import ./people
-import ./team {
-  asking_by, coordinator, keeper, load_sample, rename, save_number, trainee_of, volunteer,
-}
+import ./team { asking_by, coordinator, keeper, load_sample, rename, save_number, trainee_of, volunteer }
 
 with scenarios
 

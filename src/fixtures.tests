@@ -9,6 +9,11 @@ pub fn march(day: Int) -> Date { Date.of(2027, 3, day) else panic("no such day")
 
 pub const saturday = march(6)
 
+// How long it is from a scene's start until that day's shift ends, at 5 pm.
+pub const until_monday_ends = 8h
+pub const until_tuesday_ends = until_monday_ends + 24h
+pub const until_saturday_ends = until_monday_ends + 24h * 5
+
 // A test takes one of these to be given any of the flight's runs.
 pub type RunIndex = Int where 0 <= it < runs.size
 

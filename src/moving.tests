@@ -3,7 +3,7 @@ import test_tabs { css, BrowserTab }
 import server/scenarios { move_clock, wait }
 import ../share/flight { lock_name, locks, runs }
 import ./crew { Place }
-import ./fixtures { keeping, RunIndex }
+import ./fixtures { keeping, until_monday_ends, RunIndex }
 import ./main { play }
 import ./roster { Roster }
 import ./team { placed, qualify, question, signed_in, volunteer, Actor }
@@ -214,7 +214,7 @@ test "a question closes when the front page moves on to the next shift" with tes
     ann.sign_up(keeping(1, 2), day: 1)
     tab = ann.client.open_tab("/")
     tab.click("Keeper wanted: Move to locks 7–8")
-    move_clock(8h)
+    move_clock(until_monday_ends)
     wait(5s)
     expect tab.count(css("dialog")) == 0
     expect messages(tab).contains("This page changed before you could answer")
@@ -308,9 +308,9 @@ test "every move asks once, and the question says just what the move then costs"
       other = volunteer(name, [:mentor])
       other.sign_up(:keeper(runs[others[i]]), day: 1)
       if is_reopened and name == "bo" {
-        move_clock(8h)
+        move_clock(until_monday_ends)
         qualify(other, :keeper, is_held: false)
-        move_clock(-8h)
+        move_clock(-until_monday_ends)
       }
     }
 

@@ -116,7 +116,7 @@ table Stem | first: Str | last: Str {
 
 type Spelling = usual | capitals | padded | joined
 
-// The ticket's line breaks, other control characters and direction marks, as ranges.
+// The line breaks, other control characters and direction marks that NOTES.md refuses, as ranges.
 const forbidden: [(u32, u32); 6] = [
   (0, 0x1f), (0x7f, 0x9f), (0x61c, 0x61c), (0x200e, 0x200f), (0x2028, 0x202e), (0x2066, 0x2069),
 ]

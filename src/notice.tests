@@ -1,6 +1,6 @@
 import test_tabs
 import server/scenarios { wait }
-import ./fixtures { keeping, march, saturday }
+import ./fixtures { keeping, march, saturday, until_monday_ends }
 import ./main { play }
 import ./team { signed_in, volunteer }
 
@@ -27,7 +27,7 @@ test "the lead writes a notice, which the crew can read but not change" with tes
 
 test "an ended shift's notice can't be changed" {
   play(() => {
-    wait(8h)
+    wait(until_monday_ends)
     writing = Server.notice.write(march(1), Edit.of("", "Too late"))
     expect signed_in("admin").send(writing) fails e and e.message.contains("has ended")
   })

@@ -1,7 +1,7 @@
 import calls { Seen }
 import test_tabs { open_tab }
 import server/scenarios { anonymous, checkpoint, move_clock, wait }
-import ./fixtures { keeping }
+import ./fixtures { keeping, until_monday_ends }
 import ./main { play }
 import ./people
 import ./places
@@ -100,7 +100,7 @@ test "closing an account frees every kind of coming place, and no other" with sc
     tia.sign_up(:waiting, day: 6)
     days = [1, 2, 6, 14]
     for day in days { ann.sign_up(keeping(1, 1), day) }
-    wait(8h)
+    wait(until_monday_ends)
 
     coordinator = signed_in("admin")
     coordinator.send(Server.people.set_disabled(tia.id, true))
@@ -120,7 +120,7 @@ test "places are still freed after the clock has been set back" with scenarios {
   is_closing = each(true, false)
   play(() => {
     (mo, ann) = (volunteer("mo", [:keeper]), volunteer("ann", []))
-    wait(8h)
+    wait(until_monday_ends)
     mo.sign_up(keeping(1, 2), day: 15)
     move_clock(-1h)
     signed_in("admin").send(
@@ -139,7 +139,7 @@ test "if the clock goes back into a shift that a closed account worked, they can
   play(() => {
     (mo, ann, coordinator) = (volunteer("mo", [:keeper]), volunteer("ann", []), signed_in("admin"))
     mo.sign_up(keeping(1, 2), day: 1)
-    wait(8h)
+    wait(until_monday_ends)
     coordinator.send(Server.people.set_disabled(mo.id, true))
     move_clock(-1h)
     ann.sign_up(:waiting, day: 2)

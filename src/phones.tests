@@ -1,7 +1,7 @@
 import test_tabs { css }
 import server/scenarios { move_clock, wait }
 import server/two_worlds
-import ./fixtures { keeping, saturday }
+import ./fixtures { keeping, saturday, until_monday_ends }
 import ./main { play }
 import ./notice
 import ./roster
@@ -23,7 +23,7 @@ test "numbers pass only between the lead and the crew, until the shift ends" {
     bo.sign_up(keeping(3, 5), day: 1)
     expect numbers_seen_by(bo) == ["111111"] and numbers_seen_by(lee) == ["111111", "222222"]
     expect signed_in("admin").send(Server.roster.shift(none)).phones.size == 2
-    wait(8h)
+    wait(until_monday_ends)
     expect numbers_seen_by(bo).is_empty() and numbers_seen_by(lee) == ["111111"]
   })
 }
@@ -67,7 +67,7 @@ test "once a shift has ended, nothing tells its lead or its crew the other's num
     (lee, ann) = (volunteer("lee", [:lead]), volunteer("ann", [:lead]))
     lee.sign_up(:lead, day: 1)
     ann.sign_up(keeping(1, 2), day: 1)
-    move_clock(8h)
+    move_clock(until_monday_ends)
     (owner, outsider) = if is_leads_number { (lee, ann) } else { (ann, lee) }
     _ = worlds.secretly(
       owner: owner.client,

@@ -2,7 +2,7 @@
 import json
 import tasks
 import server/scenarios { anonymous, kill, start, wait }
-import ./fixtures { keeping, saturday }
+import ./fixtures { keeping, saturday, until_monday_ends }
 import ./main { play }
 import ./team { first_sign_up, signed_in, volunteer }
 
@@ -78,7 +78,7 @@ test "only the fortnight's shifts can be changed" {
     for day in [1, 6, 14] { ann.sign_up(keeping(1, 2), day) }
     expect ann.sign_up(keeping(1, 2), day: 15) fails e and e.message.contains("isn't open yet")
     mine = ann.roster(day: 1)
-    wait(8h)
+    wait(until_monday_ends)
     expect ann.sign_up(keeping(3, 3), day: 1) fails e and e.message.contains("has ended")
     leaving = Server.places.withdraw(mine.day, Seen.of(mine.members[0]))
     expect ann.client.send(leaving) fails e and e.message.contains("has ended")

@@ -50,7 +50,7 @@ test "a full flight with no lead has no plan if nobody could take it" {
   expect best_plan(lineup) is none
 }
 
-// ## A slow model, from the ticket's words
+// ## A slow model, from NOTES.md's rules for plans
 
 // Where the moves so far have led. `counted` is the qualified keepers at each lock.
 data Position { moved: List<Text>, present: [Int; 9], counted: [Int; 9], is_lead_filled: Bool }

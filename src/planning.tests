@@ -1,7 +1,7 @@
 // The plans that the page shows.
 import test_tabs { css }
 import server/scenarios { move_clock, wait }
-import ./fixtures { keeping }
+import ./fixtures { keeping, until_saturday_ends }
 import ./main { play }
 import ./team {
   in_strip, keeper, leader, leaderless, load_sample, qualify, shown_plan, signed_in, spare_mentor,
@@ -31,7 +31,7 @@ test "the sample Saturday has a plan of three moves until it ends, and no other 
       expect shown_plan(tab).is_empty()
     }
 
-    move_clock(128h)
+    move_clock(until_saturday_ends)
     expect shown_plan(signed_in("admin").open_tab("/?day=2027-03-06")).is_empty()
   })
 }
@@ -73,7 +73,7 @@ test "on a reopened shift, someone unqualified takes up room, keeps no lock and 
   play(() => {
     SpareMentor { ann, ed, .. } = spare_mentor()
     _ = keeper("flo", 3, 3)
-    move_clock(128h)
+    move_clock(until_saturday_ends)
     qualify(ann, :keeper, is_held: false)
     move_clock(-1h)
     plan = ed.roster().plan else panic("Ed could keep lock 5 too, and relieve Bo")

@@ -1,6 +1,6 @@
 import test_tabs { css }
 import server/scenarios { wait }
-import ./fixtures { keeping }
+import ./fixtures { keeping, until_monday_ends }
 import ./main { play }
 import ./team { signed_in, volunteer }
 
@@ -22,7 +22,7 @@ test "losing a qualification frees just the coming places that needed it" {
     for day in [1, 6] { mo.sign_up(keeping(3, 5), day) }
     mo.sign_up(:lead, day: 7)
     tia.sign_up(:trainee(mo.id))
-    wait(8h)
+    wait(until_monday_ends)
     coordinator = signed_in("admin")
 
     coordinator.send(Server.qualifying.set(mo.id, :mentor, false))
@@ -41,7 +41,7 @@ test "the coordinator qualifies a trainee, and is asked before undoing that" wit
     expect office.texts(css(".toggle[aria-pressed=true]")) == ["Keeper", "Lead"]
     for day in [1, 2, 3] { tia.sign_up(:lead, day) }
     office.close()
-    wait(8h)
+    wait(until_monday_ends)
 
     evening = signed_in("admin").open_tab("/people")
     expect evening.texts(css("tbody tr"))[1] == "tia tia@example.com Volunteer Keeper Mentor Lead 2"

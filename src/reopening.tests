@@ -5,7 +5,7 @@ import server/scenarios { move_clock, TestClient }
 import ../share/qualifications { Qualification }
 import ./account
 import ./crew { Place }
-import ./fixtures { keeping, march }
+import ./fixtures { keeping, march, until_monday_ends, until_tuesday_ends }
 import ./fortnight
 import ./main { play }
 import ./people
@@ -22,7 +22,7 @@ test "the roster still takes changes when a shift reopens with two people who ha
     (ann, bo, cy) =
       (volunteer("ann", [:keeper]), volunteer("bo", [:keeper]), volunteer("cy", [:keeper]))
     for leaver in [copy ann, copy bo] { leaver.sign_up(keeping(1, 2), day: 1) }
-    move_clock(8h)
+    move_clock(until_monday_ends)
     for id in [copy ann.id, copy bo.id] {
       signed_in("admin").send(
         if is_closing {
@@ -52,7 +52,7 @@ test "a reopened shift isn't covered by someone who has lost the qualification f
   play(() => {
     load_sample()
     ann = volunteer("ann", [])
-    move_clock(32h)
+    move_clock(until_tuesday_ends)
     signed_in("admin").send(
       if loses_lead {
         Server.qualifying.set("sample-dev", :lead, false)
@@ -132,9 +132,9 @@ test "whoever has gone from a reopened shift, every change that the page offers 
   set_time_limit(5m)
   play(() => {
     (team, coordinator) = (two_days_crew(), signed_in("admin"))
-    move_clock(32h)
+    move_clock(until_tuesday_ends)
     for i, loss in losses { apply_loss(coordinator, team[i].id, loss) }
-    move_clock(-32h)
+    move_clock(-until_tuesday_ends)
     for (who, change) in changes { apply_change(coordinator, team[who], change) }
   })
 }

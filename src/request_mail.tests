@@ -1,5 +1,5 @@
 import server/scenarios { checkpoint, last_as_reply, move_clock, power_loss, set_peer, start }
-import ./fixtures { keeping }
+import ./fixtures { keeping, until_saturday_ends }
 import ./main { play }
 import ./team {
   accept_as, ask_as, by_the_cafe, coordinator, leaderless, mailed, spare_mentor, volunteer,
@@ -58,7 +58,7 @@ test "a mail that's held up only goes if its own request is still open" {
         flo.sign_up(keeping(1, 2))
         flo.client.send(flo.withdrawal())
       }
-      :shift_ends => move_clock(128h)
+      :shift_ends => move_clock(until_saturday_ends)
     }
 
     if meanwhile is :asked_again { ask_as(lee) }

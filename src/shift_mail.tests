@@ -2,7 +2,7 @@
 import calls { Seen }
 import server/scenarios { checkpoint, move_clock, power_loss, set_peer, start, wait, PeerResponse }
 import ./asking
-import ./fixtures { keeping, march }
+import ./fixtures { keeping, march, until_saturday_ends }
 import ./main { play }
 import ./people
 import ./places
@@ -58,7 +58,7 @@ fn make(change: Change, reader: Actor, crew: SpareMentor) {
     :is_taken_off => if shift.mine is not none { office.send(reader.withdrawal()) }
     :gap_is_filled => crew.ann.sign_up(keeping(1, 2))
     :is_closed => office.send(Server.people.set_disabled(reader.id, true))
-    :shift_ends => move_clock(128h)
+    :shift_ends => move_clock(until_saturday_ends)
   }
 }
 
@@ -127,7 +127,6 @@ table Outage | response: PeerResponse {
   busy       | :status(451)
 }
 
-// Saturday's shift ends 128 hours after a scene begins.
 test "however the relay fails and for however long, news is sent once if its shift is to come" (
   news: News,
   outage: Outage,
@@ -149,7 +148,8 @@ test "however the relay fails and for however long, news is sent once if its shi
     set_peer("smtp", :ok, optional: true)
     wait(1h)
     mails = since.outgoing_calls("MAIL {reader_of(news, crew).1}")
-    expect mails.map(it => it.contains(news.words)) == if hours < 128 { [true] } else { [] }
+    is_to_come = 1h * Int(hours) < until_saturday_ends
+    expect mails.map(it => it.contains(news.words)) == if is_to_come { [true] } else { [] }
   })
 }
 

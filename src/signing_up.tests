@@ -3,7 +3,7 @@ import test_tabs { css }
 import server/scenarios { becomes_true, move_clock, wait }
 import ../share/flight { lock_name, runs }
 import ./crew { Place }
-import ./fixtures { keeping, march, RunIndex }
+import ./fixtures { keeping, march, until_monday_ends, RunIndex }
 import ./main { play }
 import ./team { load_sample, signed_in, volunteer }
 
@@ -138,7 +138,7 @@ test "a shift that has ended doesn't say that a mentor can take a trainee" with 
   play(() => {
     (mo, tia) = (volunteer("mo", [:mentor]), volunteer("tia", []))
     mo.sign_up(keeping(1, 2), day: 1)
-    wait(8h)
+    wait(until_monday_ends)
     tab = tia.open(day: 1)
     expect not tab.has_text(css("main"), "can take a trainee")
     expect tab.is_visible("Nobody is down to train on this shift.")
@@ -161,7 +161,7 @@ test "the page doesn't misreport where a newcomer would be given a place" (
     }
 
     for has_ended in [false, true] {
-      if has_ended { move_clock(8h) }
+      if has_ended { move_clock(until_monday_ends) }
       (tab, offers) = (ann.open(day: 1), keeper.roster(day: 1).offers)
       expect tab.texts(css(".training li")).count(it => it.contains("can take a trainee"))
         == trainee.roster(day: 1).offers.count(it => it is :trainee(_))

@@ -1,6 +1,6 @@
 import test_tabs { css, BrowserTab }
 import server/scenarios { kill, move_clock, start, wait }
-import ./fixtures { keeping, saturday }
+import ./fixtures { keeping, saturday, until_saturday_ends }
 import ./main { play }
 import ./team { keeper, leader, qualify, shown_plan, signed_in, stay, trainee_of }
 
@@ -67,7 +67,7 @@ test "staying put is for one shift, and outlasts a trainee's coming, a restart a
     start([])
     expect ed.roster().staying_ids == [copy ed.id]
 
-    move_clock(128h)
+    move_clock(until_saturday_ends)
     expect stay(ed, false) fails e and e.message.contains("has ended")
     expect ed.roster().staying_ids == [copy ed.id]
   })
