@@ -1,6 +1,7 @@
 import ./fixtures { crew_of, keeping }
 
 
+
 fn saturday() -> Crew {
   crew_of([
     ("lee", :lead),

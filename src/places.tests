@@ -1,37 +1,11 @@
 // These call the server directly, as anyone could.
 import json
-import tasks
 import server/scenarios { anonymous, kill, start, wait }
 import ./fixtures { keeping, saturday, until_monday_ends }
 import ./main { play }
 import ./team { first_sign_up, signed_in, volunteer }
 
 with scenarios
-
-test "of three people who claim the last place at once, exactly one gets it" {
-  set_time_limit(120s)
-  kind = each("lead", "lock", "mentor")
-  play(() => {
-    mo = volunteer("mo", [:mentor])
-    mo.sign_up(keeping(3, 5))
-    place: Place = match kind {
-      "lead" => :lead
-      "lock" => keeping(5, 6)
-      else => :trainee(mo.id)
-    }
-
-    rivals = ["ann", "bo", "cy"].map(name => {
-      if kind == "mentor" { volunteer(name, []) } else { volunteer(name, [:lead]) }
-    })
-
-    simulate(only: [], () => {
-      replies = tasks.map_index(rivals.size, i => rivals[i].client.post_call(first_sign_up(place)))
-      expect replies.count(reply => reply.status() == 200) == 1
-    })
-
-    expect mo.roster().members.size == 2
-  })
-}
 
 test "a place needs its qualification" {
   play(() => {

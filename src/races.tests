@@ -15,7 +15,10 @@ import ./qualifying
 import ./reset
 import ./roster
 import ./staying
-import ./team { acceptance, ask_as, asking_by, by_the_cafe, first_sign_up, invite, invited, keeper, mailed, save_number, signed_in, spare_mentor, volunteer, SpareMentor }
+import ./team {
+  acceptance, ask_as, asking_by, by_the_cafe, first_sign_up, invite, invited, keeper, mailed,
+  placed, save_number, signed_in, spare_mentor, volunteer, SpareMentor,
+}
 
 with scenarios
 
@@ -44,22 +47,26 @@ test "whoever is told that they got the last place has it, and the others keep w
   pauses: [Pause; 3],
 ) {
   set_time_limit(5m)
-  last = each(LastPlace.all)
+  (last, is_first_place) = (each(LastPlace.all), each(false, true))
   play(() => {
-    mo = volunteer("mo", [:mentor])
-    mo.sign_up(keeping(3, 5))
+    mo = placed("mo", keeping(3, 5), [:mentor])
     wanted: Place = match last {
       :lead => :lead
       :lock => keeping(5, 6)
       :mentor => :trainee(mo.id)
     }
 
-    had = [1, 7, 9].map(lock => if last is :mentor { Place.waiting } else { keeping(lock, lock) })
     rivals = ["ann", "bo", "cy"].map(name => {
       if last is :mentor { volunteer(name, []) } else { volunteer(name, [:lead]) }
     })
 
-    for i, rival in rivals { rival.sign_up(had[i]) }
+    if not is_first_place {
+      for i, lock in [1, 7, 9] {
+        rivals[i].sign_up(if last is :mentor { Place.waiting } else { keeping(lock, lock) })
+      }
+    }
+
+    had = rivals.map(it => it.place())
     claims = rivals.map(it => (copy it.client, it.signing_up(wanted)))
     replies = send_together(claims, pauses)
     expect replies.count(reply => reply.status() == 200) == 1
@@ -70,6 +77,8 @@ test "whoever is told that they got the last place has it, and the others keep w
         expect reply.contains(last.refusal) and rivals[i].place() == had[i]
       }
     }
+
+    expect mo.roster().members.size == if is_first_place { 2 } else { 4 }
   })
 }
 
