@@ -34,14 +34,32 @@ fn force(edit db: State, id: Str, place: Place?, day: Int = 6) {
   db.shifts.put(march(day), Shift { crew })
 }
 
-// Returns whether the rules let `user_id` make this edit on 2 March. Cora is the coordinator.
-fn is_allowed(user_id: Str, make_edit: fn(edit State)) -> Bool {
-  before = sample_state()
+// A change by this user on 2 March. Cora is the coordinator.
+fn change_by(user_id: Str) -> saved_state.Tx {
   role: Role = if user_id == "cora" { :coordinator } else { :volunteer }
-  var after = copy before, tx = saved_state.fake_tx(user_id, march(2).start_of_day(), role.rank())
+  saved_state.fake_tx(user_id, march(2).start_of_day(), role.rank())
+}
+
+// Returns the name of the first rule that this edit breaks, if any.
+fn rule_broken_by(take tx: saved_state.Tx, before: State, make_edit: fn(edit State)) -> Text? {
+  var after = copy before
   make_edit(edit after)
   saved_state.run_rules(before, after, edit tx)
-  tx.broken_rule is none
+  tx.broken_rule.map(it => "{it.text()}")
+}
+
+fn is_allowed(user_id: Str, make_edit: fn(edit State), before: State = sample_state()) -> Bool {
+  rule_broken_by(change_by(user_id), before, make_edit) is none
+}
+
+fn add_account(edit tx: saved_state.Tx, role: Role = :volunteer, is_closed: Bool = false) -> Text {
+  bo = members.add_account(edit tx, "bo@example.com", members.no_password(), database)
+  members.set_role(edit tx, bo.id, role.rank(), members.allowed_by_app(), database)
+  if is_closed {
+    members.disable(edit tx, bo.id, members.allowed_by_app(), database)
+  }
+
+  copy bo.id
 }
 
 test "only the coordinator changes someone else's record" {
@@ -116,10 +134,7 @@ test "someone who was already unqualified may stay or go, but not move to anothe
   force(edit before, "tia", keeping(1, 1))
   (place, is_accepted) =
     each<(Place?, Bool)>((keeping(1, 1), true), (none, true), (keeping(2, 2), false))
-  var after = copy before, tx = saved_state.fake_tx("tia", march(2).start_of_day(), 0)
-  force(edit after, "tia", place)
-  saved_state.run_rules(before, after, edit tx)
-  expect (tx.broken_rule is none) == is_accepted
+  expect is_allowed("tia", db => force(edit db, "tia", place), before) == is_accepted
 }
 
 test "only its owner changes a phone number" {
@@ -144,13 +159,11 @@ test "only a keeper says whether they're staying put, and only until the shift e
 test "the coordinator can only end a keeper's staying put by taking them off" {
   is_taken_off = each(true, false)
   var before = sample_state()
-  var tx = saved_state.fake_tx("cora", march(2).start_of_day(), Role.coordinator.rank())
   before.stays.put((march(6), "mo"), Stay {})
-  var after = copy before
-  after.stays.remove((march(6), "mo"))
-  if is_taken_off { force(edit after, "mo", none) }
-  saved_state.run_rules(before, after, edit tx)
-  expect (tx.broken_rule is none) == is_taken_off
+  expect is_taken_off == is_allowed("cora", before: before, make_edit: db => {
+    db.stays.remove((march(6), "mo"))
+    if is_taken_off { force(edit db, "mo", none) }
+  })
 }
 
 test "only the lead or the coordinator asks, in their own name, and never a sample" {
@@ -161,34 +174,27 @@ test "only the lead or the coordinator asks, in their own name, and never a samp
     ("cora", "lee", "bo", false),
     ("cora", "cora", "sample-bea", false),
   )
-  role: Role = if user_id == "cora" { :coordinator } else { :volunteer }
   var before = sample_state()
-  var tx = saved_state.fake_tx(user_id, march(2).start_of_day(), role.rank())
   for (who, place) in [("lee", Place.lead), (copy id, keeping(9, 9)), ("ann", keeping(8, 9))] {
     qualify(edit before, who, Qualifications { is_keeper: true, is_lead: true })
     force(edit before, who, place)
   }
 
-  var after = copy before
-  from = Run { first: 9, last: 9 }
-  after.requests.put((march(6), id), Request { id: "1", from, to: keeping(1, 2), asker_id })
-  saved_state.run_rules(before, after, edit tx)
-  expect (tx.broken_rule is none) == is_accepted
+  request = Request { id: "1", from: Run { first: 9, last: 9 }, to: keeping(1, 2), asker_id }
+  expect is_allowed(user_id, db => db.requests.put((march(6), id), request), before) == is_accepted
 }
 
 // Returns the rule that's broken if Bo's account is closed, and Bo then holds a place on this day.
 fn rule_broken_by_closed_account(role: Role, day: Int, is_new_place: Bool) -> Text? {
-  var tx = saved_state.fake_tx("cora", march(2).start_of_day(), role.rank())
-  bo = members.add_account(edit tx, "bo@example.com", members.no_password(), database)
-  members.disable(edit tx, bo.id, members.allowed_by_app(), database)
-  if is_new_place { saved_state.act_as(edit tx, bo.id) }
+  var tx = change_by(if role is :coordinator { "cora" } else { "ann" }), before = sample_state()
+  bo = add_account(edit tx, is_closed: true)
+  if is_new_place {
+    saved_state.act_as(edit tx, bo)
+  } else {
+    force(edit before, bo, Place.waiting, day)
+  }
 
-  var before = sample_state()
-  if not is_new_place { force(edit before, bo.id, Place.waiting, day) }
-  var after = copy before
-  if is_new_place { force(edit after, bo.id, Place.waiting, day) }
-  saved_state.run_rules(before, after, edit tx)
-  tx.broken_rule.map(it => "{it.text()}")
+  rule_broken_by(tx, before, db => if is_new_place { force(edit db, bo, Place.waiting, day) })
 }
 
 test "a closed account is never given a place" {
@@ -207,46 +213,27 @@ test "an invitation belongs to the coordinator who sent it, until it's accepted 
     ("ann", none, false),
     ("tia", "tia", false),
   )
-  role: Role = if user_id == "cora" { :coordinator } else { :volunteer }
   var before = sample_state()
-  var tx = saved_state.fake_tx(user_id, march(2).start_of_day(), role.rank())
   before.senders.put("tia", "bob")
-  var after = copy before
-  if sender_id is some(id) { after.senders.put("tia", id) } else { after.senders.remove("tia") }
-  saved_state.run_rules(before, after, edit tx)
-  is_refused = tx.broken_rule.map(it => "{it.text()}")
-    == "an invitation belongs to the coordinator who sent it"
-  expect is_refused != is_accepted
+  broken = rule_broken_by(change_by(user_id), before, db => {
+    if sender_id is some(id) { db.senders.put("tia", id) } else { db.senders.remove("tia") }
+  })
+
+  expect (broken == "an invitation belongs to the coordinator who sent it") != is_accepted
 }
 
 test "an invitation can't outlast its sender's role or account" {
   (role, is_closed) = (each(Role.all), each(true, false))
-  var db = sample_state()
-  var tx = saved_state.fake_tx("cora", march(2).start_of_day(), Role.coordinator.rank())
-  bob = members.add_account(edit tx, "bob@example.com", members.no_password(), database)
-  members.set_role(edit tx, bob.id, role.rank(), members.allowed_by_app(), database)
-  if is_closed {
-    members.disable(edit tx, bob.id, members.allowed_by_app(), database)
-  }
-
-  db.senders.put("tia", bob.id)
-  saved_state.run_rules(db, db, edit tx)
-  expect (tx.broken_rule is none) == (role is :coordinator and not is_closed)
+  var tx = change_by("cora"), before = sample_state()
+  before.senders.put("tia", add_account(edit tx, role, is_closed))
+  expect (rule_broken_by(tx, before, _ => {}) is none) == (role is :coordinator and not is_closed)
 }
 
 test "nobody is given another's name or an unreadable one, but whoever has one may keep it" {
   (name, was_theirs) = (each("SOME ONE", "Ann\nLee", "\u{200e}"), each(true, false))
-  var before = sample_state()
-  var tx = saved_state.fake_tx("cora", march(2).start_of_day(), Role.coordinator.rank())
-  bo = members.add_account(edit tx, "bo@example.com", members.no_password(), database)
-  qualify(edit before, bo.id, Qualifications {})
+  var tx = change_by("cora"), before = sample_state()
+  qualify(edit before, add_account(edit tx), Qualifications {})
   if was_theirs { before.volunteers.put("tia", Volunteer { name }) }
-  var after = copy before
-  after.volunteers.put("tia", Volunteer {
-    name,
-    qualifications: Qualifications { is_keeper: true },
-  })
-
-  saved_state.run_rules(before, after, edit tx)
-  expect (tx.broken_rule is none) == was_theirs
+  record = Volunteer { name, qualifications: Qualifications { is_keeper: true } }
+  expect (rule_broken_by(tx, before, db => db.volunteers.put("tia", record)) is none) == was_theirs
 }
