@@ -1,11 +1,14 @@
 // What the owner of a request sees, and what comes of their answer.
 import test_tabs { css }
-import server/scenarios { kill, move_clock, start, wait }
+import server/scenarios { checkpoint, kill, last_as_reply, move_clock, start, wait }
 import ./crew { Place }
 import ./fixtures { keeping, until_saturday_ends }
 import ./main { play }
 import ./people
-import ./team { accept_as, acceptance, ask_as, by_the_cafe, coordinator, dialog_button, in_strip, keeper, leaderless, question, requests, shown_plan, spare_mentor, SpareMentor }
+import ./team {
+  accept_as, acceptance, ask_as, by_the_cafe, coordinator, dialog_button, in_strip, keeper,
+  leaderless, mailed, question, requests, shown_plan, signed_in, spare_mentor, Actor, SpareMentor,
+}
 
 with scenarios
 
@@ -54,6 +57,45 @@ test "a request waits for the move that frees it" with test_tabs {
     expect question(tab) == "Move from lock 2 to the lead?"
     tab.click("Lead")
     expect bo.roster().cover.is_covered
+  })
+}
+
+test "a keeper who is asked to lead is mailed once, and Escape leaves him and his request"
+    with test_tabs {
+  play(() => {
+    ((ann, bo), since) = (leaderless(), checkpoint())
+    ask_as(coordinator())
+    accept_as(ann)
+    expect mailed(since) == ["ann", "bo"]
+    mail = last_as_reply(since.outgoing_calls("MAIL bo@"))
+    expect mail.header("subject") == "Could you move on Saturday 6 March?"
+    expect mail.body.starts_with(
+      "Coordinator asks you to move from lock 2 to the lead. Nothing changes unless you accept."
+    )
+
+    tab = bo.open()
+    tab.click("Move")
+    tab.press("escape")
+    expect tab.count(css("dialog")) == 0 and bo.place() == keeping(2, 2)
+    expect requests(tab)
+      == ["Coordinator asks you to move from lock 2 to the lead on Saturday 6 March."]
+  })
+}
+
+test "in My shifts, accepting one day's request leaves the other's" with test_tabs {
+  play(() => {
+    SpareMentor { lee, ed, .. } = spare_mentor()
+    for member in lee.roster().members {
+      Actor { id: member.id, client: signed_in(member.name) }.sign_up(member.place, day: 7)
+    }
+
+    for day in [6, 7] { ask_as(lee, day) }
+    tab = ed.client.open_tab("/mine")
+    tab.click(css("[aria-label='Request for Sunday 7 March'] button", text: "Move"))
+    tab.click(dialog_button)
+    expect tab.is_visible("Your place on Sunday 7 March is saved.")
+    expect ed.place(day: 7) == keeping(1, 2) and ed.place() == keeping(4, 4)
+    expect requests(tab) == ["lee asks you to move from lock 4 to locks 1–2 on Saturday 6 March."]
   })
 }
 

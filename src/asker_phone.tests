@@ -1,5 +1,4 @@
 // The asker's phone number, on a request and in its email.
-import calls { Seen }
 import test_tabs { css }
 import server/scenarios { checkpoint, kill, move_clock, set_peer, start, wait, Checkpoint }
 import ./asking
@@ -8,7 +7,10 @@ import ./fortnight
 import ./main { play }
 import ./people
 import ./roles { Role }
-import ./team { accept_as, ask_as, coordinator, dialog_button, keeper, leader, qualify, requests, save_number, spare_mentor, stay, volunteer, Actor, SpareMentor }
+import ./team {
+  accept_as, ask_as, coordinator, dialog_button, keeper, leader, qualify, requests, save_number,
+  spare_mentor, stay, volunteer, Actor, SpareMentor,
+}
 
 with scenarios
 
@@ -108,7 +110,7 @@ test "on a narrow phone, each request has its own asker's number, on one line" w
     save_number(lee, lees_number)
     save_number(mo, mos_number)
     ask_as(lee)
-    _ = mo.client.send(Server.asking.ask(march(7), Seen.of(mo.roster(day: 7).plan)))
+    ask_as(mo, day: 7)
 
     tab = keepers[4].client.open_tab("/mine")
     tab.resize(320, 800)

@@ -2,6 +2,7 @@ import ./fixtures { crew_of, keeping }
 
 
 
+
 fn saturday() -> Crew {
   crew_of([
     ("lee", :lead),

@@ -6,7 +6,7 @@ import ./crew { Place }
 import ./fixtures { keeping, until_monday_ends, RunIndex }
 import ./main { play }
 import ./roster { Roster }
-import ./team { placed, qualify, question, signed_in, volunteer, Actor }
+import ./team { keeper, messages, placed, qualify, question, signed_in, volunteer, Actor }
 
 with scenarios
 
@@ -101,11 +101,6 @@ test "a move is refused if her own place changed while the question was open" wi
   })
 }
 
-// The notices and toasts, as they're seen.
-fn messages(tab: BrowserTab) -> Text {
-  tab.texts(css("#notices, [aria-label=Notifications]")).join(" ").replace("\u{2060}", "")
-}
-
 test "a move is refused if it would leave bare a lock that its question didn't name"
     with test_tabs {
   (is_to_lead, is_taken_off, has_heard) = (each(false, true), each(false, true), each(false, true))
@@ -131,6 +126,24 @@ test "a move is refused if it would leave bare a lock that its question didn't n
     expect question(tab) == "Move from locks 3–5 to {destination}? Locks 3–5 would have no keeper."
     tab.click(answer)
     expect ann.place() == wanted and not messages(tab).contains("You haven't moved")
+  })
+}
+
+test "Escape moves nobody, and a refusal names each lock that the question didn't" with test_tabs {
+  play(() => {
+    (ann, others) = (keeper("ann", 3, 5), [keeper("bo", 3, 3), keeper("cy", 5, 5)])
+    tab = ann.open()
+    tab.click("Keeper wanted: Move to locks 7–8")
+    expect question(tab) == "Move from locks 3–5 to locks 7–8? Lock 4 would have no keeper."
+    tab.press("escape")
+    expect tab.count(css("dialog")) == 0 and ann.place() == keeping(3, 5)
+
+    tab.click("Keeper wanted: Move to locks 7–8")
+    for it in others { it.client.send(it.withdrawal()) }
+    tab.click("Move")
+    expect ann.place() == keeping(3, 5)
+    expect messages(tab)
+      .contains("You haven't moved, because locks 3 and 5 would have no keeper too.")
   })
 }
 

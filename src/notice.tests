@@ -2,7 +2,7 @@ import test_tabs
 import server/scenarios { wait }
 import ./fixtures { keeping, march, saturday, until_monday_ends }
 import ./main { play }
-import ./team { signed_in, volunteer }
+import ./team { leader, signed_in, volunteer }
 
 with scenarios
 
@@ -22,6 +22,23 @@ test "the lead writes a notice, which the crew can read but not change" with tes
     erasing = Server.notice.write(saturday, Edit.of(lou.roster().notice, ""))
     expect lou.client.send(erasing) fails e and e.kind is :forbidden
     expect signed_in("admin").send(erasing) == ""
+  })
+}
+
+test "a notice has up to 400 characters, and stays when its lead withdraws" with test_tabs {
+  play(() => {
+    (lee, longest) = (leader(), "é".repeat(400))
+    tab = lee.open()
+    tab.click("Edit notice")
+    tab.type("Notice", "{longest}é")
+    tab.click("Save notice")
+    expect tab.is_visible("Keep the notice to 400 characters.") and lee.roster().notice == ""
+    tab.type("Notice", longest)
+    tab.click("Save notice")
+
+    tab.click("Withdraw")
+    tab.click("Free the place")
+    expect tab.is_visible(longest) and not tab.is_visible("Edit notice")
   })
 }
 

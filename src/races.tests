@@ -15,10 +15,7 @@ import ./qualifying
 import ./reset
 import ./roster
 import ./staying
-import ./team {
-  acceptance, ask_as, asking_by, by_the_cafe, first_sign_up, invite, invited, keeper, mailed,
-  placed, save_number, signed_in, spare_mentor, volunteer, SpareMentor,
-}
+import ./team { acceptance, ask_as, asking_by, by_the_cafe, first_sign_up, invite, invited, keeper, mailed, placed, save_number, signed_in, spare_mentor, volunteer, SpareMentor }
 
 with scenarios
 

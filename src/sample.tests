@@ -1,12 +1,12 @@
 import calls { Seen }
 import test_tabs { css, BrowserTab }
 import server/scenarios { move_clock }
-import ./fixtures { keeping }
+import ./fixtures { keeping, until_monday_ends }
 import ./fortnight
 import ./main { play }
 import ./places
 import ./roster
-import ./team { load_sample, signed_in, volunteer, Actor }
+import ./team { coordinator, load_sample, signed_in, volunteer, Actor }
 
 with scenarios
 
@@ -59,6 +59,20 @@ test "a day with sample volunteers says so, until they're removed" with test_tab
     signed_in("admin").send(Server.sample.remove())
     tab.visit("/?day=2027-03-02")
     expect warnings(tab).is_empty() and not tab.has_text(css("main"), "Sample")
+  })
+}
+
+test "a shift that has ended keeps the sample's places, but not their names" with test_tabs {
+  play(() => {
+    load_sample()
+    move_clock(until_monday_ends)
+    signed_in("admin").send(Server.sample.remove())
+    tab = coordinator().open(day: 1)
+    expect tab.texts(css("h1, .standfirst"))
+      == ["No keeper at locks 7–8", "This shift has ended. 7 volunteers were signed up."]
+    expect warnings(tab).is_empty()
+    expect tab.texts(css(".crew .name")) == List.filled(5, Text("Sample volunteer"))
+    expect tab.texts(css(".crew small")).has("Keeping locks 3–5, with Sample volunteer")
   })
 }
 

@@ -104,7 +104,7 @@ test "mail outlasts a relay that's down for twelve days, but not the end of its 
     tess.sign_up(:trainee(ed.id), day: 14)
     since = checkpoint()
     set_peer("smtp", :down)
-    _ = lee.client.send(Server.asking.ask(march(14), Seen.of(lee.roster(day: 14).plan)))
+    ask_as(lee, day: 14)
     place = tess.roster(day: 14).mine else panic("she's on it")
     coordinator().client.send(Server.places.withdraw(march(14), Seen.of(place)))
 

@@ -5,7 +5,7 @@ import ../share/flight { lock_name, runs }
 import ./crew { Place }
 import ./fixtures { keeping, march, until_monday_ends, RunIndex }
 import ./main { play }
-import ./team { load_sample, signed_in, volunteer }
+import ./team { coordinator, keeper, load_sample, signed_in, stay, volunteer }
 
 with scenarios
 
@@ -131,6 +131,23 @@ test "a keeper who is alone at a lock isn't told that it's full" with test_tabs 
     tab.click("Lock 7, Lonely")
     expect tab.texts(css("dialog .stack > p"))
       == ["You're keeping this lock, and no other run through it has room."]
+  })
+}
+
+test "someone who won't be moved, or can't claim locks, is told why" with test_tabs {
+  play(() => {
+    (ann, tess, advice) = (keeper("ann", 1, 2), volunteer("tess", []), css(".your-place .muted"))
+    stay(ann)
+    expect [copy ann, copy tess, coordinator()].flat_map(it => it.open().texts(advice)) == [
+      "You're staying put, so no plan will move you.",
+      "Until the coordinator qualifies you as a keeper, you work alongside a mentor.",
+      "To claim locks yourself, first grant yourself a qualification under People.",
+    ]
+
+    (tess_tab, anns_tab) = (tess.open(), ann.open(day: 15))
+    for tab in [tess_tab, anns_tab] { tab.click("Lock 4, Kettle") }
+    expect tess_tab.is_visible("Only a qualified keeper can claim locks.")
+    expect anns_tab.is_visible("This shift isn't taking sign-ups.")
   })
 }
 

@@ -121,11 +121,11 @@ pub fn Actor.open(self, day: Int = 6) -> BrowserTab { @client.open_tab("/?day={m
 // ## Requests
 
 // The call that this person's page would make now.
-pub fn asking_by(asker: Actor) -> calls.ExportCall<Int> {
-  Server.asking.ask(saturday, Seen.of(asker.roster().plan))
+pub fn asking_by(asker: Actor, day: Int = 6) -> ExportCall<Int> {
+  Server.asking.ask(march(day), Seen.of(asker.roster(day).plan))
 }
 
-pub fn ask_as(asker: Actor) -> ignorable Int { asker.client.send(asking_by(asker)) }
+pub fn ask_as(asker: Actor, day: Int = 6) -> ignorable Int { asker.client.send(asking_by(asker, day)) }
 
 // The call that this person's page would make now.
 pub fn acceptance(mover: Actor) -> ExportCall<()> {
@@ -146,11 +146,11 @@ pub fn ask_move_and_stay(actor: Actor, spare_name: Str, day: Int) {
   qualify(actor, :lead)
   volunteer(spare_name, [:keeper]).sign_up(keeping(1, 1), day)
   actor.sign_up(:lead, day)
-  _ = actor.client.send(Server.asking.ask(march(day), Seen.of(actor.roster(day).plan)))
+  ask_as(actor, day)
 
   later = day + 2
   actor.sign_up(keeping(1, 1), later)
-  _ = signed_in("admin").send(Server.asking.ask(march(later), Seen.of(actor.roster(later).plan)))
+  _ = signed_in("admin").send(asking_by(actor, later))
   shift = actor.roster(later)
   id = shift.request?.id else panic("they've been asked")
   actor.client.send(Server.asking.accept(shift.day, id, Seen.of(shift.mine)))
@@ -215,6 +215,11 @@ pub fn question(tab: BrowserTab) -> Text {
   text = tab.texts(css("[role=alertdialog] h2, [role=alertdialog] p")).join(" ")
   expect not text.replace("–\u{2060}", "").contains("–")
   text.trim().replace("\u{2060}", "")
+}
+
+// The notices and toasts, as they're seen.
+pub fn messages(tab: BrowserTab) -> Text {
+  tab.texts(css("#notices, [aria-label=Notifications]")).join(" ").replace("\u{2060}", "")
 }
 
 pub fn requests(tab: BrowserTab) -> List<Text> { tab.texts(css(".request p")) }
