@@ -4,8 +4,9 @@ import calls
 import time { Date }
 import server/backend { Tx, User }
 import server/private_rows
+import ../share/place { Place }
 import ./calendar
-import ./crew { Crew, Place }
+import ./crew { Crew }
 import ./roles
 import ./state { Phone, Shift, State, Volunteer }
 

@@ -6,7 +6,10 @@ import ./fixtures { keeping, march }
 import ./main { play }
 import ./notice
 import ./people
-import ./team { ask_move_and_stay, first_sign_up, id_of, invited, qualify, rename, save_number, signed_in, volunteer, Actor }
+import ./team {
+  ask_move_and_stay, first_sign_up, id_of, invited, qualify, rename, save_number, signed_in,
+  volunteer, Actor,
+}
 
 // This fails if a volunteer can see or change what's another's, or use what's only for the
 // coordinator. It finds each export by itself, so whatever is meant to be shared is listed here.

@@ -1,7 +1,7 @@
 // What the owner of a request sees, and what comes of their answer.
 import test_tabs { css }
 import server/scenarios { checkpoint, kill, last_as_reply, move_clock, start, wait }
-import ./crew { Place }
+import ../share/place { Place }
 import ./fixtures { keeping, until_saturday_ends }
 import ./main { play }
 import ./people

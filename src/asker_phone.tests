@@ -1,7 +1,6 @@
 // The asker's phone number, on a request and in its email.
 import test_tabs { css }
 import server/scenarios { checkpoint, kill, move_clock, set_peer, start, wait, Checkpoint }
-import ./asking
 import ./fixtures { keeping, march, until_monday_ends }
 import ./fortnight
 import ./main { play }

@@ -2,13 +2,16 @@ import random
 import test_tabs
 import server/scenarios { checkpoint, move_clock, wait }
 import ../share/flight { runs }
-import ./crew { Place }
+import ../share/place { Place }
 import ./fixtures { keeping, saturday, until_saturday_ends }
 import ./main { play }
 import ./places
 import ./plan { Move }
 import ./roster { Roster }
-import ./team { accept_as, ask_as, asking_by, coordinator, keeper, load_sample, mailed, qualify, save_number, shown_plan, spare_mentor, stay, volunteer, SpareMentor }
+import ./team {
+  accept_as, ask_as, asking_by, coordinator, keeper, load_sample, mailed, qualify, save_number,
+  shown_plan, spare_mentor, stay, volunteer, SpareMentor,
+}
 
 with scenarios
 
@@ -103,9 +106,7 @@ fn is_ready(shift: Roster, move: Move) -> Bool {
   })
 }
 
-test "through a busy Saturday, requests, marks and mail are just as NOTES.md has them" (
-  seed: u32,
-) {
+test "through a busy Saturday, requests, marks and mail are just as NOTES.md has them" (seed: u32) {
   set_time_limit(5m)
   play(() => {
     team = List.filled_by(6, i => volunteer("keeper{i}", [:lead]))

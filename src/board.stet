@@ -2,8 +2,8 @@
 import ../share/flight {
   can_be_worked_together, lock_count, locks, max_keepers_per_lock, Lock, Run,
 }
+import ../share/place { Place }
 import ./cover
-import ./crew { Place }
 import ./plan { Lineup }
 
 // Someone who could be moved. `asked` is where their open request would take them.

@@ -1,8 +1,5 @@
 import ./fixtures { march }
 
-
-
-
 fn moment(text: Str) -> Moment { time.parse(text) else panic("not a time") }
 
 test "a shift ends at 5 pm, in winter and in summer" {

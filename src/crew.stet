@@ -1,11 +1,6 @@
 // The people on one shift, and how they take and give up places.
-import ../share/flight { lock_count, locks, max_keepers_per_lock, Lock, Run }
-
-pub type Place = lead | keeper(run: Run) | trainee(mentor_id: Text) | waiting
-
-pub fn Place.keeps(self, lock: Int) -> Bool { self is :keeper(run) and run.has(lock) }
-
-pub fn Place.trains_with(self, id: Str) -> Bool { self is :trainee(mentor_id) and mentor_id == id }
+import ../share/flight { lock_count, locks, max_keepers_per_lock, Lock }
+import ../share/place { Place }
 
 // The places are by volunteer id, so nobody can have two, and are in the order of signing up.
 pub data Crew { places: Map<Text, Place> = Map() }

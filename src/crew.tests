@@ -1,8 +1,5 @@
 import ./fixtures { crew_of, keeping }
 
-
-
-
 fn saturday() -> Crew {
   crew_of([
     ("lee", :lead),

@@ -2,10 +2,12 @@
 import test_tabs { css, BrowserTab }
 import server/scenarios
 import ../share/flight { lock_name, runs }
-import ./crew { Place }
+import ../share/place { Place }
 import ./main { play }
 import ./people
-import ./team { asking_by, coordinator, keeper, load_sample, rename, save_number, trainee_of, volunteer }
+import ./team {
+  asking_by, coordinator, keeper, load_sample, rename, save_number, trainee_of, volunteer,
+}
 
 with scenarios
 

@@ -1,7 +1,8 @@
 // Days, places and crews for any test. The helpers that need a server are in team.tests.
 import time { Date }
 import ../share/flight { runs, Lock, Run }
-import ./crew { Crew, Place }
+import ../share/place { Place }
+import ./crew { Crew }
 import ./plan { Lineup }
 
 // A scene starts on Monday 1 March 2027, at 9 am.

@@ -2,7 +2,7 @@
 import test_tabs { css, BrowserTab }
 import server/scenarios { move_clock, wait }
 import ../share/flight { lock_name, locks, runs }
-import ./crew { Place }
+import ../share/place { Place }
 import ./fixtures { keeping, until_monday_ends, RunIndex }
 import ./main { play }
 import ./roster { Roster }

@@ -4,9 +4,10 @@ import time { Date }
 import server/backend { Tx }
 import ../share/flight { Lock }
 import ../share/lock_words { label_of, unbroken }
+import ../share/place { Place }
 import ./access
 import ./calendar
-import ./crew { once_gone, Obstacle, Place }
+import ./crew { once_gone, Obstacle }
 import ./roles { Role }
 import ./roster { Member }
 import ./state { Shift, State }

@@ -1,6 +1,7 @@
 // What a plan is: moves that a shift's own keepers could make, and the places left for newcomers.
 import ../share/flight { Lock, locks, max_keepers_per_lock, Run }
-import ./crew { Crew, Place }
+import ../share/place { Place }
+import ./crew { Crew }
 
 pub data Move { key id: Text, from: Run, to: Place }
 

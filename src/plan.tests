@@ -1,8 +1,5 @@
 import ./fixtures { keeping, one_spare }
 
-
-
-
 fn Lineup.move(self, id: Str, to: Place) -> Move {
   some(:keeper(from)) = @crew.places.get(id) else panic("they aren't a keeper")
   Move { id, from, to }

@@ -2,8 +2,8 @@
 // and then where and in what order. Choosing the movers first is what makes it quick, since most
 // choices can't work wherever those people go.
 import ../share/flight { locks, runs, Lock }
+import ../share/place { Place }
 import ./board { Board, Keeper }
-import ./crew { Place }
 import ./plan {
   counts_after, lead_after, lock_ends_kept, movers_are_free, shift_ends_led, Lineup, Move, Plan,
 }

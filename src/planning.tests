@@ -3,7 +3,10 @@ import test_tabs { css }
 import server/scenarios { move_clock, wait }
 import ./fixtures { keeping, until_saturday_ends }
 import ./main { play }
-import ./team { in_strip, keeper, leader, leaderless, load_sample, qualify, shown_plan, signed_in, spare_mentor, trainee_of, volunteer, SpareMentor }
+import ./team {
+  in_strip, keeper, leader, leaderless, load_sample, qualify, shown_plan, signed_in, spare_mentor,
+  trainee_of, volunteer, SpareMentor,
+}
 
 with scenarios
 

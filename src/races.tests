@@ -5,8 +5,8 @@ import concurrency_check { Timing }
 import tasks
 import server/scenarios { anonymous, checkpoint, Reply, TestClient }
 import ../share/flight { Run }
+import ../share/place { Place }
 import ./account
-import ./crew { Place }
 import ./fixtures { keeping, saturday }
 import ./main { play }
 import ./people
@@ -15,7 +15,10 @@ import ./qualifying
 import ./reset
 import ./roster
 import ./staying
-import ./team { acceptance, ask_as, asking_by, by_the_cafe, first_sign_up, invite, invited, keeper, mailed, placed, save_number, signed_in, spare_mentor, volunteer, SpareMentor }
+import ./team {
+  acceptance, ask_as, asking_by, by_the_cafe, first_sign_up, invite, invited, keeper, mailed,
+  placed, save_number, signed_in, spare_mentor, volunteer, SpareMentor,
+}
 
 with scenarios
 

@@ -2,9 +2,9 @@
 // people may have left or lost a qualification.
 import calls { Seen }
 import server/scenarios { move_clock, TestClient }
+import ../share/place { Place }
 import ../share/qualifications { Qualification }
 import ./account
-import ./crew { Place }
 import ./fixtures { keeping, march, until_monday_ends, until_tuesday_ends }
 import ./fortnight
 import ./main { play }

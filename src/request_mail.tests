@@ -1,7 +1,10 @@
 import server/scenarios { checkpoint, last_as_reply, move_clock, power_loss, set_peer, start }
 import ./fixtures { keeping, until_saturday_ends }
 import ./main { play }
-import ./team { accept_as, ask_as, by_the_cafe, coordinator, leaderless, mailed, spare_mentor, volunteer, SpareMentor }
+import ./team {
+  accept_as, ask_as, by_the_cafe, coordinator, leaderless, mailed, spare_mentor, volunteer,
+  SpareMentor,
+}
 
 with scenarios
 

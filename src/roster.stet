@@ -2,10 +2,11 @@
 import time { Date }
 import server/backend { Now, User }
 import ../share/flight { runs, Lock }
+import ../share/place { Place }
 import ./access
 import ./calendar { Timing }
 import ./cover { Cover }
-import ./crew { Crew, Place }
+import ./crew { Crew }
 import ./plan { Plan }
 import ./planning { OwnRequest }
 import ./state { is_sample, Notice, State }

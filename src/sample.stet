@@ -4,10 +4,11 @@ import calls
 import time { Date }
 import server/backend { Staff, Tx }
 import ../share/flight { Lock, Run }
+import ../share/place { Place }
 import ../share/qualifications { Qualifications }
 import ./access
 import ./calendar
-import ./crew { Crew, Place }
+import ./crew { Crew }
 import ./places
 import ./state { is_sample, sample_prefix, Shift, State, Volunteer }
 

@@ -1,7 +1,6 @@
 // What has to hold of every mail about a shift, whichever queue sends it.
 import calls { Seen }
 import server/scenarios { checkpoint, move_clock, power_loss, set_peer, start, wait, PeerResponse }
-import ./asking
 import ./fixtures { keeping, march, until_saturday_ends }
 import ./main { play }
 import ./people

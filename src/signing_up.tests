@@ -2,7 +2,7 @@
 import test_tabs { css }
 import server/scenarios { becomes_true, move_clock, wait }
 import ../share/flight { lock_name, runs }
-import ./crew { Place }
+import ../share/place { Place }
 import ./fixtures { keeping, march, until_monday_ends, RunIndex }
 import ./main { play }
 import ./team { coordinator, keeper, load_sample, signed_in, stay, volunteer }

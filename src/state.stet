@@ -6,10 +6,11 @@ import server/private_rows { Private }
 import server/saved_state
 import server/store
 import ../share/flight { Run }
+import ../share/place { Place }
 import ../share/qualifications { Qualifications }
 import ./asking
 import ./calendar
-import ./crew { Crew, Place }
+import ./crew { Crew }
 import ./names
 import ./place_mail
 import ./plan { Move }

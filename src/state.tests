@@ -1,6 +1,6 @@
 // These tests break each rule in `State.rules` on purpose. The mutations never do, so nothing else
 // would notice if a rule were weakened or removed.
-import ./crew { Place }
+import ../share/place { Place }
 import ./fixtures { crew_of, keeping, march }
 
 fn qualify(edit db: State, id: Str, qualifications: Qualifications) {

@@ -3,9 +3,9 @@ import calls
 import time { Date }
 import server/backend { Tx }
 import ../share/flight { Run }
+import ../share/place { Place }
 import ./access
 import ./calendar
-import ./crew { Place }
 import ./state { State, Stay }
 
 // `run` is the one that the user's page showed them keeping.

@@ -6,10 +6,10 @@ import server/scenarios {
   anonymous, as_user, becomes_true, checkpoint, last_as_reply, wait, Checkpoint, TestClient,
 }
 import ../share/flight { Lock, Run }
+import ../share/place { Place }
 import ../share/qualifications { Qualification }
 import ./account
 import ./asking
-import ./crew { Place }
 import ./fixtures { keeping, march, saturday }
 import ./people
 import ./phones
@@ -125,7 +125,9 @@ pub fn asking_by(asker: Actor, day: Int = 6) -> ExportCall<Int> {
   Server.asking.ask(march(day), Seen.of(asker.roster(day).plan))
 }
 
-pub fn ask_as(asker: Actor, day: Int = 6) -> ignorable Int { asker.client.send(asking_by(asker, day)) }
+pub fn ask_as(asker: Actor, day: Int = 6) -> ignorable Int {
+  asker.client.send(asking_by(asker, day))
+}
 
 // The call that this person's page would make now.
 pub fn acceptance(mover: Actor) -> ExportCall<()> {

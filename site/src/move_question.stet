@@ -8,7 +8,7 @@ import widgets/dialog
 import widgets/toasts
 import ../../share/flight { Lock }
 import ../../share/lock_words { label_of, unbroken }
-import ../../src/crew { Place }
+import ../../share/place { Place }
 import ../../src/roster { Member, Roster }
 import ./place_buttons { place_name, take_place, trainee_warning }
 

@@ -6,7 +6,7 @@ import widgets/dialog
 import widgets/toasts
 import ../../share/days { long_day }
 import ../../share/flight { Lock, Run }
-import ../../src/crew { Place }
+import ../../share/place { Place }
 import ../../src/places
 import ../../src/roster { Member, Roster }
 import ./move_question { ask_to_move }
