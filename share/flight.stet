@@ -71,8 +71,3 @@ fn list_runs() -> List<Run> {
 }
 
 pub proof fn is_listed(run: Run) { claim runs.has(run) }
-
-// Gives "Lock 7" or "Locks 3–5".
-pub fn Run.label(self) -> Text {
-  if @first == @last { "Lock {@first}" } else { "Locks {@first}–{@last}" }
-}

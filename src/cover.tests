@@ -1,3 +1,4 @@
+import ../share/wording { run_label }
 import ./crew
 import ./fixtures { crew_of, keeping }
 
@@ -29,7 +30,7 @@ test "six people by the café leave the flight unworkable" {
     ("ed", keeping(6, 6)),
   ]))
   expect not cover.is_covered and cover.bare_locks == [1, 2, 7, 8, 9]
-  expect cover.wanted_runs.map(run => run.label()) == ["Locks 1–2", "Locks 7–8", "Lock 9"]
+  expect cover.wanted_runs.map(run => run_label(run)) == ["Locks 1–2", "Locks 7–8", "Lock 9"]
 }
 
 test "a trainee doesn't cover a lock" {
@@ -44,7 +45,7 @@ test "one keeper can close two gaps across a kept lock, but not across a full on
   crew.take_place("bo", keeping(4, 4))
   expect Cover(crew).wanted_runs == [Run { first: 3, last: 5 }]
   crew.take_place("flo", keeping(4, 4))
-  expect Cover(crew).wanted_runs.map(run => run.label()) == ["Lock 3", "Lock 5"]
+  expect Cover(crew).wanted_runs.map(run => run_label(run)) == ["Lock 3", "Lock 5"]
 }
 
 // Tries every run through the lowest bare lock.

@@ -288,7 +288,8 @@ fn name_on(shift: Roster, id: Str) -> Text {
 fn words_for(shift: Roster, place: Place) -> Text {
   match place {
     :lead => "the lead"
-    :keeper(run) => run.label().lower_ascii()
+    :keeper(run) if run.first == run.last => "lock {run.first}"
+    :keeper(run) => "locks {run.first}–{run.last}"
     :trainee(id) => "training with {name_on(shift, id)}"
     :waiting => "the waiting list"
   }

@@ -3,8 +3,8 @@ import calls { Seen }
 import time { Date }
 import server/backend { Tx }
 import ../share/flight { Lock }
-import ../share/lock_words { label_of, unbroken }
 import ../share/place { Place }
+import ../share/wording { locks_name }
 import ./access
 import ./calendar
 import ./crew { once_gone, Obstacle }
@@ -90,7 +90,7 @@ fn check_warned(left_bare: [Lock], warned_of: [Lock]) {
 
   unwarned = left_bare.filter(lock => not warned_of.has(lock))
   if unwarned.is_empty() { return }
-  named = unbroken(label_of(unwarned).lower_ascii())
+  named = locks_name(unwarned).unbroken()
   too = if unwarned.size < left_bare.size { " too" } else { "" }
   fail calls.invalid("You haven't moved, because {named} would have no keeper{too}.")
 }

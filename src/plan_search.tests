@@ -1,4 +1,5 @@
 import random
+import ../share/wording { run_label }
 import ./crew { Crew }
 import ./fixtures { crew_of, keeping, one_spare }
 
@@ -8,7 +9,7 @@ fn in_words(plan: Plan?) -> List<Text> {
 }
 
 fn label(place: Place) -> Text {
-  if place is :keeper(run) { run.label() } else { "lead" }
+  if place is :keeper(run) { run_label(run) } else { "lead" }
 }
 
 test "a spare keeper goes to the gap, and a shift with nobody to spare has no plan" {

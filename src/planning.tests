@@ -1,6 +1,7 @@
 // The plans that the page shows.
 import test_tabs { css }
 import server/scenarios { move_clock, wait }
+import ../share/wording { run_label }
 import ./fixtures { keeping, until_saturday_ends }
 import ./main { play }
 import ./team {
@@ -77,7 +78,7 @@ test "on a reopened shift, someone unqualified takes up room, keeps no lock and 
     qualify(ann, :keeper, is_held: false)
     move_clock(-1h)
     plan = ed.roster().plan else panic("Ed could keep lock 5 too, and relieve Bo")
-    expect plan.moves.map(it => "{it.from.label()}") == ["Lock 4", "Lock 6"]
+    expect plan.moves.map(it => run_label(it.from)) == ["Lock 4", "Lock 6"]
     expect plan.moves.map(it => copy it.to) == [keeping(4, 6), keeping(1, 2)]
   })
 }

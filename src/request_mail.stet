@@ -4,6 +4,7 @@ import time { Date }
 import server/jobs
 import server/saved_state { Tx }
 import ../share/days { long_day }
+import ../share/wording { place_name, run_name }
 import ./mail_settings { Mailer }
 import ./planning
 import ./shift_mail
@@ -55,8 +56,7 @@ fn current_news(asked: Asked) -> Text? {
   request = try planning.request_of(db, asked.volunteer_id, rank, day, now, plan)
   if request.id != asked.request_id { return none }
 
-  from = request.move.from.label().lower_ascii()
-  to = if request.move.to is :keeper(run) { run.label().lower_ascii() } else { "the lead" }
+  (from, to) = (run_name(request.move.from), place_name(request.move.to))
   news = "{request.asker} asks you to move from {from} to {to}. Nothing changes unless you accept."
   phone = request.asker_phone else return news
   "{news} You can ring {request.asker} on {phone}."

@@ -4,6 +4,7 @@ import time { Date }
 import server/backend { Tx }
 import ../share/flight { Run }
 import ../share/place { Place }
+import ../share/wording { run_name }
 import ./access
 import ./calendar
 import ./state { State, Stay }
@@ -17,7 +18,7 @@ export mutation set(edit db: State, edit tx: Tx, day: Date, run: Run, is_staying
   claim db.stays.differs_only_at(old db.stays, (day, tx.user_id))
 
   if access.open_shift(db, day, tx.now).crew.places.get(tx.user_id) != Place.keeper(run) {
-    fail calls.invalid("You aren't keeping {run.label().lower_ascii()} on this shift.")
+    fail calls.invalid("You aren't keeping {run_name(run)} on this shift.")
   }
 
   if is_staying {

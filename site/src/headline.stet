@@ -1,7 +1,7 @@
 // The headline that names a shift's gap, and the lines around it.
 import ../../share/days { long_day, shift_hours }
 import ../../share/flight { lock_count, locks }
-import ../../share/lock_words { label_of }
+import ../../share/wording { locks_name }
 import ../../src/cover { Cover }
 import ../../src/roster { Roster }
 import ./unbroken { Unbroken }
@@ -16,7 +16,7 @@ pub view Headline(shift: Roster) {
       </span>
       <span class="dateline">"{long_day(shift.day)}, {shift_hours}"</span>
     </p>
-    <h1><Unbroken text={headline(shift.cover)}/></h1>
+    <h1><HeadlineWords cover={shift.cover}/></h1>
     <SampleWarning count={shift.sample_ids.size}/>
     <p class="standfirst">{standfirst(shift)}</p>
   </hgroup>
@@ -30,12 +30,19 @@ pub view SampleWarning(count: Int) {
   }
 }
 
-pub fn headline(cover: Cover) -> Text {
-  if cover.is_covered { return "Help for boats all the way through" }
-  if cover.bare_locks.is_empty() { return "Every lock kept, but nobody in charge" }
-  is_all_bare = cover.bare_locks.size == lock_count
-  gap: Text = if is_all_bare { "any lock" } else { label_of(cover.bare_locks).lower_ascii() }
-  if cover.has_lead { "No keeper at {gap}" } else { "No lead, and no keeper at {gap}" }
+pub view HeadlineWords(cover: Cover) {
+  if cover.is_covered {
+    "Help for boats all the way through"
+  } else if cover.bare_locks.is_empty() {
+    "Every lock kept, but nobody in charge"
+  } else {
+    if cover.has_lead { "No keeper at " } else { "No lead, and no keeper at " }
+    if cover.bare_locks.size == lock_count {
+      "any lock"
+    } else {
+      <Unbroken phrase={locks_name(cover.bare_locks)}/>
+    }
+  }
 }
 
 fn standfirst(shift: Roster) -> Text {

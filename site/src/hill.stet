@@ -1,6 +1,7 @@
 // The cross-section of one shift, with names above the chambers and walking times between them.
 import icons { Icon }
 import ../../share/flight { lock_name, locks, walk_minutes, Lock, Run }
+import ../../share/wording { run_label }
 import ../../src/plan { Move }
 import ../../src/roster { Member, Roster }
 import ./hill_shape {
@@ -53,13 +54,13 @@ pub view Hill(shift: Roster) {
           <Scenery bare_locks={shift.cover.bare_locks}/>
           for i, tag in @tags key i { <Pointers tag={tag}/> }
         </svg>
-        for i, tag in @tags key @posts[i].keeper?.id else tag.run.label() {
+        for i, tag in @tags key @posts[i].keeper?.id else run_label(tag.run) {
           <NameTag shift={shift} tag={tag} keeper={@posts[i].keeper}/>
         }
         for i, mark in @marks key i {
           <div
             class="mark"
-            data-to={mark.run.label()}
+            data-to={run_label(mark.run)}
             style.left="{across(mark.left())}%"
             style.top="{down(mark.top)}%"
             style.width="{across(mark.right() - mark.left())}%"
@@ -96,7 +97,7 @@ view Pointers(tag: Tag) {
 view NameTag(shift: Roster, tag: Tag, keeper: Member?) {
   <div
     class="slot"
-    data-run={tag.run.label()}
+    data-run={run_label(tag.run)}
     style.left="{across(tag.left())}%"
     style.top="{down(tag.top)}%"
     style.width="{across(tag.right() - tag.left())}%"

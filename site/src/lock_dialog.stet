@@ -1,6 +1,7 @@
 // One lock: who is there, and the runs through it that this volunteer could claim.
 import widgets/dialog
 import ../../share/flight { lock_name, max_keepers_per_lock, runs, Lock }
+import ../../share/wording { run_label }
 import ../../src/roster { Roster }
 import ./hill { keepers_at }
 import ./place_buttons { claim_label, PlaceButton }
@@ -25,7 +26,7 @@ pub view LockDialog(shift: Roster, lock: Lock, on.close) {
         <p>{why_nothing_is_offered(shift, lock)}</p>
       } else {
         <ul class="list">
-          for run in @offered key run.label() {
+          for run in @offered key run_label(run) {
             <li>
               <div>
                 {run.locks().map(it => Text(lock_name(it))).join(", ")}

@@ -7,10 +7,10 @@ import time { Date }
 import widgets/dialog
 import widgets/toasts
 import ../../share/flight { Lock }
-import ../../share/lock_words { label_of, unbroken }
 import ../../share/place { Place }
+import ../../share/wording { locks_name, place_name }
 import ../../src/roster { Member, Roster }
-import ./place_buttons { place_name, take_place, trainee_warning }
+import ./place_buttons { take_place, trainee_warning }
 
 // What's being asked about, as the page had it when the button was pressed.
 data Question {
@@ -27,7 +27,7 @@ var question: Question? = none
 pub fn ask_to_move(shift: Roster, mine: Member, wanted: Place, seen: Seen<Member?>) {
   left_bare = shift.kept_alone.filter(lock => not (wanted is :keeper(run) and run.has(lock)))
   title = move_title(mine.place, wanted, shift.members)
-  cost = unbroken(cost_of_moving(mine, wanted, left_bare))
+  cost = cost_of_moving(mine, wanted, left_bare)
   @question = Question { day: shift.day, title, cost, wanted, left_bare, seen }
 }
 
@@ -76,7 +76,12 @@ pub view MoveQuestion(shift: Roster) {
 }
 
 pub fn move_title(from: Place, to: Place, members: [Member] = []) -> Text {
-  unbroken("Move from {place_name(from, members)} to {place_name(to, members)}?")
+  "Move from {name_in_question(from, members)} to {name_in_question(to, members)}?"
+}
+
+fn name_in_question(place: Place, members: [Member]) -> Text {
+  mentor = members.first_where(it => place.trains_with(it.id))
+  place_name(place, mentor?.name).unbroken()
 }
 
 pub fn move_verb(to: Place) -> Str {
@@ -86,6 +91,11 @@ pub fn move_verb(to: Place) -> Str {
 // What the shift would lose if this volunteer went from their place to the one that they want.
 fn cost_of_moving(mine: Member, wanted: Place, left_bare: [Lock]) -> Text {
   if mine.place is :lead { return "The shift would have no lead." }
-  gap = if left_bare.is_empty() { "" } else { "{label_of(left_bare)} would have no keeper." }
+  gap: Text = if left_bare.is_empty() {
+    ""
+  } else {
+    "{locks_name(left_bare, is_capitalised: true).unbroken()} would have no keeper."
+  }
+
   if wanted is :keeper(_) { gap } else { "{gap} {trainee_warning(mine)}".trim() }
 }

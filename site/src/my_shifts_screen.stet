@@ -1,11 +1,10 @@
 // A volunteer's own places in the fortnight, and the shifts that one more person would complete.
 import ../../share/days { long_day }
 import ../../src/fortnight { Outlook }
-import ./headline { headline, SampleWarning }
+import ./headline { HeadlineWords, SampleWarning }
 import ./layout { Shell }
 import ./request_notice { RequestNotice }
 import ./strip { SmallHill }
-import ./unbroken { Unbroken }
 import ./your_place { Duty }
 
 view MyShifts() at "/mine" in Shell {
@@ -48,7 +47,7 @@ view ShiftRow(outlook: Outlook) {
       if outlook.mine is some(mine) {
         <p class.danger={mine.place is :waiting}><Duty member={mine}/></p>
       }
-      <small><Unbroken text={headline(outlook.cover)}/></small>
+      <small><HeadlineWords cover={outlook.cover}/></small>
       <SampleWarning count={outlook.sample_ids.size}/>
     </div>
   </li>

@@ -7,6 +7,7 @@ import widgets/toasts
 import ../../share/days { long_day }
 import ../../share/flight { Lock, Run }
 import ../../share/place { Place }
+import ../../share/wording { run_name }
 import ../../src/places
 import ../../src/roster { Member, Roster }
 import ./move_question { ask_to_move }
@@ -14,7 +15,7 @@ import ./move_question { ask_to_move }
 // Gives "Claim locks 7–8", or "Move to locks 7–8" for someone who already has a place.
 pub fn claim_label(shift: Roster, run: Run) -> Text {
   verb = if shift.mine is none { "Claim" } else { "Move to" }
-  "{verb} {run.label().lower_ascii()}"
+  "{verb} {run_name(run)}"
 }
 
 pub fn trainee_warning(member: Member) -> Text {
@@ -23,16 +24,6 @@ pub fn trainee_warning(member: Member) -> Text {
   }
 
   ""
-}
-
-// Only a trainee's place needs `members`, for the mentor's name.
-pub fn place_name(place: Place, members: [Member] = []) -> Text {
-  match place {
-    :lead => "the lead"
-    :keeper(run) => run.label().lower_ascii()
-    :trainee(id) => "training with {members.first_where(it => it.id == id)?.name else "a mentor"}"
-    :waiting => "the waiting list"
-  }
 }
 
 pub fn take_place(day: Date, place: Place, seen: Seen<Member?>, warned_of: List<Lock> = []) {

@@ -1,11 +1,11 @@
 // A shift's plan: who could move where, and the places that would be left for newcomers.
 import calls { Seen }
 import widgets/toasts
+import ../../share/wording { place_name }
 import ../../src/asking
 import ../../src/plan { Move, Plan }
 import ../../src/roster { Roster }
-import ./place_buttons { place_name }
-import ./unbroken { Unbroken }
+import ./unbroken { FromTo, Unbroken }
 
 pub view PlanBoard(shift: Roster, plan: Plan) {
   <section class="plan stack">
@@ -16,7 +16,7 @@ pub view PlanBoard(shift: Roster, plan: Plan) {
     if not plan.newcomers.is_empty() {
       <ul>
         for i, place in plan.newcomers key i {
-          <li><Unbroken text="A newcomer takes {place_name(place)}"/></li>
+          <li>"A newcomer takes " <Unbroken phrase={place_name(place)}/></li>
         }
       </ul>
     }
@@ -66,7 +66,7 @@ view MoveRow(shift: Roster, move: Move) {
   <li>
     <strong>{mover.name}</strong> " "
     if shift.sample_ids.has(move.id) { <span class="sample">"Sample"</span> " " }
-    <Unbroken text="from {place_name(mover.place)} to {place_name(move.to)}"/> {company}
+    <FromTo from={mover.place} to={move.to}/> {company}
     if shift.asked_ids.has(move.id) { " " <span class="badge primary">"Asked"</span> }
   </li>
 }

@@ -9,9 +9,8 @@ import ../../src/planning { OwnRequest }
 import ../../src/roster { Member }
 import ./move_question { move_title, move_verb }
 import ./phone_link { PhoneLink }
-import ./place_buttons { place_name }
 import ./stay_button { StayButton }
-import ./unbroken { Unbroken }
+import ./unbroken { FromTo }
 
 // Draw this even when there's no request. A button's question goes with that button, so a task asks
 // this one. It then outlasts a request that ends, and the server can say why it's refused.
@@ -44,12 +43,13 @@ fn answer(day: Date, request: OwnRequest, seen: Seen<Member?>) {
 }
 
 view OpenRequest(day: Date, request: OwnRequest, on.accept) {
-  (from, to) = (place_name(:keeper(request.move.from)), place_name(request.move.to))
-
   <aside class="request" aria-label="Request for {long_day(day)}">
     <div>
       <p>
-        <strong>"{request.asker} asks you to move " <Unbroken text="from {from} to {to}"/></strong>
+        <strong>
+          "{request.asker} asks you to move "
+          <FromTo from={:keeper(request.move.from)} to={request.move.to}/>
+        </strong>
         " on " <a href="/?day={day}">{long_day(day)}</a> "."
       </p>
       if request.waiting_for is some(names) { <p>"It's waiting for {names} to move."</p> }

@@ -2,6 +2,7 @@
 import time { Date }
 import ../../share/days { long_day, short_day }
 import ../../share/flight { locks }
+import ../../share/wording { lock_noun, lock_numbers }
 import ../../src/cover { Cover }
 import ../../src/fortnight { Outlook }
 import ../../src/plan { Plan }
@@ -62,9 +63,7 @@ view Miniature(outlook: Outlook, is_shown: Bool) {
 // A narrow day may have to put a run's numbers under "locks".
 view LastPlace(cover: Cover) {
   if cover.wanted_runs.first() is some(run) {
-    label = run.label().lower_ascii()
-    (noun, numbers) = label.cut(' ')
-    "{noun} " <Unbroken text={numbers else ""}/>
+    "{lock_noun(run.locks())} " <Unbroken phrase={lock_numbers(run.locks())}/>
   } else {
     "a lead"
   }

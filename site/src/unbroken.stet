@@ -1,13 +1,13 @@
-// A line may end after a space or a dash. This keeps "locks 1–2" on one line.
-import ../../share/lock_words { no_break_space, with_locks_joined }
+// Draws a phrase such as "locks 1–2 and 7–9", with each of its runs on one line.
+import ../../share/place { Place }
+import ../../share/wording { place_name, Phrase }
 
-pub view Unbroken(text: Str) {
-  for i, piece in with_locks_joined(text).split(' ').list() key i {
-    if i > 0 { " " }
-    if piece.contains("–") or piece.contains(no_break_space) {
-      <span class="unbroken">{piece.replace(no_break_space, " ")}</span>
-    } else {
-      {piece}
-    }
+pub view Unbroken(phrase: Phrase) {
+  for i, piece in phrase.pieces key i {
+    if piece.is_whole { <span class="unbroken">{piece.text}</span> } else { {piece.text} }
   }
+}
+
+pub view FromTo(from: Place, to: Place) {
+  "from " <Unbroken phrase={place_name(from)}/> " to " <Unbroken phrase={place_name(to)}/>
 }

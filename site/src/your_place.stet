@@ -1,4 +1,5 @@
 // The column that says where this volunteer stands on a shift, and where they'd help most.
+import ../../share/wording { run_label, run_name }
 import ../../src/roster { Member, Roster }
 import ./place_buttons { claim_label, PlaceButton, WithdrawButton }
 import ./stay_button { StayButton }
@@ -9,7 +10,7 @@ pub view Duty(member: Member) {
   match member.place {
     :lead => "Leading the shift"
     :keeper(run) => {
-      <Unbroken text="Keeping {run.label().lower_ascii()}"/>
+      "Keeping " <Unbroken phrase={run_name(run)}/>
       if member.partner is some(trainee) { ", with {trainee}" }
     }
     :trainee(_) => "Training with {member.partner else "a mentor"}"
@@ -30,7 +31,7 @@ pub view YourPlace(shift: Roster) {
     if shift.timing is :open {
       <p class="muted">{advice(shift)}</p>
       <div class="row">
-        for i, run in @gaps key run.label() {
+        for i, run in @gaps key run_label(run) {
           <PlaceButton
             shift={shift}
             place={:keeper(run)}
