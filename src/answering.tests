@@ -7,7 +7,8 @@ import ./main { play }
 import ./people
 import ./team {
   accept_as, acceptance, ask_as, by_the_cafe, coordinator, dialog_button, in_strip, keeper,
-  leaderless, mailed, question, requests, shown_plan, signed_in, spare_mentor, Actor, SpareMentor,
+  leaderless, mailed, messages, question, requests, shown_plan, signed_in, spare_mentor, Actor,
+  SpareMentor,
 }
 
 with scenarios
@@ -150,6 +151,48 @@ test "an answer is refused if the request stopped being ready while the question
     tab.click("Move")
     tab.click("Lead")
     expect bo.place() == Place.lead
+  })
+}
+
+test "a request's question closes on going back, even to the same shift" with test_tabs {
+  play(() => {
+    SpareMentor { lee, ed, .. } = spare_mentor()
+    ask_as(lee)
+    move_clock(until_saturday_ends - 1h)
+    tab = ed.open()
+    tab.click("Roster")
+    tab.click("Move")
+    tab.back()
+    expect tab.count(css("dialog")) == 0 and requests(tab).size == 1
+  })
+}
+
+test "a request doesn't ask again while its answer is on the way" with test_tabs {
+  play(() => {
+    SpareMentor { lee, ed, .. } = spare_mentor()
+    ask_as(lee)
+    tab = ed.open()
+    tab.click("Move")
+    tab.set_network(:late_request(5s))
+    tab.click(dialog_button)
+    tab.click("Move")
+    expect tab.count(css("dialog")) == 0
+    wait(15s)
+    expect ed.place() == keeping(1, 2)
+  })
+}
+
+test "an answer that comes as the shift ends is refused, and that's said once" with test_tabs {
+  path = each("/mine", "/?day=2027-03-06")
+  play(() => {
+    SpareMentor { lee, ed, .. } = spare_mentor()
+    ask_as(lee)
+    tab = ed.client.open_tab(path)
+    tab.click("Move")
+    move_clock(until_saturday_ends)
+    tab.click(dialog_button)
+    expect messages(tab).split_text("That shift has ended").list().size == 2
+    expect ed.place() == keeping(4, 4)
   })
 }
 

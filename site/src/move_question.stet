@@ -1,60 +1,38 @@
-// The question that's asked before a volunteer gives up one place for another. One from
-// `dialog.confirm` would go with its button, which anyone's coming or going may take away, so the
-// screen draws this one.
-import calls { Seen }
-import router
-import time { Date }
+// The question that's asked before a volunteer gives up one place for another. A move begins in
+// place_buttons.stet or request_notice.stet, and each of those says when its question closes.
 import widgets/dialog
-import widgets/toasts
-import ../../share/flight { Lock }
 import ../../share/place { Place }
-import ../../share/wording { locks_name, place_name }
-import ../../src/roster { Member, Roster }
-import ./place_buttons { take_place, trainee_warning }
+import ../../share/wording { place_name }
+import ../../src/roster { Member }
+import ./place_saving { Choice }
 
 // What's being asked about, as the page had it when the button was pressed.
-data Question {
-  day: Date,
-  title: Text,
-  cost: Text,
-  wanted: Place,
-  left_bare: List<Lock>,
-  seen: Seen<Member?>,
+pub data Question { choice: Choice, title: Text, cost: Text }
+
+// Only a trainee's place needs `members`, for the mentor's name.
+pub fn Question.new(
+  choice: Choice,
+  from: Place,
+  members: [Member] = [],
+  cost: Str = "",
+) -> Question {
+  title = "Move from {name_in_title(from, members)} to {name_in_title(choice.wanted, members)}?"
+  Question { choice, title, cost }
 }
 
-var question: Question? = none
-
-pub fn ask_to_move(shift: Roster, mine: Member, wanted: Place, seen: Seen<Member?>) {
-  left_bare = shift.kept_alone.filter(lock => not (wanted is :keeper(run) and run.has(lock)))
-  title = move_title(mine.place, wanted, shift.members)
-  cost = cost_of_moving(mine, wanted, left_bare)
-  @question = Question { day: shift.day, title, cost, wanted, left_bare, seen }
+fn name_in_title(place: Place, members: [Member]) -> Text {
+  mentor = members.first_where(it => place.trains_with(it.id))
+  place_name(place, mentor?.name).unbroken()
 }
 
-pub view MoveQuestion(shift: Roster) {
-  task close_on_leaving {
-    restart on router.url
-
-    on_exit(() => @question = none)
-    await until false
-  }
-
-  task close_if_too_late {
-    run while @question is some(open)
-      and (open.day != shift.day or not shift.offers.has(open.wanted))
-
-    toasts.show(
-      "This page changed before you could answer. That place can no longer be taken.",
-      kind: :warning,
-      duration: 0s,
-    )
-    @question = none
-  }
-
+// Anyone's coming or going may take away the button that asked, and a question from
+// `dialog.confirm` would go with it. So keep `question`, and draw this, somewhere that outlasts the
+// button.
+pub view MoveQuestion(edit question: Question?, on.move: Choice) {
   if @question is some(open) {
     <dialog.AlertDialog
       aria-label={open.title}
-      aria-describedby="move-cost"
+      aria-describedby={if open.cost != "" { "move-cost" }}
       on.close={@question = none}
     >
       <h2>{open.title}</h2>
@@ -65,37 +43,12 @@ pub view MoveQuestion(shift: Roster) {
           class="primary"
           on.click={
             @question = none
-            await take_place(open.day, open.wanted, open.seen, open.left_bare)
+            await on.move(open.choice)
           }
         >
-          {move_verb(open.wanted)}
+          if open.choice.wanted is :lead { "Lead" } else { "Move" }
         </button>
       </footer>
     </dialog.AlertDialog>
   }
-}
-
-pub fn move_title(from: Place, to: Place, members: [Member] = []) -> Text {
-  "Move from {name_in_question(from, members)} to {name_in_question(to, members)}?"
-}
-
-fn name_in_question(place: Place, members: [Member]) -> Text {
-  mentor = members.first_where(it => place.trains_with(it.id))
-  place_name(place, mentor?.name).unbroken()
-}
-
-pub fn move_verb(to: Place) -> Str {
-  if to is :lead { "Lead" } else { "Move" }
-}
-
-// What the shift would lose if this volunteer went from their place to the one that they want.
-fn cost_of_moving(mine: Member, wanted: Place, left_bare: [Lock]) -> Text {
-  if mine.place is :lead { return "The shift would have no lead." }
-  gap: Text = if left_bare.is_empty() {
-    ""
-  } else {
-    "{locks_name(left_bare, is_capitalised: true).unbroken()} would have no keeper."
-  }
-
-  if wanted is :keeper(_) { gap } else { "{gap} {trainee_warning(mine)}".trim() }
 }

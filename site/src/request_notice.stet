@@ -1,45 +1,53 @@
 // A request to move, as its owner sees it.
 import calls { Seen }
+import router
 import time { Date }
-import widgets/dialog
 import widgets/toasts
 import ../../share/days { long_day }
-import ../../src/asking
 import ../../src/planning { OwnRequest }
 import ../../src/roster { Member }
-import ./move_question { move_title, move_verb }
+import ./move_question { MoveQuestion, Question }
 import ./phone_link { PhoneLink }
+import ./place_saving { save_place, Choice }
 import ./stay_button { StayButton }
 import ./unbroken { FromTo }
 
-// Draw this even when there's no request. A button's question goes with that button, so a task asks
-// this one. It then outlasts a request that ends, and the server can say why it's refused.
+// Draw this even when there's no request. Its question then stays open if the request ends, and the
+// server can say why the answer is refused.
 pub view RequestNotice(day: Date, request: OwnRequest?, mine: Member?) {
-  var pressed: (OwnRequest, Seen<Member?>)? = none
+  var question: Question? = none
+  var accepted: Choice? = none
 
+  task close_on_leaving {
+    restart on router.url
+
+    @question = none
+  }
+
+  // A task stops with its view. The page then reports a refusal by itself, so it's only said once.
   task accept {
-    run while @pressed is not none
+    run while @accepted is not none
 
-    (shown, seen) = @pressed else return
-    _ = await answer(day, shown, seen) catch e {
-      toasts.show(e.message, kind: :error, duration: 20s)
-    }
-
-    @pressed = none
+    choice = @accepted else return
+    _ = await save_place(choice) catch e { toasts.show(e.message, kind: :error, duration: 20s) }
+    @accepted = none
   }
 
   if request is some(open) {
-    // allow(unchecked-edit): the question that follows is about the place that they have now.
-    <OpenRequest day={day} request={open} on.accept={@pressed = (open, Seen.of(mine))}/>
+    <OpenRequest
+      day={day}
+      request={open}
+      on.accept={if @accepted is none { @question = question_for(day, open, mine) }}
+    />
   }
+  <MoveQuestion question={edit @question} on.move={@accepted = value}/>
 }
 
 // A move that's ready costs the shift nothing, so the question has nothing to warn of.
-fn answer(day: Date, request: OwnRequest, seen: Seen<Member?>) {
-  title = move_title(:keeper(request.move.from), request.move.to)
-  if not await dialog.confirm(title, accept: move_verb(request.move.to)) { return }
-  await Server.asking.accept(day, request.id, seen)
-  toasts.show("Your place on {long_day(day)} is saved.", kind: :success)
+fn question_for(day: Date, request: OwnRequest, mine: Member?) -> Question {
+  // allow(unchecked-edit): the question that follows is about the place that they have now.
+  choice = Choice { day, wanted: request.move.to, seen: Seen.of(mine), way: :accepting(request.id) }
+  Question(choice, :keeper(request.move.from))
 }
 
 view OpenRequest(day: Date, request: OwnRequest, on.accept) {

@@ -8,8 +8,8 @@ import ./crew_lists { CrewList, Trainees }
 import ./headline { Headline }
 import ./hill { Hill }
 import ./layout { Shell }
-import ./move_question { MoveQuestion }
 import ./notice_board { NoticeBoard }
+import ./place_buttons { PlaceQuestion }
 import ./plan_board { PlanBoard }
 import ./request_notice { RequestNotice }
 import ./strip { Strip }
@@ -29,7 +29,7 @@ view FrontPage(day: Date? = none) at "/" in Shell {
     </p>
   }
   <RequestNotice key={@shift.day} day={@shift.day} request={@shift.request} mine={@shift.mine}/>
-  <MoveQuestion shift={@shift}/>
+  <PlaceQuestion shift={@shift}/>
   <Strip outlooks={@outlooks} shown_day={@shift.day}/>
   <article class="story" key={@shift.day}>
     <header>
