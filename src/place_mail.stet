@@ -5,21 +5,33 @@ import time { Date }
 import server/jobs
 import server/saved_state { Tx }
 import ../share/days { long_day }
+import ../share/place { Place }
 import ./calendar
-import ./mail_settings { Mailer }
-import ./shift_mail
+import ./shift_mail { Letter }
 import ./state { database, is_sample, State }
 
-// `was_taken_off` is false if they were left waiting, and none in a job from an earlier release.
-data Moved { volunteer_id: Text, day: Date, was_taken_off: Bool? = none }
+// Jobs are saved in this form, which earlier releases wrote too. Read its last field by `outcome`.
+data Displaced { volunteer_id: Text, day: Date, was_taken_off: Bool? = none }
 
-Moved is Json { is_saved = true }
+Displaced is Json { is_saved = true }
+
+// The first release's jobs don't say which it was, so they tell whichever is true when they're
+// sent.
+type Outcome = taken_off | left_waiting | unrecorded
+
+fn Displaced.outcome(self) -> Outcome {
+  match @was_taken_off {
+    some(true) => :taken_off
+    some(false) => :left_waiting
+    none => :unrecorded
+  }
+}
 
 data PlaceMails {}
 
 PlaceMails is jobs.Queue {
   name = "place_mails"
-  Value = Moved
+  Value = Displaced
 }
 
 // This is part of every change, so no mutation can forget it.
@@ -29,40 +41,30 @@ pub fn queue(before: State, after: State, edit tx: Tx) {
     for id, place in old_crew.places {
       if new_crew.places.get(id) != place and id != tx.user_id and not is_sample(id) {
         was_taken_off = not new_crew.places.has(id)
-        PlaceMails {}.add(edit tx, id, Moved { volunteer_id: id, day, was_taken_off })
+        PlaceMails {}.add(edit tx, id, Displaced { volunteer_id: id, day, was_taken_off })
       }
     }
   }
 }
 
-// Sends until the server stops. account_mail logs what's wrong with the settings.
-pub fn send_queued() {
-  (mailer, site_url) = (mail_settings.mailer(), mail_settings.site_url()) catch _ { return }
-  PlaceMails {}.run_calls(
-    database,
-    :one_peer,
-    job => send(mailer, site_url, job.value),
-    options: shift_mail.options,
-  )
-}
+pub fn send_queued() { shift_mail.send_queued(PlaceMails {}, current_letter) }
 
-fn send(mailer: Mailer, site_url: Href, moved: Moved) {
-  subject = "Your place on {long_day(moved.day)}"
-  shift_mail.send(
-    mailer,
-    site_url,
-    moved.volunteer_id,
-    moved.day,
-    subject,
-    () => current_news(moved),
-  )
+fn current_letter(job: Displaced) -> Letter? {
+  place = database.state().shift(job.day).crew.places.get(job.volunteer_id)
+  news = try news_of(job.outcome(), place)
+  Letter {
+    reader_id: job.volunteer_id,
+    day: job.day,
+    subject: "Your place on {long_day(job.day)}",
+    news,
+  }
 }
 
 // Gives none if that's no longer where they stand.
-fn current_news(moved: Moved) -> Text? {
-  match database.state().shift(moved.day).crew.places.get(moved.volunteer_id) {
-    none if moved.was_taken_off != false => "The coordinator has taken you off this shift."
-    some(:waiting) if moved.was_taken_off != true =>
+fn news_of(outcome: Outcome, place: Place?) -> Text? {
+  match (outcome, place) {
+    (:taken_off | :unrecorded, none) => "The coordinator has taken you off this shift."
+    (:left_waiting | :unrecorded, some(:waiting)) =>
       "Your mentor can no longer take you, so you're on the waiting list."
     else => none
   }

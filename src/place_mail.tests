@@ -186,3 +186,15 @@ test "a trainee isn't mailed if she joins another mentor while the relay is slow
     expect mail_after_delay(:greeting, () => tia.sign_up(:trainee(max.id))).is_empty()
   })
 }
+
+test "a job that an earlier release saved tells just what's still true" {
+  (last_field, tells_off, tells_waiting) = each<(Text, Bool, Bool)>(
+    (`,"was_taken_off":true`, true, false),
+    (`,"was_taken_off":false`, false, true),
+    ("", true, true),
+  )
+  job = json.decode_saved<Displaced>(`{"volunteer_id":"tia","day":"2027-03-06"` + last_field + "}")
+  expect (news_of(job.outcome(), none)?.contains("taken you off") == true) == tells_off
+  expect (news_of(job.outcome(), Place.waiting)?.contains("waiting list") == true) == tells_waiting
+  expect news_of(job.outcome(), keeping(1, 2)) is none
+}

@@ -5,9 +5,8 @@ import server/jobs
 import server/saved_state { Tx }
 import ../share/days { long_day }
 import ../share/wording { place_name, run_name }
-import ./mail_settings { Mailer }
-import ./planning
-import ./shift_mail
+import ./planning { OwnRequest }
+import ./shift_mail { Letter }
 import ./state { database }
 
 data Asked { volunteer_id: Text, day: Date, request_id: Text }
@@ -25,37 +24,20 @@ pub fn queue(edit tx: Tx, volunteer_id: Str, day: Date, request_id: Str) {
   RequestMails {}.add(edit tx, volunteer_id, Asked { volunteer_id, day, request_id })
 }
 
-// Sends until the server stops. account_mail logs what's wrong with the settings.
-pub fn send_queued() {
-  (mailer, site_url) = (mail_settings.mailer(), mail_settings.site_url()) catch _ { return }
-  RequestMails {}.run_calls(
-    database,
-    :one_peer,
-    job => send(mailer, site_url, job.value),
-    options: shift_mail.options,
-  )
-}
-
-fn send(mailer: Mailer, site_url: Href, asked: Asked) {
-  subject = "Could you move on {long_day(asked.day)}?"
-  shift_mail.send(
-    mailer,
-    site_url,
-    asked.volunteer_id,
-    asked.day,
-    subject,
-    () => current_news(asked),
-  )
-}
+pub fn send_queued() { shift_mail.send_queued(RequestMails {}, current_letter) }
 
 // Gives none if the request has ended.
-fn current_news(asked: Asked) -> Text? {
+fn current_letter(asked: Asked) -> Letter? {
   (db, day, now) = (database.state(), asked.day, Clock.now())
   rank = try database.members().get(asked.volunteer_id)?.role
   plan = planning.plan_on(db, day, now)
   request = try planning.request_of(db, asked.volunteer_id, rank, day, now, plan)
   if request.id != asked.request_id { return none }
+  subject = "Could you move on {long_day(day)}?"
+  Letter { reader_id: asked.volunteer_id, day, subject, news: news_of(request) }
+}
 
+fn news_of(request: OwnRequest) -> Text {
   (from, to) = (run_name(request.move.from), place_name(request.move.to))
   news = "{request.asker} asks you to move from {from} to {to}. Nothing changes unless you accept."
   phone = request.asker_phone else return news

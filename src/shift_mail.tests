@@ -90,6 +90,24 @@ test "whatever happens while the relay is slow, it takes just the news that's tr
 
 fn wait_until(day: Int, hour: Int) { wait(march(day).start_of_day() + 1h * hour - Clock.now()) }
 
+test "mail from both queues that's saved during an outage is sent once after a restart" {
+  play(() => {
+    (crew, since) = (spare_mentor(), checkpoint())
+    set_peer("smtp", :down)
+    for news in [News.asked, News.taken_off] { cause(news, crew) }
+    start([])
+    set_peer("smtp", :ok)
+    wait(1h)
+    expect since.outgoing_calls("MAIL")
+        .map(it => "{it.header("to")}: {it.body.lines()[0]}")
+        .sorted()
+      == [
+        "ed@example.com: lee asks you to move from lock 4 to locks 1–2. Nothing changes unless you accept.",
+        "tess@example.com: The coordinator has taken you off this shift.",
+      ]
+  })
+}
+
 test "mail outlasts a relay that's down for twelve days, but not the end of its shift" {
   (back_on, back_at, count) = each((13, 9, 1), (14, 18, 0))
   play(() => {
