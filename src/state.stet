@@ -1,5 +1,5 @@
-// What the server saves, and the rules that it follows. Rows are held in memory, and each change is
-// synced to a log on disk before the reply is sent.
+// What the server saves. Rows are held in memory, and each change is synced to a log on disk before
+// the reply is sent.
 import time { Date }
 import server/members
 import server/private_rows { Private }
@@ -16,6 +16,8 @@ import ./place_mail
 import ./plan { Move }
 import ./roles { Role }
 import ./staying
+
+part state_lookups, state_rules, state_proof
 
 // A form shows the message that follows each `where`.
 pub type UserName = Text
@@ -235,184 +237,5 @@ pub State is saved_state.Stored {
     if not tx.skips_proof {
       proved require if before.is_qualified_from(first) { after.is_qualified_from(first) }
     }
-  }
-}
-
-fn is_open_coordinator(accounts: members.Members, id: Str) -> Bool {
-  accounts.get(id) is some(account)
-    and not account.disabled
-    and account.role >= Role.coordinator.rank()
-}
-
-// Someone else's place can only change if they're a trainee who has lost their mentor, or if the
-// coordinator takes them off. The coordinator can sign up nobody else but a sample volunteer.
-fn State.leaves_others_alone(
-  self,
-  before: Crew,
-  day: Date,
-  user_id: Str,
-  is_coordinator: Bool,
-) -> Bool {
-  after = @shift(day).crew
-  adds_nobody_else = after.places.all((id, _) => {
-    id == user_id or before.places.has(id) or (is_coordinator and is_sample(id))
-  })
-
-  adds_nobody_else and before.places.all((id, old_place) => {
-    if id == user_id { return true }
-    new_place = after.places.get(id) else return is_coordinator
-    has_lost_mentor = old_place is :trainee(mentor_id) and not @is_mentoring(mentor_id, day)
-    new_place == old_place or (has_lost_mentor and new_place is :waiting)
-  })
-}
-
-// This holds for a coordinator's changes too. Only the sample's trainees go with their mentors.
-fn State.keeps_trainees(self, before: State, day: Date) -> Bool {
-  after = @shift(day).crew
-  before.shift(day).crew.places.all((id, old_place) => {
-    :trainee(mentor_id) = old_place else return true
-    has_lost_mentor = before.is_mentoring(mentor_id, day) and not @is_mentoring(mentor_id, day)
-    not has_lost_mentor or is_sample(id) or after.places.get(id) is some(:waiting)
-  })
-}
-
-fn State.is_mentoring(self, id: Str, day: Date) -> Bool {
-  @shift(day).crew.is_keeping(id) and @qualifications_of(id).is_mentor
-}
-
-fn State.adds_no_closed_account(self, before: State, accounts: members.Members, day: Date) -> Bool {
-  old_places = before.shift(day).crew.places
-  @shift(day).crew.places.all((id, _) => old_places.has(id) or accounts.get(id)?.disabled != true)
-}
-
-// Everyone on the shifts from this day on is qualified for their place.
-pub spec fn State.is_qualified_from(self, first: Date) -> Bool {
-  every day: Date { day < first or @is_qualified_on(day) }
-}
-
-pub spec fn State.is_qualified_on(self, day: Date) -> Bool {
-  every id: Text { not @is_unqualified(id, day) }
-}
-
-pub spec fn State.is_unqualified(self, id: Str, day: Date) -> Bool {
-  match @place_of(id, day) {
-    some(:lead) => not @qualifications_of(id).is_lead
-    some(:keeper(_)) => not @qualifications_of(id).is_keeper
-    some(:trainee(mentor_id)) => not @qualifications_of(mentor_id).is_mentor
-    else => false
-  }
-}
-
-// Anyone who isn't qualified for their place that day had it before, and wasn't qualified then.
-pub spec fn State.stays_qualified(self, before: State, day: Date) -> Bool {
-  every id: Text {
-    if @is_unqualified(id, day) {
-      before.is_unqualified(id, day) and before.place_of(id, day) == @place_of(id, day)
-    }
-  }
-}
-
-// Requests and staying put have no bearing on the rules about places.
-proof fn places_alike(before: State, one: State, other: State, user_id: Text) {
-  require identical(one.shifts, other.shifts) and identical(one.volunteers, other.volunteers)
-  claim every day: Date {
-    one.stays_qualified(before, day) == other.stays_qualified(before, day)
-  }
-
-  claim every day: Date {
-    one.keeps_trainees(before, day) == other.keeps_trainees(before, day)
-  }
-
-  claim every day: Date {
-    crew = before.shift(day).crew
-    one.leaves_others_alone(crew, day, user_id, true)
-      == other.leaves_others_alone(crew, day, user_id, true)
-  }
-}
-
-// It's true of a new server, each change keeps it true, and so does time's passing.
-pub proof fn starts_and_stays_qualified(db: State, first: Date, later: Date) {
-  claim State {}.is_qualified_from(first)
-  claim if db.is_qualified_from(first) and first <= later { db.is_qualified_from(later) }
-}
-
-fn State.keeps_crew_qualified(self, before: State, day: Date) -> Bool {
-  claim result == @stays_qualified(before, day)
-
-  old_places = before.shift(day).crew.places
-  @shift(day).crew.places.all((id, place) => {
-    @is_qualified_for(id, place)
-      or (old_places.get(id) == place and not before.is_qualified_for(id, place))
-  })
-}
-
-// A trainee's place rests on their mentor's qualification.
-pub fn State.is_qualified_for(self, id: Str, place: Place) -> Bool {
-  match place {
-    :lead => @qualifications_of(id).is_lead
-    :keeper(_) => @qualifications_of(id).is_keeper
-    :trainee(mentor_id) => @qualifications_of(mentor_id).is_mentor
-    :waiting => true
-  }
-}
-
-// Who may take which place, as NOTES.md has it.
-pub spec fn State.may_take(self, id: Str, place: Place) -> Bool {
-  held = @qualifications_of(id)
-  match place {
-    :lead => held.is_lead
-    :keeper(_) => held.is_keeper
-    :trainee(mentor_id) => not held.is_keeper and @qualifications_of(mentor_id).is_mentor
-    :waiting => not held.is_keeper
-  }
-}
-
-pub fn State.qualifications_of(self, id: Str) -> Qualifications {
-  claim if @volunteers.get(id) is some(saved) {
-    result == saved.qualifications
-  } else {
-    not result.is_keeper
-  }
-
-  @volunteers.get(id)?.qualifications else Qualifications {}
-}
-
-// The people who haven't yet accepted an invitation of this coordinator's.
-pub fn State.invitees_of(self, sender_id: Str) -> List<Text> {
-  claim every id: Text { result.has(id) == (@senders.row(id) == sender_id) }
-
-  @senders.all().keys().filter(id => @senders.get(id) == sender_id)
-}
-
-pub fn State.is_staying(self, id: Str, day: Date) -> Bool { @stays.has((day, id)) }
-
-pub fn State.has_moved(self, before: State, id: Str, day: Date) -> Bool {
-  @shift(day).crew.places.get(id) != before.shift(day).crew.places.get(id)
-}
-
-// A shift has no row until someone signs up for it.
-pub fn State.shift(self, day: Date) -> Shift { @shifts.get(day) else Shift {} }
-
-// The days of the saved shifts that haven't ended. A proof can't follow `from` on dates, so this
-// reads every key, of which there's at most one a day.
-pub fn State.coming_days(self, now: Moment) -> List<Date> {
-  claim every day: Date {
-    result.has(day) == (day >= calendar.next_shift(now) and @shifts.row(day) is not none)
-  }
-
-  claim result.all_distinct(day => day)
-
-  first = calendar.next_shift(now)
-  @shifts.all().keys().filter(day => day >= first)
-}
-
-pub spec fn State.place_of(self, id: Str, day: Date) -> Place? {
-  (try @shifts.row(day)).crew.places.get(id)
-}
-
-// A loop that edits shifts keeps this true, so that the rule about ended shifts can be proved.
-pub spec fn State.has_same_history(self, earlier: State, now: Moment) -> Bool {
-  every day: Date {
-    day >= calendar.next_shift(now) or identical(@shifts.row(day), earlier.shifts.row(day))
   }
 }
