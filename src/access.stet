@@ -51,11 +51,8 @@ pub fn check_may_withdraw(tx: Tx, id: Str) {
   }
 }
 
-pub fn may_write_notice(shift: Shift, id: Str, rank: Int) -> Bool {
-  shift.crew.is_led_by(id) or is_coordinator(rank)
-}
-
-pub fn may_ask(shift: Shift, id: Str, rank: Int) -> Bool {
+// Whoever is in charge of a shift may write its notice, and ask its keepers to move.
+pub fn is_in_charge(shift: Shift, id: Str, rank: Int) -> Bool {
   shift.crew.is_led_by(id) or is_coordinator(rank)
 }
 
@@ -74,7 +71,7 @@ pub spec fn may_see_phone(db: State, user: User, owner_id: Str, day: Date, now: 
 pub fn own_phone(db: State, user: User) -> Phone {
   claim result == (saved_phone(db, user.id) else "")
 
-  read_phone(db, user.id, user.role, user.id, Crew {}) else ""
+  read_phone(db, user.id, user.role, user.id) else ""
 }
 
 // The numbers that this user may see of a shift's people, by volunteer id.
@@ -82,7 +79,7 @@ pub fn phones_on(db: State, user: User, day: Date, now: Moment) -> Map<Text, Tex
   claim are_shown_phones(result, db, user, day, now)
 
   crew = db.shift(day).crew
-  coming_crew = if calendar.timing(day, now) is :ended { Crew {} } else { copy crew }
+  coming_crew = if calendar.timing(day, now) is :ended { none } else { some(copy crew) }
   var phones = Map<Text, Text>()
   for id, _ in crew.places {
     invariant every it: Text {
@@ -120,7 +117,7 @@ pub fn askers_phone(db: State, id: Str, rank: Int, day: Date, now: Moment) -> Ph
 
   asker_id = (try db.requests.get((day, id))).asker_id
   shared_day = db.coming_days(now).first_where(it => share_numbers(db.shift(it).crew, id, asker_id))
-  read_phone(db, id, rank, asker_id, shared_day.map(it => db.shift(it).crew) else Crew {})
+  read_phone(db, id, rank, asker_id, shared_day.map(it => db.shift(it).crew))
 }
 
 // It's the number that the asker has saved now, and is none just if they have none or it's private.
@@ -148,15 +145,20 @@ spec fn saved_phone(db: State, id: Str) -> Text? {
   (try db.phones.row(id)).read(private_rows.read_as(id))
 }
 
-fn read_phone(db: State, id: Str, rank: Int, owner_id: Str, crew: Crew) -> Phone? {
+// Gives the owner's number if this user may see it. `coming_crew` is that of a shift which hasn't
+// ended and which the two may share. Without one, only the owner or a coordinator is given it.
+fn read_phone(db: State, id: Str, rank: Int, owner_id: Str, coming_crew: Crew? = none) -> Phone? {
   claim result is none or result == saved_phone(db, owner_id)
   claim if result is not none and owner_id != id and rank < roles.Role.coordinator.rank() {
-    crew.places.get(id) is some(mine)
+    coming_crew is some(crew)
+      and crew.places.get(id) is some(mine)
       and crew.places.get(owner_id) is some(theirs)
       and (mine is :lead or theirs is :lead)
   }
 
-  may_see = owner_id == id or is_coordinator(rank) or share_numbers(crew, id, owner_id)
+  may_see = owner_id == id
+    or is_coordinator(rank)
+    or (coming_crew is some(crew) and share_numbers(crew, id, owner_id))
   if not may_see { return none }
   stored = try db.phones.get(owner_id)
   copy try stored.read(private_rows.read_as(owner_id))

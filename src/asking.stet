@@ -16,10 +16,13 @@ import ./state { database, is_sample, Request, State }
 export mutation ask(edit db: State, edit tx: Tx, day: Date, seen: Seen<Plan?>) -> Int {
   // Nobody is moved by being asked.
   claim identical(db.shifts, old db.shifts)
-  claim if succeeds { access.may_ask((old db).shift(day), tx.user_id, tx.role) }
+  claim if succeeds {
+    access.is_in_charge((old db).shift(day), tx.user_id, tx.role)
+  }
+
   claim only_asks(old db, db, day, tx.user_id)
 
-  if not access.may_ask(access.open_shift(db, day, tx.now), tx.user_id, tx.role) {
+  if not access.is_in_charge(access.open_shift(db, day, tx.now), tx.user_id, tx.role) {
     fail calls.forbidden("Only this shift's lead or the coordinator can ask people to move.")
   }
 

@@ -9,7 +9,7 @@ pub type Notice = state.Notice
 
 export mutation write(edit db: State, edit tx: Tx, day: Date, text: Edit<Notice>) -> Notice {
   shift = access.open_shift(db, day, tx.now)
-  if not access.may_write_notice(shift, tx.user_id, tx.role) {
+  if not access.is_in_charge(shift, tx.user_id, tx.role) {
     fail calls.forbidden("Only this shift's lead or the coordinator can write its notice.")
   }
 

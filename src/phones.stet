@@ -1,5 +1,6 @@
 // A volunteer's own phone number. access.stet says who else may see it.
 import calls { Edit }
+import json
 import server/backend { User }
 import server/private_rows { Private }
 import ./access
@@ -9,6 +10,15 @@ pub type Phone = state.Phone
 
 // This isn't part of the type, since a shorter number that's already saved has to be read.
 const min_digits = 6
+
+// A short number is refused in the words of Phone's `where`. Its message can't be a constant, so
+// the build reads it back from a number that doesn't fit.
+const refusal: Text = message_of_phone_type()
+
+fn message_of_phone_type() -> Text {
+  _ = json.decode<Phone>(`"no number"`) catch misfit { return "{misfit.reason}" }
+  panic("a Phone has no letters")
+}
 
 export query mine(user: User, db: State) -> Phone { access.own_phone(db, user) }
 
@@ -31,7 +41,7 @@ export mutation change(user: User, edit db: State, phone: Edit<Phone>) -> Phone 
   }
 
   if number != earlier and number.bytes.count(byte => byte is '0'..='9') < min_digits {
-    fail calls.invalid("Enter a phone number, such as 07700 900123.", field: "phone")
+    fail calls.invalid(refusal, field: "phone")
   }
 
   db.phones.put(user.id, Private(user.id, number))

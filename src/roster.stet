@@ -75,7 +75,7 @@ export query shift(user: User, db: State, now: Now, day: Date?) -> Roster {
     asked_ids: (plan?.moves else [])
       .map(it => copy it.id)
       .filter(id => db.requests.has((shown_day, id))),
-    may_ask: access.may_ask(saved, user.id, user.role),
+    may_ask: access.is_in_charge(saved, user.id, user.role),
     sample_ids: samples_on(db, shown_day, now),
     staying_ids: crew.places.keys().filter(id => db.is_staying(id, shown_day)),
     mine: member(db, crew, user.id),
@@ -83,7 +83,7 @@ export query shift(user: User, db: State, now: Now, day: Date?) -> Roster {
     kept_alone: kept_alone(db, user.id, shown_day, now),
     offers: if timing is :open { offers(db, crew, user.id) } else { [] },
     notice: saved.notice,
-    may_write_notice: timing is :open and access.may_write_notice(saved, user.id, user.role),
+    may_write_notice: timing is :open and access.is_in_charge(saved, user.id, user.role),
     is_keeper: db.qualifications_of(user.id).is_keeper,
     is_coordinator: access.is_coordinator(user.role),
   }
