@@ -108,6 +108,13 @@ export mutation withdraw(staff: Staff, edit db: State, edit tx: Tx, id: Text) {
     }
   }
 
+  // And the rule that the coordinator can only take others off needs this.
+  claim if succeeds {
+    every day: Date {
+      db.leaves_others_alone((old db).shift(day).crew, day, tx.user_id, true)
+    }
+  }
+
   members.withdraw_invitation(edit tx, id, members.as_staff(staff), database)
   places.remove_volunteer(edit db, id, tx.now)
   db.senders.remove(id)

@@ -129,7 +129,7 @@ inline fn check_place_changes(
 
 // Someone else's place can only change if they're a trainee who has lost their mentor, or if the
 // coordinator takes them off. The coordinator can sign up nobody else but a sample volunteer.
-fn State.leaves_others_alone(
+pub fn State.leaves_others_alone(
   self,
   before: Crew,
   day: Date,
