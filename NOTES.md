@@ -60,7 +60,7 @@ Emails and phone numbers:
 - A new phone number needs at least six digits, and a blank clears it. A shorter one that's already saved stays until its owner changes it.
 
 People:
-- An invitation belongs to whoever sent it last, and People shows its role. When a coordinator is demoted or closed, each of theirs that nobody has accepted ends as if withdrawn, and promoting or reopening them brings none back. One from before senders were saved has no known sender.
+- An invitation belongs to whoever sent it last, and People shows its role. When a coordinator is demoted or closed, each of theirs that nobody has accepted ends as if withdrawn, and promoting or reopening them brings none back. One from before senders were saved stays.
 - Demoting and closing ask first, and give the name and address of each invitee who would go. If those change while the question is open, it still goes ahead, so that nobody can put off their own removal, and the page then says which ended.
 - Volunteers may correct their own names, which changes them on past shifts too. A rename or an invitation is refused if the name has a line break, another control character or a direction mark, or nothing but spaces. Names are compared without their spaces or the case of A to Z, and most characters that draw nothing, such as a zero-width space, count as spaces.
 - Closed accounts and samples reserve no names. Anyone may keep the exact name that they have, and reopening an account or adding a coordinator at the start is never refused over one, so two people can still share a name.

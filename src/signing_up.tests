@@ -1,13 +1,38 @@
 // Taking and giving up places, through the page.
-import test_tabs { css }
-import server/scenarios { becomes_true, move_clock, wait }
+import test_tabs { css, open_tab }
+import server/scenarios { becomes_true, checkpoint, move_clock, wait }
 import ../share/flight { lock_name, runs }
 import ../share/place { Place }
 import ./fixtures { keeping, march, until_monday_ends, RunIndex }
 import ./main { play }
-import ./team { coordinator, keeper, load_sample, signed_in, stay, volunteer }
+import ./team {
+  coordinator, keeper, load_sample, mailed_code, sign_in_by_form, signed_in, stay, volunteer,
+}
 
 with scenarios
+
+test "README.md's example works on any day, before or after its shift ends" with test_tabs {
+  (days_later, hours_later) = (each(0..7), each(0h, until_monday_ends))
+  play(() => {
+    move_clock(24h * days_later + hours_later)
+    (office, since) = (signed_in("admin").open_tab("/"), checkpoint())
+    office.click("People")
+    office.type("Their name", "Ann")
+    office.type("Their email", "ann@example.com")
+    office.click("Invite")
+    office.click("Keeper: Ann")
+
+    tab = open_tab("/reset#{mailed_code("ann", since)}", browser: "private")
+    tab.type("Password", "windlass-and-paddle")
+    tab.click("Set password")
+    tab.click("Sign in with it")
+    sign_in_by_form(tab, "ann", "windlass-and-paddle")
+    expect tab.texts(css("h1")) == ["No lead, and no keeper at any lock"]
+    tab.click("Claim locks 1–2")
+    expect tab.texts(css("h1")) == ["No lead, and no keeper at locks 3–9"]
+    expect tab.texts(css("[data-run='Locks 1–2'] .wide")) == ["Ann"]
+  })
+}
 
 test "a keeper fills the gap from the hill, moves to the café, and withdraws" with test_tabs {
   play(() => {
